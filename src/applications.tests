@@ -1,0 +1,53 @@
+import ./samples { date, header, sheet }
+
+fn problem_in(text: Str) -> Text {
+  _ = parse(text) catch e { return "{e}" }
+  ""
+}
+
+test "each column reaches its field" {
+  expect parse(sheet)[1] == Application {
+    household: "berger",
+    applied: date("2026-02-10"),
+    people: 2,
+    tenant_since: date("1998-09-01"),
+    arrears: 0,
+    earliest_move: none,
+    home: Home {
+      address: Address { register: :cooperative, apartment: "C1" },
+      district: 22,
+      rooms: 4,
+      is_step_free: false,
+      rent: 820.50,
+    },
+    needs: Needs { min_rooms: 2, max_rooms: 3, step_free: true, max_rent: 700, districts: [2, 20] },
+  }
+
+  expect parse(sheet)[2].earliest_move == date("2027-04-01")
+}
+
+test "a sheet may be empty or have blank rows" {
+  expect parse(header).is_empty()
+  expect parse(sheet + ",".repeat(16) + "\n").size == 3
+}
+
+test "a household or a home can only be listed once" {
+  expect problem_in(sheet.replace("celik", "aigner")) == "line 4: household aigner is listed twice"
+  expect problem_in(sheet.replace("M2", "M1")) == "line 4: municipal M1 is listed twice"
+  expect parse(sheet.replace("C1", "M1")).size == 3  // It's in the other register.
+}
+
+test "a need that can't be read is refused, and never taken for no need" {
+  expect problem_in(sheet.replace("districts", "areas")) == "line 1: there's no column districts"
+  expect problem_in(sheet.replace("2 20", "2 24")).starts_with("line 3: districts must be")
+  expect problem_in(sheet.replace("2,3,yes", "3,2,yes")) == "line 3: min_rooms is above max_rooms"
+  expect problem_in(sheet.replace("2,3,yes", "2,3,")).contains("needs_step_free")
+  expect problem_in(sheet.replace("820.50", "-1")).contains("rent")
+  expect problem_in(sheet.replace("berger", "ber ger")).contains("household")
+}
+
+test "a damaged sheet never panics" (position: u16, byte: u8) {
+  var damaged = copy sheet.bytes
+  damaged[Int(position) % damaged.size] = byte
+  _ = problem_in(damaged.utf8_lossy())
+}

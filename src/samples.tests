@@ -1,0 +1,20 @@
+// The office that the tests share. Its three households fit in one ring and in no shorter one:
+// Aigner needs Berger's larger home, Berger needs Celik's step-free one, and Celik wants Aigner's.
+import time { Date }
+import ./applications
+import ./housing { Application }
+
+pub const header = "household,applied,people,tenant_since,arrears,"
+  + "register,apartment,district,rooms,step_free,rent,"
+  + "min_rooms,max_rooms,needs_step_free,max_rent,districts,earliest_move\n"
+
+pub const sheet = header
+  + "aigner,2026-01-10,4,2019-05-01,0,municipal,M1,10,2,no,480.00,4,5,no,900,,\n"
+  + "berger,2026-02-10,2,1998-09-01,0,cooperative,C1,22,4,no,820.50,2,3,yes,700,2 20,\n"
+  + "celik,2026-03-10,1,2015-01-01,0,municipal,M2,20,3,yes,610.00,1,2,no,500,10,2027-04-01\n"
+
+pub fn date(text: Str) -> Date { Date.parse(text) else panic("the test's date is valid") }
+
+pub fn households() -> List<Application> {
+  applications.parse(sheet) catch _ { panic("the sample is valid") }
+}
