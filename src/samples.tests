@@ -1,7 +1,9 @@
 // The office that the tests share. Its three households fit in one ring and in no shorter one:
 // Aigner needs Berger's larger home, Berger needs Celik's step-free one, and Celik wants Aigner's.
+import json
 import time { Date }
 import ./applications
+import ./eligibility { Rules, Schedule }
 import ./housing { Application }
 
 pub const header = "household,applied,people,tenant_since,arrears,"
@@ -17,4 +19,22 @@ pub fn date(text: Str) -> Date { Date.parse(text) else panic("the test's date is
 
 pub fn households() -> List<Application> {
   applications.parse(sheet) catch _ { panic("the sample is valid") }
+}
+
+pub const rules_file = """
+  \{"max_ring_size": 4, "min_tenancy_months": 24, "max_arrears": 0, "max_people_per_room": 2,
+   "max_spare_rooms": 1, "consent_days": 14, "notice_days": 60, "pause_days": 180\}
+  """
+
+pub fn rules() -> Rules {
+  json.try_decode<Rules>(rules_file) else panic("the sample is valid")
+}
+
+// The dates of a ring that's proposed on the day that the scenario tests begin.
+pub fn schedule() -> Schedule {
+  Schedule {
+    proposed: date("2027-03-01"),
+    deadline: date("2027-03-15"),
+    moving_day: date("2027-06-01"),
+  }
 }
