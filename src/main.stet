@@ -3,18 +3,19 @@ import cli
 import io
 import system
 import ./office
+import ./planning
+import ./report
 
 // Arranges circular apartment swaps across two housing registers.
 type Command =
   | check  // list the households that can't be in a ring today, and why
+  | find   // show the rings that could be proposed, and change nothing
 
 Command is cli.Cli
 
 fn check_applications() {
   files = office.load()
-  schedule = files.rules.schedule(office.today())
-    else fail office.BadFile { name: "rules.json", problem: "the moving day is too far ahead" }
-
+  schedule = files.schedule(office.today())
   var eligible = 0
   for application in files.applications {
     if files.rules.bar(application, schedule) is some(bar) {
@@ -27,9 +28,18 @@ fn check_applications() {
   Console.print("{eligible} of {files.applications.size} could move on {schedule.moving_day}.")
 }
 
+fn find_rings() {
+  files = office.load()
+  schedule = files.schedule(office.today())
+  swaps = planning.find_swaps(files, schedule)
+  if swaps.is_empty() { Console.print("No ring was found.") }
+  for swap in swaps { Console.print(report.possible_ring(swap, schedule)) }
+}
+
 fn run(command: Command) {
   match command {
     :check => check_applications()
+    :find => find_rings()
   }
 }
 

@@ -37,3 +37,22 @@ test "a mistake in a file is reported with its place" {
     expect run_command("check") == refusal(2, `"rules.json": no such file or folder`)
   })
 }
+
+// ## Proposing
+
+const aigner_move = "  aigner: municipal M1 -> cooperative C1 (district 22, 4 rooms, €820.50)"
+
+const berger_move =
+  "  berger: cooperative C1 -> municipal M2 (district 20, 3 rooms, step-free, €610.00)"
+
+const celik_move = "  celik: municipal M2 -> municipal M1 (district 10, 2 rooms, €480.00)"
+
+test "find shows who would move where" {
+  in_office(() => {
+    expect run_command("find").stdout
+      == "A ring of 3 could move on 2027-06-01.\n{aigner_move}\n{berger_move}\n{celik_move}\n"
+
+    write_file("applications.csv", samples.header)
+    expect run_command("find") == CommandResult { stdout: "No ring was found.\n" }
+  })
+}

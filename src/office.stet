@@ -4,7 +4,7 @@ import json
 import time { Date }
 import tzdata
 import ./applications
-import ./eligibility { Rules }
+import ./eligibility { Rules, Schedule }
 import ./housing { Application }
 
 pub data Office { rules: Rules, applications: List<Application> }
@@ -27,6 +27,12 @@ pub fn load() -> Office {
   }
 
   Office { rules, applications: listed }
+}
+
+// The dates of a ring that's proposed on this day.
+pub fn Office.schedule(self, proposed: Date) -> Schedule {
+  @rules.schedule(proposed)
+    else fail BadFile { name: "rules.json", problem: "the moving day would be after the year 9999" }
 }
 
 // The date in Vienna, whatever zone the machine is set to.

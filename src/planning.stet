@@ -1,0 +1,33 @@
+// Chooses the rings to propose.
+import bitset { BitSet }
+import ./eligibility { Rules, Schedule }
+import ./housing { Application }
+import ./office { Office }
+import ./search
+import ./swap { Member, Swap }
+
+// Returns swaps that share no household. Those who have waited longest are served first.
+pub fn find_swaps(files: Office, schedule: Schedule) -> List<Swap> {
+  var waiting =
+    files.applications.filter(application => files.rules.bar(application, schedule) is none)
+  waiting.sort_by(application => (application.applied, application.household[..]))
+
+  wants = waiting.map(taker => homes_for(taker, waiting, files.rules))
+  search.disjoint_cycles(wants, files.rules.max_ring_size).map(cycle => {
+    Swap.of(cycle.map(at => member(waiting[at]))) else panic("a cycle of allowed moves is a swap")
+  })
+}
+
+// The positions in `waiting` of the homes that this household may be offered.
+fn homes_for(taker: Application, waiting: [Application], rules: Rules) -> BitSet {
+  var homes = BitSet.new()
+  for at, giver in waiting {
+    if rules.allows(taker, giver.home) { homes.add(at) }
+  }
+
+  homes
+}
+
+fn member(application: Application) -> Member {
+  Member { household: application.household, home: application.home, needs: application.needs }
+}
