@@ -1,5 +1,8 @@
 // These tests run the real main on a simulated machine. Each begins on 2027-03-01 at 09:00 UTC.
-import server/scenarios { CommandResult, remove_file, run_command, write_file }
+import server/scenarios {
+  CommandResult, check_all_or_nothing, check_concurrent, read_file, remove_file, run_command,
+  write_file,
+}
 import ./samples
 
 with scenarios
@@ -55,4 +58,44 @@ test "find shows who would move where" {
     write_file("applications.csv", samples.header)
     expect run_command("find") == CommandResult { stdout: "No ring was found.\n" }
   })
+}
+
+test "a proposed ring is recorded, and its households and homes aren't offered again" {
+  in_office(() => {
+    expect run_command("status").stdout == "No ring has been proposed.\n"
+    proposal = run_command("propose")
+    expect proposal.stdout.starts_with(
+      "Ring 1 awaits consent by 2027-03-15, to move on 2027-06-01.\n"
+    )
+    expect run_command("status 1") == proposal
+    expect run_command("status 2") == refusal(1, "there's no ring 2")
+    expect run_command("propose").stdout == "No ring was found.\n"
+
+    write_file("applications.csv", samples.sheet.replace("aigner", "adler").replace("C1", "C2"))
+    expect run_command("check").stdout.starts_with(
+      "adler is left out: its home is in ring 1.\nberger is left out: it's in ring 1.\n"
+    )
+  })
+}
+
+test "a damaged record is refused, and never overwritten" {
+  in_office(() => {
+    _ = run_command("propose")
+    saved = read_file("records/rings.json") else panic("the ring was saved")
+    only_ring = saved.trim_prefix(`{"rings":[`).trim_suffix("]\}")
+    overlapping = "\{\"rings\":[{only_ring},{only_ring.replace(`"number":1`, `"number":2`)}]\}"
+    for damaged in [saved[..40], overlapping[..]] {
+      write_file("records/rings.json", damaged)
+      expect run_command("propose").exit_code == 2
+      expect read_file("records/rings.json") == damaged
+    }
+  })
+}
+
+test "whatever fails, a proposal is recorded whole or not at all" {
+  in_office(() => check_all_or_nothing("propose", reads: ["status"]))
+}
+
+test "two clerks who propose at once make one ring" {
+  in_office(() => check_concurrent("propose", "propose", reads: ["status"]))
 }

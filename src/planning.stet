@@ -1,15 +1,29 @@
 // Chooses the rings to propose.
 import bitset { BitSet }
 import ./eligibility { Rules, Schedule }
+import ./history { History }
 import ./housing { Application }
 import ./office { Office }
 import ./search
 import ./swap { Member, Swap }
 
+// Says why this household can't be in a new ring, or returns none if it can.
+pub fn why_left_out(
+  application: Application,
+  rules: Rules,
+  past: History,
+  schedule: Schedule,
+) -> Text? {
+  if past.bar(application) is some(reason) { return reason }
+  bar = try rules.bar(application, schedule)
+  "{bar.reason}"
+}
+
 // Returns swaps that share no household. Those who have waited longest are served first.
-pub fn find_swaps(files: Office, schedule: Schedule) -> List<Swap> {
-  var waiting =
-    files.applications.filter(application => files.rules.bar(application, schedule) is none)
+pub fn find_swaps(files: Office, past: History, schedule: Schedule) -> List<Swap> {
+  var waiting = files.applications.filter(
+    application => why_left_out(application, files.rules, past, schedule) is none
+  )
   waiting.sort_by(application => (application.applied, application.household[..]))
 
   wants = waiting.map(taker => homes_for(taker, waiting, files.rules))

@@ -7,7 +7,7 @@ fn names(swaps: [Swap]) -> List<Text> {
 
 fn rings_among(applications: [Application], limit: Int = 4) -> List<Text> {
   files = Office { rules: Rules { ..rules(), max_ring_size: limit }, applications }
-  names(find_swaps(files, schedule()))
+  names(find_swaps(files, History([]), schedule()))
 }
 
 // Another household like Aigner, which competes for the same place in the ring.

@@ -1,0 +1,68 @@
+// What each command does.
+import ./history { History }
+import ./ledger
+import ./office
+import ./planning
+import ./report
+import ./ring { Number, Ring }
+
+// A request that the rings, as they stand, don't allow.
+pub data Refused { reason: Text }
+
+pub Refused is Shown {
+  fn text(self) -> Text { @reason }
+}
+
+pub fn check_applications() {
+  files = office.load()
+  schedule = files.schedule(office.today())
+  past = History(ledger.read_rings())
+  var eligible = 0
+  for application in files.applications {
+    if planning.why_left_out(application, files.rules, past, schedule) is some(reason) {
+      Console.print("{application.household} is left out: {reason}.")
+    } else {
+      eligible += 1
+    }
+  }
+
+  Console.print("{eligible} of {files.applications.size} could move on {schedule.moving_day}.")
+}
+
+pub fn find() {
+  files = office.load()
+  schedule = files.schedule(office.today())
+  swaps = planning.find_swaps(files, History(ledger.read_rings()), schedule)
+  if swaps.is_empty() { Console.print("No ring was found.") }
+  for swap in swaps { Console.print(report.possible_ring(swap, schedule)) }
+}
+
+pub fn propose() {
+  var records = ledger.open()
+  files = office.load()
+  schedule = files.schedule(office.today())
+  swaps = planning.find_swaps(files, History(records.rings), schedule)
+  if swaps.is_empty() { return Console.print("No ring was found.") }
+
+  var proposed = List<Ring>()
+  for at, swap in swaps {
+    proposed.push(Ring(records.rings.size + at + 1, swap, schedule))
+  }
+
+  records.add(proposed)
+  for each in proposed { Console.print(report.describe(each)) }
+}
+
+pub fn status(number: Number?) {
+  rings = ledger.read_rings()
+  if number is some(chosen) {
+    return Console.print(report.describe(numbered(rings, chosen)))
+  }
+
+  if rings.is_empty() { Console.print("No ring has been proposed.") }
+  for each in rings { Console.print(report.headline(each)) }
+}
+
+fn numbered(rings: [Ring], number: Number) -> Ring {
+  rings.get(number - 1) else fail Refused { reason: "there's no ring {number}" }
+}
