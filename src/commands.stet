@@ -4,7 +4,7 @@ import ./ledger
 import ./office
 import ./planning
 import ./report
-import ./ring { Number, Ring }
+import ./ring { Number, Refusal, Ring }
 
 // A request that the rings, as they stand, don't allow.
 pub data Refused { reason: Text }
@@ -61,6 +61,29 @@ pub fn status(number: Number?) {
 
   if rings.is_empty() { Console.print("No ring has been proposed.") }
   for each in rings { Console.print(report.headline(each)) }
+}
+
+pub fn consent(number: Number, household: Str) {
+  change_ring(number, (edit chosen) => chosen.consent(household, office.today()))
+}
+
+pub fn decline(number: Number, household: Str) {
+  change_ring(number, (edit chosen) => chosen.decline(household))
+}
+
+pub fn cancel(number: Number, reason: Str) {
+  change_ring(number, (edit chosen) => chosen.call_off(:canceled(reason)))
+}
+
+fn change_ring(number: Number, change: fn(edit Ring) fails Refusal) {
+  var records = ledger.open()
+  var chosen = numbered(records.rings, number)
+  change(edit chosen) catch refusal {
+    fail Refused { reason: "ring {number} wasn't changed: {refusal.reason}" }
+  }
+
+  records.update(chosen)
+  Console.print(report.describe(chosen))
 }
 
 fn numbered(rings: [Ring], number: Number) -> Ring {

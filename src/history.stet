@@ -1,19 +1,47 @@
 // What earlier rings mean for new ones.
+import time { Date }
 import ./housing { Address, Application, Id }
-import ./ring { Number, Ring }
+import ./ring { Number, Obstacle, Ring }
 
-pub type History { open_by_household: Map<Id, Number>, open_by_home: Map<Address, Number> }
+// A move that fell through: the home that was offered, and the deadline of its ring.
+data Setback { home: Address, deadline: Date }
+
+pub type History {
+  open_by_household: Map<Id, Number> = Map(),
+  open_by_home: Map<Address, Number> = Map(),
+  setbacks: Map<Id, List<Setback>> = Map(),
+}
 
 pub fn History.new(rings: [Ring]) -> History {
-  var history = History { open_by_household: Map(), open_by_home: Map() }
+  var history = History {}
   for each in rings {
-    for member in each.swap.members {
-      history.open_by_household[member.household] = each.number
-      history.open_by_home[member.home.address] = each.number
-    }
+    for at in 0..each.swap.members.size { history.note(each, at) }
   }
 
   history
+}
+
+fn History.note(edit self, ring: Ring, at: Size) {
+  member = ring.swap.members[at]
+  match ring.stage {
+    :consenting => {
+      @open_by_household[member.household] = ring.number
+      @open_by_home[member.home.address] = ring.number
+    }
+    :dissolved(obstacle) => if fell_through(obstacle, ring, at) {
+      setback = Setback { home: ring.swap.giver(at).home.address, deadline: ring.schedule.deadline }
+      @setbacks.get_or_insert(member.household, []).push(setback)
+    }
+  }
+}
+
+// Whether the obstacle lay in this member's move. The other moves may be part of a new ring at
+// once.
+fn fell_through(obstacle: Obstacle, ring: Ring, at: Size) -> Bool {
+  match obstacle {
+    :declined(household) => household == ring.swap.members[at].household
+    :canceled(_) => true
+  }
 }
 
 // Says why an earlier ring keeps this application out of a new one, if one does.
@@ -27,4 +55,13 @@ pub fn History.bar(self, application: Application) -> Text? {
   }
 
   none
+}
+
+// The homes that this household isn't offered today. Without the pause, the next search would
+// propose the ring that has just dissolved.
+pub fn History.paused_homes(self, household: Id, today: Date, pause_days: Int) -> List<Address> {
+  setbacks = @setbacks.get(household) else return []
+  setbacks
+    .filter(setback => time.days_between(setback.deadline, today) <= pause_days)
+    .map(setback => setback.home)
 }

@@ -43,6 +43,11 @@ pub fn Ledger.add(edit self, take proposed: List<Ring>) {
   save(@rings)
 }
 
+pub fn Ledger.update(edit self, changed: Ring) {
+  @rings[changed.number - 1] = changed
+  save(@rings)
+}
+
 fn save(rings: [Ring]) {
   claim before io.save(_, _, _) { is_consistent(rings) }
 
@@ -58,6 +63,7 @@ fn is_consistent(rings: [Ring]) -> Bool {
   var households = Set<Id>(), addresses = Set<Address>()
   for at, each in rings {
     if each.number != at + 1 { return false }
+    if not each.is_open() { continue }
 
     for member in each.swap.members {
       if not households.add(member.household) { return false }

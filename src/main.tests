@@ -1,6 +1,7 @@
 // These tests run the real main on a simulated machine. Each begins on 2027-03-01 at 09:00 UTC.
+import tasks
 import server/scenarios {
-  CommandResult, check_all_or_nothing, check_concurrent, read_file, remove_file, run_command,
+  CommandResult, check_all_or_nothing, check_concurrent, read_file, remove_file, run_command, wait,
   write_file,
 }
 import ./samples
@@ -98,4 +99,62 @@ test "whatever fails, a proposal is recorded whole or not at all" {
 
 test "two clerks who propose at once make one ring" {
   in_office(() => check_concurrent("propose", "propose", reads: ["status"]))
+}
+
+// ## Consent
+
+test "consents are collected one by one, and may be repeated" {
+  in_office(() => {
+    _ = run_command("propose")
+    first = run_command("consent 1 berger")
+    expect first.stdout
+      == "Ring 1 awaits consent by 2027-03-15, to move on 2027-06-01.\n"
+        + "{aigner_move}: consent awaited\n{berger_move}: consent given\n{celik_move}: consent awaited\n"
+    expect run_command("consent 1 berger") == first
+    expect run_command("consent 1 nobody")
+      == refusal(1, "ring 1 wasn't changed: the household isn't in it")
+  })
+}
+
+test "consents that are entered at the same time are all kept" {
+  in_office(() => {
+    _ = run_command("propose")
+    names = ["aigner", "berger", "celik"]
+    _ = simulate(only: [], () => tasks.map_index(3, at => run_command("consent 1 {names[at]}")))
+    expect run_command("status").stdout == "Ring 1 has every consent. Commit it by 2027-03-15.\n"
+  })
+}
+
+test "the deadline ends at midnight in Vienna" {
+  in_office(() => {
+    _ = run_command("propose")
+    wait(24h * 14 + 13h + 50m)
+    expect run_command("consent 1 aigner").exit_code == 0
+    wait(20m)
+    expect run_command("consent 1 berger")
+      == refusal(1, "ring 1 wasn't changed: its deadline has passed")
+  })
+}
+
+test "a household that withdraws dissolves the ring, and frees the others" {
+  in_office(() => {
+    _ = run_command("propose")
+    _ = run_command("consent 1 berger")
+    expect run_command("decline 1 berger")
+      == CommandResult { stdout: "Ring 1 is dissolved: berger declined.\n" }
+    expect run_command("consent 1 berger")
+      == refusal(1, "ring 1 wasn't changed: it has been given up")
+    expect run_command("check").stdout == "3 of 3 could move on 2027-06-01.\n"
+    expect run_command("propose").stdout == "No ring was found.\n"
+  })
+}
+
+test "the office can cancel a ring, and its reason is kept" {
+  in_office(() => {
+    _ = run_command("propose")
+    _ = run_command("cancel 1 'water damage in M2'")
+    expect run_command("status").stdout
+      == "Ring 1 is dissolved: the office canceled it (water damage in M2).\n"
+    expect run_command("propose").stdout == "No ring was found.\n"
+  })
 }

@@ -2,7 +2,7 @@
 import bitset { BitSet }
 import ./eligibility { Rules, Schedule }
 import ./history { History }
-import ./housing { Application }
+import ./housing { Address, Application }
 import ./office { Office }
 import ./search
 import ./swap { Member, Swap }
@@ -26,17 +26,26 @@ pub fn find_swaps(files: Office, past: History, schedule: Schedule) -> List<Swap
   )
   waiting.sort_by(application => (application.applied, application.household[..]))
 
-  wants = waiting.map(taker => homes_for(taker, waiting, files.rules))
+  wants = waiting.map(taker => {
+    paused = past.paused_homes(taker.household, schedule.proposed, files.rules.pause_days)
+    homes_for(taker, waiting, files.rules, paused)
+  })
+
   search.disjoint_cycles(wants, files.rules.max_ring_size).map(cycle => {
     Swap.of(cycle.map(at => member(waiting[at]))) else panic("a cycle of allowed moves is a swap")
   })
 }
 
 // The positions in `waiting` of the homes that this household may be offered.
-fn homes_for(taker: Application, waiting: [Application], rules: Rules) -> BitSet {
+fn homes_for(
+  taker: Application,
+  waiting: [Application],
+  rules: Rules,
+  paused: [Address],
+) -> BitSet {
   var homes = BitSet.new()
   for at, giver in waiting {
-    if rules.allows(taker, giver.home) { homes.add(at) }
+    if rules.allows(taker, giver.home) and not paused.has(giver.home.address) { homes.add(at) }
   }
 
   homes

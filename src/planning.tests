@@ -1,4 +1,5 @@
-import ./housing { Address, Home }
+import ./housing { Home }
+import ./ring { Ring }
 import ./samples { date, households, rules, schedule }
 
 fn names(swaps: [Swap]) -> List<Text> {
@@ -40,4 +41,18 @@ test "the longer wait wins, and then the lower id, wherever the rows are" {
     expect rings_among(all) == ["{winner} berger celik"]
     expect rings_among(all.reversed()) == ["{winner} berger celik"]
   }
+}
+
+test "a declined home is offered again only after the pause, and the others needn't wait" {
+  var files = Office { rules: rules(), applications: households() }
+  var declined = Ring(1, find_swaps(files, History([]), schedule())[0], schedule())
+  declined.decline("aigner")
+  past = History([declined])
+
+  expect find_swaps(files, past, files.schedule(date("2027-09-11"))).is_empty()
+  expect names(find_swaps(files, past, files.schedule(date("2027-09-12"))))
+    == ["aigner berger celik"]
+
+  files.applications.push(rival("2026-01-11"))
+  expect names(find_swaps(files, past, schedule())) == ["adler berger celik"]
 }

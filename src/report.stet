@@ -1,6 +1,7 @@
 // What staff read about a ring.
+import printf
 import ./eligibility { Schedule }
-import ./ring { Ring }
+import ./ring { Obstacle, Ring }
 import ./swap { Swap }
 
 pub fn possible_ring(swap: Swap, schedule: Schedule) -> Text {
@@ -11,13 +12,31 @@ pub fn possible_ring(swap: Swap, schedule: Schedule) -> Text {
 
 pub fn headline(ring: Ring) -> Text {
   dates = ring.schedule
-  "Ring {ring.number} awaits consent by {dates.deadline}, to move on {dates.moving_day}."
+  state = match ring.stage {
+    :consenting if ring.has_all_consents() => "has every consent. Commit it by {dates.deadline}"
+    :consenting => "awaits consent by {dates.deadline}, to move on {dates.moving_day}"
+    :dissolved(obstacle) => "is dissolved: {explain(obstacle)}"
+  }
+
+  "Ring {ring.number} {state}."
 }
 
 pub fn describe(ring: Ring) -> Text {
   var text = headline(ring)
-  for at in 0..ring.swap.members.size { text.add("\n  {move(ring.swap, at)}") }
+  if not ring.is_open() { return text }
+
+  for at, consent in ring.consents {
+    text.add("\n  {move(ring.swap, at)}: consent {consent.name}")
+  }
+
   text
+}
+
+fn explain(obstacle: Obstacle) -> Text {
+  match obstacle {
+    :declined(household) => "{household} declined"
+    :canceled(reason) => "the office canceled it ({printf.replace_control_chars(reason)})"
+  }
 }
 
 fn move(swap: Swap, at: Size) -> Text {
