@@ -1,0 +1,117 @@
+// The client of the two tenancy registers. REGISTERS.md describes their side.
+import json { Json }
+import time { Date }
+import web
+import ./housing { Address, Id, Register }
+
+const hold_seconds = 900
+
+pub type Registers { municipal: web.Client, cooperative: web.Client }
+
+// One apartment passing from one household to another. `id` names its reservation.
+pub data Change { id: Text, address: Address, outgoing: Id, incoming: Id, moving_day: Date }
+
+pub type Answer =
+  | held(until: MonotonicTime)
+  | confirmed
+  | released
+  | expired
+  | refused(reason: Text)
+
+// The call may or may not have taken effect, and may still do so.
+pub data NoAnswer { register: Register, problem: Text }
+
+pub NoAnswer is Shown {
+  fn text(self) -> Text { "the {@register.name} register gave no answer ({@problem})" }
+}
+
+pub fn connect() -> Registers {
+  Registers {
+    municipal: retrying(web.from_env(url: "MUNICIPAL_URL", bearer: "MUNICIPAL_TOKEN")),
+    cooperative: retrying(web.from_env(url: "COOPERATIVE_URL", bearer: "COOPERATIVE_TOKEN")),
+  }
+}
+
+fn retrying(api: web.Client) -> web.Client {
+  web.Client { ..api, timeout: 10s, retry: web.Retry { max_attempts: 3, keep_last_response: true } }
+}
+
+data Terms is Json {
+  apartment: Id,
+  outgoing: Id,
+  incoming: Id,
+  moving_day: Date,
+  hold_seconds: Int,
+}
+
+// Places or renews the reservation.
+pub fn Registers.reserve(self, change: Change) -> Answer {
+  terms = json.encode(Terms {
+    apartment: change.address.apartment,
+    outgoing: change.outgoing,
+    incoming: change.incoming,
+    moving_day: change.moving_day,
+    hold_seconds,
+  })
+
+  @ask(change, "/reservations/{change.id}", web.Request { method: "PUT", body: :json(terms) })
+}
+
+pub fn Registers.confirm(self, change: Change) -> Answer {
+  @ask(change, "/reservations/{change.id}/confirm", web.Request {
+    method: "POST",
+    effect: :repeatable,
+  })
+}
+
+pub fn Registers.release(self, change: Change) -> Answer {
+  @ask(change, "/reservations/{change.id}", web.Request { method: "DELETE" })
+}
+
+type State = held | confirmed | released | expired | refused
+
+data Reply is Json {
+  register: Register,
+  id: Text,
+  state: State,
+  seconds_left: u32?,
+  reason: Text = "no reason given",
+}
+
+table goes_with(state: State, status: u16) -> Bool {
+  :held                   | 200 or 201 => true
+  :confirmed or :released | 200        => true
+  :expired                | 410        => true
+  :refused                | 409        => true
+  _                       | _          => false
+}
+
+fn Registers.ask(self, change: Change, path: Url, request: web.Request) -> Answer fails NoAnswer {
+  register = change.address.register
+  api = match register {
+    :municipal => @municipal
+    :cooperative => @cooperative
+  }
+
+  // A hold is counted from before the call, on our own clock, so it never seems longer than it is.
+  asked_at = Clock.monotonic()
+  sent = api.send(path, request)
+  :response(response) = sent else fail NoAnswer { register, problem: sent.describe() }
+
+  unreadable = NoAnswer { register, problem: "status {response.status}, with no valid state" }
+  reply = json.decode<Reply>(response.body) catch _ { fail unreadable }
+  if not goes_with(reply.state, response.status) { fail unreadable }
+
+  // A register releases any id that it doesn't know, so the wrong one mustn't be believed.
+  if reply.register != register or reply.id != change.id {
+    fail NoAnswer { register, problem: "the reply is for another register or reservation" }
+  }
+
+  match reply.state {
+    :held => :held(asked_at + Duration.from_seconds(reply.seconds_left else fail unreadable))
+    :confirmed => :confirmed
+    :released => :released
+    :expired => :expired
+    :refused => :refused(reply.reason)
+  }
+}

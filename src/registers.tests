@@ -1,0 +1,53 @@
+import ./samples
+
+fn change() -> Change {
+  Change {
+    id: "k-1",
+    address: Address { register: :cooperative, apartment: "C1" },
+    outgoing: "berger",
+    incoming: "aigner",
+    moving_day: samples.date("2027-06-01"),
+  }
+}
+
+fn both() -> Registers {
+  Registers {
+    municipal: retrying(web.Client { site: web.site("https://municipal.example") }),
+    cooperative: retrying(web.Client { site: web.site("https://cooperative.example") }),
+  }
+}
+
+fn body(rest: Str) -> Text { `{"register":"cooperative","id":"k-1",` + rest + "\}" }
+
+// What a reservation comes to if the register replies like this, or none if that's no answer.
+fn answer_to(status: u16, reply: Str) -> Answer? {
+  clients = both()
+  with Http = web.FakeHttp { replies: [web.reply(status, reply)] } {
+    return clients.reserve(change()) catch _ { none }
+  }
+}
+
+test "each state is read" {
+  before_call = Clock.monotonic()
+  expect answer_to(201, body(`"state":"held","seconds_left":60`)) == :held(before_call + 60s)
+  expect answer_to(200, body(`"state":"confirmed"`)) == :confirmed
+  expect answer_to(200, body(`"state":"released"`)) == :released
+  expect answer_to(410, body(`"state":"expired"`)) == :expired
+  expect answer_to(409, body(`"state":"refused","reason":"sealed"`)) == :refused("sealed")
+}
+
+test "a status alone, or a reply about something else, is no answer" {
+  expect answer_to(200, "<html>Welcome</html>") is none
+  expect answer_to(409, "") is none
+  expect answer_to(404, body(`"state":"released"`)) is none
+  expect answer_to(200, body(`"state":"held"`)) is none
+  expect answer_to(200, body(`"state":"held","seconds_left":-1`)) is none
+  expect answer_to(200, body(`"state":"released"`).replace("k-1", "k-2")) is none
+  expect answer_to(200, body(`"state":"released"`).replace("cooperative", "municipal")) is none
+}
+
+test "a confirmation is sent again after a 503" {
+  var http = web.FakeHttp { replies: [web.reply(503), web.reply(200, body(`"state":"confirmed"`))] }
+  with Http = edit http { expect both().confirm(change()) == :confirmed }
+  expect http.sent.size == 2
+}
