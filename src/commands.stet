@@ -1,4 +1,5 @@
 // What each command does.
+import uuid
 import ./history { History }
 import ./ledger
 import ./office
@@ -46,7 +47,8 @@ pub fn propose() {
 
   var proposed = List<Ring>()
   for at, swap in swaps {
-    proposed.push(Ring(records.rings.size + at + 1, swap, schedule))
+    key = "{uuid.v4(Random.bytes(16))}"
+    proposed.push(Ring(records.rings.size + at + 1, key, swap, schedule))
   }
 
   records.add(proposed)

@@ -9,6 +9,7 @@ data Setback { home: Address, deadline: Date }
 pub type History {
   open_by_household: Map<Id, Number> = Map(),
   open_by_home: Map<Address, Number> = Map(),
+  last_moves: Map<Id, Date> = Map(),
   setbacks: Map<Id, List<Setback>> = Map(),
 }
 
@@ -24,10 +25,11 @@ pub fn History.new(rings: [Ring]) -> History {
 fn History.note(edit self, ring: Ring, at: Size) {
   member = ring.swap.members[at]
   match ring.stage {
-    :consenting => {
+    :consenting | :reserving | :decided | :releasing(_) => {
       @open_by_household[member.household] = ring.number
       @open_by_home[member.home.address] = ring.number
     }
+    :complete => @last_moves[member.household] = ring.schedule.moving_day
     :dissolved(obstacle) => if fell_through(obstacle, ring, at) {
       setback = Setback { home: ring.swap.giver(at).home.address, deadline: ring.schedule.deadline }
       @setbacks.get_or_insert(member.household, []).push(setback)
@@ -41,6 +43,8 @@ fn fell_through(obstacle: Obstacle, ring: Ring, at: Size) -> Bool {
   match obstacle {
     :declined(household) => household == ring.swap.members[at].household
     :canceled(_) => true
+    :refused(home, _) => home == ring.swap.giver(at).home.address
+    :moving_day_passed => false
   }
 }
 
@@ -52,6 +56,11 @@ pub fn History.bar(self, application: Application) -> Text? {
 
   if @open_by_home.get(application.home.address) is some(number) {
     return "its home is in ring {number}"
+  }
+
+  // The sheet may still list the home that the household has given up.
+  if @last_moves.get(application.household) is some(day) and application.applied < day {
+    return "it was granted a move on {day}"
   }
 
   none

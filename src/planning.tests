@@ -45,7 +45,7 @@ test "the longer wait wins, and then the lower id, wherever the rows are" {
 
 test "a declined home is offered again only after the pause, and the others needn't wait" {
   var files = Office { rules: rules(), applications: households() }
-  var declined = Ring(1, find_swaps(files, History([]), schedule())[0], schedule())
+  var declined = Ring(1, "key", find_swaps(files, History([]), schedule())[0], schedule())
   declined.decline("aigner")
   past = History([declined])
 

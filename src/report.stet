@@ -10,11 +10,46 @@ pub fn possible_ring(swap: Swap, schedule: Schedule) -> Text {
   text
 }
 
+pub type Verdict = complete | dissolved | unfinished | partly_confirmed
+
+// The headline and the exit code both come from this.
+pub fn verdict(ring: Ring) -> Verdict {
+  claim if result is :complete {
+    every each in ring.reservations { each.standing is :confirmed }
+  }
+
+  claim if result is :dissolved {
+    every each in ring.reservations { each.standing is :unasked | :released }
+  }
+
+  claim if ring.has_confirmation()
+      and ring.reservations.any(each => each.standing is not :confirmed) {
+    result is :partly_confirmed
+  }
+
+  match ring.stage {
+    :complete => :complete
+    :dissolved(_) => :dissolved
+    else => if ring.has_confirmation() { :partly_confirmed } else { :unfinished }
+  }
+}
+
 pub fn headline(ring: Ring) -> Text {
+  if verdict(ring) is :partly_confirmed {
+    confirmed = ring.reservations.count(each => each.standing is :confirmed)
+    return "Ring {ring.number} is PARTLY CONFIRMED, with {confirmed} of {ring.reservations.size} changes"
+      + " known to be made. Run commit to finish it."
+  }
+
   dates = ring.schedule
   state = match ring.stage {
     :consenting if ring.has_all_consents() => "has every consent. Commit it by {dates.deadline}"
     :consenting => "awaits consent by {dates.deadline}, to move on {dates.moving_day}"
+    :reserving => "is being reserved. Run commit by {dates.deadline} to finish it"
+    :decided => "is decided, and changes may have been made. Run commit to finish it"
+    :complete => "is complete. Everyone moves on {dates.moving_day}"
+    :releasing(obstacle) =>
+      "is stopped: {explain(obstacle)}. Run commit to release its reservations"
     :dissolved(obstacle) => "is dissolved: {explain(obstacle)}"
   }
 
@@ -23,20 +58,34 @@ pub fn headline(ring: Ring) -> Text {
 
 pub fn describe(ring: Ring) -> Text {
   var text = headline(ring)
-  if not ring.is_open() { return text }
+  if ring.stage is :dissolved(_) { return text }
 
-  for at, consent in ring.consents {
-    text.add("\n  {move(ring.swap, at)}: consent {consent.name}")
+  for at in 0..ring.swap.members.size {
+    text.add("\n  {move(ring.swap, at)}: {progress(ring, at)}")
   }
 
   text
 }
 
-fn explain(obstacle: Obstacle) -> Text {
-  match obstacle {
-    :declined(household) => "{household} declined"
-    :canceled(reason) => "the office canceled it ({printf.replace_control_chars(reason)})"
+fn progress(ring: Ring, at: Size) -> Text {
+  match ring.reservations[at].standing {
+    :unasked => "consent {ring.consents[at].name}"
+    :asked | :released => "unconfirmed"
+    :confirmed => "confirmed for {ring.schedule.moving_day}"
   }
+}
+
+pub fn explain(obstacle: Obstacle) -> Text {
+  text = match obstacle {
+    :declined(household) => "{household} declined"
+    :canceled(reason) => "the office canceled it ({reason})"
+    :refused(home, reason) =>
+      "the {home.register.name} register refused {home.apartment} ({reason})"
+    :moving_day_passed => "its moving day passed before anything was confirmed"
+  }
+
+  // Staff and registers word their own reasons, which mustn't be able to fake a line of output.
+  printf.replace_control_chars(text)
 }
 
 fn move(swap: Swap, at: Size) -> Text {

@@ -2,27 +2,78 @@
 import json { Json }
 import time { Date }
 import ./eligibility { Schedule }
-import ./housing { Id }
+import ./housing { Address, Id }
 import ./swap { Swap }
 
 pub type Number = Int where it >= 1
 pub type Consent = awaited | given | refused
 
-pub type Obstacle = declined(household: Id) | canceled(reason: Text)
+pub type Obstacle =
+  | declined(household: Id)
+  | canceled(reason: Text)
+  | refused(home: Address, reason: Text)  // by the home's register
+  | moving_day_passed
 
-pub type Stage = consenting | dissolved(Obstacle)
+pub type Stage =
+  | consenting
+  | reserving
+  | decided  // Confirmations may have been sent, so people can no longer call it off.
+  | complete
+  | releasing(Obstacle)  // A late confirmation may yet turn up, so it isn't dissolved.
+  | dissolved(Obstacle)
 
-// `consents` has an entry for each of the swap's members, in the same order.
+// What's known for good about a reservation. Holds expire, so "held" is never saved, and `asked`
+// covers everything from a lost request to a confirmation whose reply was lost.
+pub type Standing = unasked | asked | confirmed | released
+
+// A released id can't be used again, so each attempt has its own.
+pub data Reservation is Json { attempt: Number, standing: Standing }
+
+// `consents` and `reservations` have an entry for each of the swap's members, in the same order. A
+// member's reservation is on the home that it receives.
 pub type Ring {
   pub readonly number: Number,
+  key: Id,  // It's random, so that no two offices use the same reservation ids.
   pub readonly swap: Swap,
   pub readonly schedule: Schedule,
   pub readonly stage: Stage,
   pub readonly consents: List<Consent>,
+  pub readonly reservations: List<Reservation>,
 }
-  claim @consents.size == @swap.members.size
+  claim @consents.size == @swap.members.size and @reservations.size == @swap.members.size
+  claim if @stage is :reserving | :decided | :complete {
+    every consent in @consents { consent is :given }
+  }
+  claim if @stage is :consenting {
+    every each in @reservations { each.standing is :unasked }
+  }
+  claim if @stage is :complete {
+    every each in @reservations { each.standing is :confirmed }
+  }
+  claim if @stage is :dissolved(_) {
+    every each in @reservations { each.standing is :unasked | :released }
+  }
   // The terms that a household consents to never change.
-  claim every method { @swap == old @swap and @schedule == old @schedule }
+  claim every method {
+    @swap == old @swap and @schedule == old @schedule and @number == old @number
+  }
+  // A ring that has ended stays as it ended.
+  claim every method {
+    if not (old self).is_open() { @stage == old @stage }
+  }
+  // A confirmation is never forgotten, and nor is a request that the register hasn't settled.
+  claim every method {
+    every i in 0..@reservations.size { may_become((old @reservations)[i], @reservations[i]) }
+  }
+
+spec fn may_become(was: Reservation, now: Reservation) -> Bool {
+  match was.standing {
+    :unasked => true
+    :asked => now.standing is not :unasked and now.attempt == was.attempt
+    :confirmed => now == was
+    :released => now == was or now.attempt > was.attempt
+  }
+}
 
 pub Ring is Json
 
@@ -30,19 +81,27 @@ pub table Refusal | reason: Str {
   not_a_member    | "the household isn't in it"
   past_deadline   | "its deadline has passed"
   given_up        | "it has been given up"
+  already_decided | "it has already been decided"
 }
 
-pub fn Ring.new(number: Number, take swap: Swap, schedule: Schedule) -> Ring {
+pub fn Ring.new(number: Number, take key: Id, take swap: Swap, schedule: Schedule) -> Ring {
   claim result.consents.all(consent => consent is :awaited)
 
   consents = List.filled(swap.members.size, Consent.awaited)
-  Ring { number, swap, schedule, stage: :consenting, consents }
+  reservations = List.filled(swap.members.size, Reservation { attempt: 1, standing: :unasked })
+  Ring { number, key, swap, schedule, stage: :consenting, consents, reservations }
 }
 
 // An open ring keeps its households and homes out of other rings.
-pub fn Ring.is_open(self) -> Bool { @stage is not :dissolved(_) }
+pub fn Ring.is_open(self) -> Bool { @stage is not :complete | :dissolved(_) }
 
 pub fn Ring.has_all_consents(self) -> Bool { @consents.all(consent => consent is :given) }
+
+pub fn Ring.has_confirmation(self) -> Bool {
+  @reservations.any(each => each.standing is :confirmed)
+}
+
+pub fn Ring.reservation_id(self, at: Size) -> Text { "{@key}-{at + 1}-{@reservations[at].attempt}" }
 
 // ## What households and staff say
 
@@ -54,7 +113,7 @@ pub fn Ring.consent(edit self, household: Str, today: Date) {
   }
 
   at = @position(household)
-  if @stage is :dissolved(_) { fail Refusal.given_up }
+  if @stage is :releasing(_) | :dissolved(_) { fail Refusal.given_up }
   if @consents[at] is :given { return }
   if today > @schedule.deadline { fail Refusal.past_deadline }
   @consents[at] = :given
@@ -68,10 +127,64 @@ pub fn Ring.decline(edit self, household: Str) {
 }
 
 pub fn Ring.call_off(edit self, take obstacle: Obstacle) {
-  if @stage is :dissolved(_) { fail Refusal.given_up }
-  @stage = :dissolved(obstacle)
+  claim succeeds == (old @stage is :consenting | :reserving)
+
+  match @stage {
+    :consenting => @stage = :dissolved(obstacle)
+    :reserving => @stage = :releasing(obstacle)
+    :decided | :complete => fail Refusal.already_decided
+    :releasing(_) | :dissolved(_) => fail Refusal.given_up
+  }
 }
 
 fn Ring.position(self, household: Str) -> Size {
   @swap.members.find_where(member => member.household == household) else fail Refusal.not_a_member
+}
+
+// ## Dealing with the registers
+
+// Marks every reservation as asked for, with a new id for any that was released. Save the ring
+// before you ask, or a crash would leave a reservation that nobody knows of.
+pub fn Ring.prepare(edit self) {
+  require @has_all_consents() and @stage is :consenting | :reserving | :decided
+  claim every each in @reservations { each.standing is :asked | :confirmed }
+
+  if @stage is :consenting { @stage = :reserving }
+  @reservations = @reservations.map(each => match each.standing {
+    :unasked => Reservation { ..each, standing: :asked }
+    :released => Reservation { attempt: each.attempt + 1, standing: :asked }
+    :asked | :confirmed => each
+  })
+}
+
+pub fn Ring.decide(edit self) {
+  require @stage is :reserving | :decided
+
+  @stage = :decided
+}
+
+// Unlike `call_off`, this may follow the decision, since reservations can lapse before any is
+// confirmed.
+pub fn Ring.give_up(edit self, take obstacle: Obstacle) {
+  require @stage is :reserving | :decided and not @has_confirmation()
+
+  @stage = :releasing(obstacle)
+}
+
+// One confirmation commits the whole ring, even one that was being given up.
+pub fn Ring.note_confirmed(edit self, at: Size) {
+  require at < @reservations.size and @reservations[at].standing is :asked
+
+  @reservations[at].standing = :confirmed
+  if not @has_all_consents() { return }
+  @stage = if @reservations.all(each => each.standing is :confirmed) { :complete } else { :decided }
+}
+
+pub fn Ring.note_released(edit self, at: Size) {
+  require at < @reservations.size and @reservations[at].standing is :asked
+
+  @reservations[at].standing = :released
+  if @stage is :releasing(obstacle) and @reservations.all(each => each.standing is :released) {
+    @stage = :dissolved(obstacle)
+  }
 }
