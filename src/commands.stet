@@ -1,10 +1,13 @@
 // What each command does.
+import io
 import uuid
+import ./commit
 import ./history { History }
 import ./ledger
 import ./office
 import ./planning
-import ./report
+import ./registers
+import ./report { Verdict }
 import ./ring { Number, Refusal, Ring }
 
 // A request that the rings, as they stand, don't allow.
@@ -86,6 +89,39 @@ fn change_ring(number: Number, change: fn(edit Ring) fails Refusal) {
 
   records.update(chosen)
   Console.print(report.describe(chosen))
+}
+
+// Commits this ring, or else every ring that's due. Returns the worst of their verdicts.
+pub fn commit_rings(number: Number?) -> Verdict {
+  both = registers.connect()
+  var records = ledger.open()
+  var due = if number is some(chosen) {
+    [numbered(records.rings, chosen)]
+  } else {
+    records.rings.filter(is_due)
+  }
+
+  if due.is_empty() { Console.print("No ring is ready to commit.") }
+
+  // A decided ring's holds are running out, so it goes first.
+  due.sort_by(each => each.stage is not :decided)
+
+  var worst = Verdict.complete
+  for edit each in due {
+    if commit.advance(edit records, edit each, both) is some(holdup) {
+      io.print_error("rings: ring {each.number} is held up: {holdup}")
+    }
+
+    Console.print(report.describe(each))
+    verdict = report.verdict(each)
+    if verdict.exit_code > worst.exit_code { worst = verdict }
+  }
+
+  worst
+}
+
+fn is_due(ring: Ring) -> Bool {
+  ring.is_open() and (ring.stage is not :consenting or ring.has_all_consents())
 }
 
 fn numbered(rings: [Ring], number: Number) -> Ring {

@@ -1,5 +1,6 @@
 // Arranges circular apartment swaps across two housing registers. It's run in the office's folder.
 import cli
+import client
 import io
 import system
 import ./commands
@@ -13,11 +14,12 @@ type Command =
   | consent(ring: Number, household: Text)  // record a household's consent
   | decline(ring: Number, household: Text)  // record its refusal, which dissolves the ring
   | cancel(ring: Number, reason: Text)  // dissolve a ring on the office's behalf
+  | commit(ring: Number?)  // reserve and confirm every ring that is ready or was interrupted
   | status(ring: Number?)  // show one ring in full, or a line for each
 
 Command is cli.Cli
 
-fn run(command: Command) {
+fn run(command: Command) -> u8 {
   match command {
     :check => commands.check_applications()
     :find => commands.find()
@@ -25,16 +27,21 @@ fn run(command: Command) {
     :consent(number, household) => commands.consent(number, household)
     :decline(number, household) => commands.decline(number, household)
     :cancel(number, reason) => commands.cancel(number, reason)
+    :commit(number) => return commands.commit_rings(number).exit_code
     :status(number) => commands.status(number)
   }
+
+  0
 }
 
 fn main() -> u8 {
   command = cli.read<Command>("rings") catch e { return cli.report(e) }
-  run(command) catch e {
-    exit_code: u8 = if e is commands.Refused(_) { 1 } else { 2 }
-    return io.report(exit_code, "rings: {system.unquoted_line("{e}")}")
-  }
 
-  0
+  // `commit` reports each failed call itself.
+  with Http = client.new_pool(quiet: true) {
+    return run(command) catch e {
+      exit_code: u8 = if e is commands.Refused(_) { 1 } else { 2 }
+      io.report(exit_code, "rings: {system.unquoted_line("{e}")}")
+    }
+  }
 }

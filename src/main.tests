@@ -1,16 +1,24 @@
 // These tests run the real main on a simulated machine. Each begins on 2027-03-01 at 09:00 UTC.
 import tasks
 import server/scenarios {
-  CommandResult, check_all_or_nothing, check_concurrent, read_file, remove_file, run_command, wait,
-  write_file,
+  CommandResult, Peers, peer_address, set_peer, check_all_or_nothing, check_concurrent, read_file,
+  remove_file, run_command, wait, write_file,
 }
+import ./fake_registers { FakeRegisters }
 import ./samples
 
 with scenarios
+with Peers = FakeRegisters {}
 
 fn in_office(scene: fn()) {
   files: [(Str, [u8])] = [("applications.csv", samples.sheet), ("rules.json", samples.rules_file)]
-  scenarios.run(main, autostart: false, files: files, scene)
+  settings: [Str] = [
+    "MUNICIPAL_URL={peer_address("municipal")}",
+    "MUNICIPAL_TOKEN=municipal-placeholder",
+    "COOPERATIVE_URL={peer_address("cooperative")}",
+    "COOPERATIVE_TOKEN=cooperative-placeholder",
+  ]
+  scenarios.run(main, autostart: false, settings: settings, files: files, scene)
 }
 
 fn refusal(exit_code: Int, message: Str) -> CommandResult {
@@ -156,5 +164,71 @@ test "the office can cancel a ring, and its reason is kept" {
     expect run_command("status").stdout
       == "Ring 1 is dissolved: the office canceled it (water damage in M2).\n"
     expect run_command("propose").stdout == "No ring was found.\n"
+  })
+}
+
+// ## Committing
+
+fn with_consents(scene: fn()) {
+  in_office(() => {
+    _ = run_command("propose")
+    for name in ["aigner", "berger", "celik"] { _ = run_command("consent 1 {name}") }
+    scene()
+  })
+}
+
+fn everyone_has_moved() -> Bool {
+  Peers.tenants == Map.of_pairs([("C1", "aigner"), ("M2", "berger"), ("M1", "celik")])
+    and Peers.confirmed.size == 3
+}
+
+test "a ring with every consent is committed once, and its moving dates are printed" {
+  with_consents(() => {
+    stdout = "Ring 1 is complete. Everyone moves on 2027-06-01.\n"
+      + [aigner_move, berger_move, celik_move]
+        .map(move => "{move}: confirmed for 2027-06-01\n")
+        .join("")
+    expect run_command("commit") == CommandResult { stdout }
+    expect run_command("commit 1") == CommandResult { stdout }
+    expect run_command("commit") == CommandResult { stdout: "No ring is ready to commit.\n" }
+    expect everyone_has_moved()
+    expect run_command("propose").stdout == "No ring was found.\n"
+  })
+}
+
+test "nothing is reserved while a consent is missing" {
+  in_office(() => {
+    _ = run_command("propose")
+    for name in ["aigner", "celik"] { _ = run_command("consent 1 {name}") }
+    expect run_command("commit").stdout == "No ring is ready to commit.\n"
+    forced = run_command("commit 1")
+    expect forced.exit_code == 4
+    expect forced.stderr == "rings: ring 1 is held up: not every household has consented\n"
+    expect Peers.ever_held.is_empty()
+  })
+}
+
+const sealed_m2 = "the municipal register refused M2 (sealed for repairs)"
+
+test "a refusal dissolves the ring, and every reservation is released" {
+  with_consents(() => {
+    Peers.refuses.add("M2")
+    expect run_command("commit")
+      == CommandResult { exit_code: 3, stdout: "Ring 1 is dissolved: {sealed_m2}.\n" }
+    expect Peers.confirmed.is_empty() and Peers.released.size == 3
+    expect run_command("propose").stdout == "No ring was found.\n"
+  })
+}
+
+test "a register that's down holds the ring up until it's back" {
+  with_consents(() => {
+    set_peer("cooperative", :down)
+    held_up = run_command("commit")
+    expect held_up.exit_code == 4 and held_up.stdout.starts_with("Ring 1 is being reserved.")
+    expect held_up.stderr.contains("the cooperative register gave no answer")
+    expect Peers.confirmed.is_empty()
+
+    set_peer("cooperative", :ok)
+    expect run_command("commit").exit_code == 0 and everyone_has_moved()
   })
 }

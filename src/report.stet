@@ -10,7 +10,13 @@ pub fn possible_ring(swap: Swap, schedule: Schedule) -> Text {
   text
 }
 
-pub type Verdict = complete | dissolved | unfinished | partly_confirmed
+// A higher code needs attention sooner.
+pub table Verdict  | exit_code: u8 {
+  complete         | 0
+  dissolved        | 3
+  unfinished       | 4
+  partly_confirmed | 5
+}
 
 // The headline and the exit code both come from this.
 pub fn verdict(ring: Ring) -> Verdict {

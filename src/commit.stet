@@ -1,0 +1,155 @@
+// Carries a ring through the registers: reserve everything, record the decision, then confirm.
+// Every step can be repeated, so finishing after a crash is the same as starting.
+import ./ledger { Ledger }
+import ./office
+import ./registers { Answer, Change, NoAnswer, Registers }
+import ./report
+import ./ring { Obstacle, Ring }
+
+// A hold with less than this left might lapse while a confirmation is still being retried.
+const safety_margin = 60s
+
+// Enough to be refused, release, find a late confirmation, and reserve and confirm after all.
+const max_passes = 4
+
+// Why a ring can't get any further for now.
+type Holdup = no_answer(NoAnswer) | blocked(Obstacle) | not_held | not_released | no_consent
+
+// Takes the ring as far as it will go, and saves it. If it's left open, this says why.
+pub fn advance(edit records: Ledger, edit ring: Ring, both: Registers) -> Text? {
+  holdup = run_passes(edit records, edit ring, both)
+  records.update(ring)
+  holdup.map(each => explain(each))
+}
+
+fn run_passes(edit records: Ledger, edit ring: Ring, both: Registers) -> Holdup? {
+  for _ in 0..max_passes {
+    match ring.stage {
+      :consenting | :reserving | :decided => reserve_and_confirm(edit records, edit ring, both)
+      :releasing(_) => release_all(edit records, edit ring, both)
+      :complete | :dissolved(_) => return none
+    } catch Holdup(holdup) {
+      return holdup
+    }
+  }
+
+  if ring.is_open() { :not_held } else { none }
+}
+
+fn explain(holdup: Holdup) -> Text {
+  match holdup {
+    :no_answer(failure) => "{failure}"
+    :blocked(obstacle) => report.explain(obstacle)
+    :not_held => "the registers didn't hold every reservation for long enough"
+    :not_released => "a register didn't release its reservation"
+    :no_consent => "not every household has consented"
+  }
+}
+
+// Returns with the ring still open if another pass could help, as when a hold has lapsed.
+fn reserve_and_confirm(edit records: Ledger, edit ring: Ring, both: Registers) {
+  if not ring.has_all_consents() { fail Holdup.no_consent }
+
+  ring.prepare()
+  records.update(ring)
+  answers = reserve_all(edit ring, both)
+  if not ring.is_open() { return }
+
+  if refusal_in(answers, ring) is some(obstacle) {
+    if ring.has_confirmation() { fail Holdup.blocked(obstacle) }
+    return ring.give_up(obstacle)
+  }
+
+  if office.today() > ring.schedule.moving_day and not ring.has_confirmation() {
+    return ring.give_up(:moving_day_passed)
+  }
+
+  if not are_in_hand(answers, Clock.monotonic()) { return }
+
+  ring.decide()
+  records.update(ring)
+  confirm_all(edit ring, both, answers)
+}
+
+// Returns each reservation's state. If one register is down, the other's holds are still renewed.
+fn reserve_all(edit ring: Ring, both: Registers) -> List<Answer> {
+  var answers = List<Answer>(), silence: NoAnswer? = none
+  for at in 0..ring.reservations.size {
+    if ring.reservations[at].standing is :confirmed {
+      answers.push(:confirmed)
+      continue
+    }
+
+    answer = both.reserve(change(ring, at)) catch failure {
+      silence = failure
+      continue
+    }
+
+    note(edit ring, at, answer)
+    answers.push(answer)
+  }
+
+  if silence is some(failure) { fail Holdup.no_answer(failure) }
+  answers
+}
+
+fn refusal_in(answers: [Answer], ring: Ring) -> Obstacle? {
+  for at, answer in answers {
+    if answer is :refused(reason) { return :refused(ring.swap.giver(at).home.address, reason) }
+  }
+
+  none
+}
+
+fn are_in_hand(answers: [Answer], now: MonotonicTime) -> Bool {
+  answers.all(
+    answer => answer is :confirmed or (answer is :held(until) and until - now >= safety_margin)
+  )
+}
+
+// Stops at the first setback, since each further confirmation is one more that can't be undone.
+fn confirm_all(edit ring: Ring, both: Registers, answers: [Answer]) {
+  for at in 0..ring.reservations.size {
+    if ring.reservations[at].standing is :confirmed { continue }
+    if not are_in_hand(answers[at..], Clock.monotonic()) { return }
+
+    answer = both.confirm(change(ring, at)) catch failure { fail Holdup.no_answer(failure) }
+    note(edit ring, at, answer)
+    if answer is not :confirmed { return }
+  }
+}
+
+// Stops at any reservation that is or may be confirmed, since the ring would then need the rest.
+fn release_all(edit records: Ledger, edit ring: Ring, both: Registers) {
+  if ring.has_confirmation() { fail Holdup.no_consent }
+
+  records.update(ring)
+  for at in 0..ring.reservations.size {
+    if ring.reservations[at].standing is :released { continue }
+
+    answer = both.release(change(ring, at)) catch failure { fail Holdup.no_answer(failure) }
+    note(edit ring, at, answer)
+    if answer is :confirmed { return }
+    if answer is not :released { fail Holdup.not_released }
+  }
+}
+
+fn note(edit ring: Ring, at: Size, answer: Answer) {
+  match answer {
+    :confirmed => ring.note_confirmed(at)
+    :released => ring.note_released(at)
+    :held(_) | :expired | :refused(_) => {}
+  }
+}
+
+// The tenancy change that gives this member its new home.
+fn change(ring: Ring, at: Size) -> Change {
+  giver = ring.swap.giver(at)
+  Change {
+    id: ring.reservation_id(at),
+    address: giver.home.address,
+    outgoing: giver.household,
+    incoming: ring.swap.members[at].household,
+    moving_day: ring.schedule.moving_day,
+  }
+}

@@ -1,0 +1,76 @@
+// Both registers as REGISTERS.md describes them, holding the sample's three apartments.
+import json
+import server/scenarios { FakeResponse, PeerRequest, Peers }
+
+pub data Hold { apartment: Text, incoming: Text, until: Moment }
+
+pub shared type FakeRegisters {
+  pub tenants: Map<Text, Text> =
+    Map.of_pairs([("M1", "aigner"), ("C1", "berger"), ("M2", "celik")]),
+  pub refuses: Set<Text> = Set(),  // apartments that can't be reserved
+  pub stalls: Set<Text> = Set(),   // apartments whose confirmations get a 500, and aren't made
+  pub max_hold: Duration = 15m,
+  pub confirmed: Set<Text> = Set(),
+  pub released: Set<Text> = Set(),
+  pub ever_held: Set<Text> = Set(),
+  pub holds: Map<Text, Hold> = Map(),
+}
+
+pub FakeRegisters is Peers {
+  fn respond(edit self, request: PeerRequest) -> FakeResponse {
+    expect request.header("authorization") == "Bearer {request.peer}-placeholder"
+    id = request.route[2]
+    if @confirmed.has(id) { return reply(request, 200, "confirmed") }
+    if @released.has(id) { return reply(request, 200, "released") }
+
+    match request.route {
+      ["PUT", "reservations", _] => @reserve(id, request)
+      ["POST", "reservations", _, "confirm"] => @confirm(id, request)
+      ["DELETE", "reservations", _] => {
+        _ = @holds.swap_remove(id)
+        @released.add(id)
+        reply(request, 200, "released")
+      }
+      else => panic("there's no such call")
+    }
+  }
+}
+
+fn FakeRegisters.reserve(edit self, id: Text, request: PeerRequest) -> FakeResponse {
+  apartment = request.text_at("apartment")
+  expect apartment.starts_with("M") == (request.peer == "municipal")
+  is_taken = @holds.any(
+    (other, hold) => other != id and hold.apartment == apartment and hold.until > request.at
+  )
+  if is_taken or @refuses.has(apartment) or @tenants[apartment] != request.text_at("outgoing") {
+    return reply(request, 409, "refused")
+  }
+
+  length = min(Duration.from_seconds(request.int_at("hold_seconds")), @max_hold)
+  @holds[id] = Hold { apartment, incoming: request.text_at("incoming"), until: request.at + length }
+  @ever_held.add(apartment)
+  reply(request, 201, "held", length)
+}
+
+fn FakeRegisters.confirm(edit self, id: Text, request: PeerRequest) -> FakeResponse {
+  expect @ever_held.size == 3  // Nothing is confirmed before everything has been reserved.
+
+  hold = copy @holds.get(id) else panic("only what was reserved is confirmed")
+  if @stalls.has(hold.apartment) { return FakeResponse { status: 500 } }
+  if hold.until <= request.at { return reply(request, 410, "expired") }
+
+  _ = @holds.swap_remove(id)
+  @tenants[hold.apartment] = hold.incoming
+  @confirmed.add(id)
+  reply(request, 200, "confirmed")
+}
+
+fn reply(request: PeerRequest, status: Int, state: Str, left: Duration = 0s) -> FakeResponse {
+  body = json.object()
+    .put("register", request.peer)
+    .put("id", request.route[2])
+    .put("state", state)
+    .put("seconds_left", left.seconds())
+    .put("reason", "sealed for repairs")
+  FakeResponse { status, body: body.finish() }
+}
