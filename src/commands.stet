@@ -3,11 +3,12 @@ import io
 import uuid
 import ./commit
 import ./history { History }
-import ./ledger
-import ./office
+import ./ledger { Ledger }
+import ./office { Office }
 import ./planning
-import ./registers
+import ./registers { Registers }
 import ./report { Verdict }
+import ./review
 import ./ring { Number, Refusal, Ring }
 
 // A request that the rings, as they stand, don't allow.
@@ -106,9 +107,15 @@ pub fn commit_rings(number: Number?) -> Verdict {
   // A decided ring's holds are running out, so it goes first.
   due.sort_by(each => each.stage is not :decided)
 
+  // A mistake in these files mustn't keep a decided ring from being finished.
+  files: Office? = office.load() catch e {
+    io.print_error("rings: {e}")
+    none
+  }
+
   var worst = Verdict.complete
   for edit each in due {
-    if commit.advance(edit records, edit each, both) is some(holdup) {
+    if review_and_advance(edit records, edit each, files, both) is some(holdup) {
       io.print_error("rings: ring {each.number} is held up: {holdup}")
     }
 
@@ -121,7 +128,25 @@ pub fn commit_rings(number: Number?) -> Verdict {
 }
 
 fn is_due(ring: Ring) -> Bool {
-  ring.is_open() and (ring.stage is not :consenting or ring.has_all_consents())
+  if ring.stage is not :consenting { return ring.is_open() }
+  ring.has_all_consents() or office.today() > ring.schedule.deadline
+}
+
+// If the ring is left open, this says why.
+fn review_and_advance(
+  edit records: Ledger,
+  edit ring: Ring,
+  files: Office?,
+  both: Registers,
+) -> Text? {
+  if ring.is_undecided() {
+    current = files else return "it can't be checked against the office's files"
+    if review.obstacle(ring, current, office.today()) is some(obstacle) {
+      ring.call_off(obstacle) catch _ { panic("an undecided ring can be called off") }
+    }
+  }
+
+  commit.advance(edit records, edit ring, both)
 }
 
 fn numbered(rings: [Ring], number: Number) -> Ring {

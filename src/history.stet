@@ -44,7 +44,8 @@ fn fell_through(obstacle: Obstacle, ring: Ring, at: Size) -> Bool {
     :declined(household) => household == ring.swap.members[at].household
     :canceled(_) => true
     :refused(home, _) => home == ring.swap.giver(at).home.address
-    :moving_day_passed => false
+    :overdue(silent) => silent.has(ring.swap.members[at].household)
+    :ineligible(_, _) | :moving_day_passed => false
   }
 }
 

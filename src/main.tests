@@ -232,3 +232,64 @@ test "a register that's down holds the ring up until it's back" {
     expect run_command("commit").exit_code == 0 and everyone_has_moved()
   })
 }
+
+// ## The last look before a decision
+
+test "a ring dissolves after its deadline, and names who didn't answer" {
+  in_office(() => {
+    _ = run_command("propose")
+    _ = run_command("consent 1 berger")
+    wait(24h * 15)
+    expect run_command("commit").stdout
+      == "Ring 1 is dissolved: no consent came from aigner, celik by its deadline.\n"
+    expect run_command("propose").stdout == "No ring was found.\n"
+  })
+}
+
+test "a ring can be committed on its deadline" {
+  with_consents(() => {
+    wait(24h * 14)
+    expect run_command("commit").exit_code == 0 and everyone_has_moved()
+  })
+}
+
+test "a ring that the office was too slow to commit can be proposed again" {
+  with_consents(() => {
+    wait(24h * 15)
+    expect run_command("commit").stdout
+      == "Ring 1 is dissolved: it wasn't committed by its deadline.\n"
+    expect run_command("propose").stdout.starts_with("Ring 2 awaits consent")
+  })
+}
+
+table Edit  | from: Str      | to: Str         | reason: Str {
+  withdrawn | "berger"       | "bauer"         | "its application is no longer listed"
+  rent      | "820.50"       | "821"           | "its home's details have changed"
+  arrears   | "1998-09-01,0" | "1998-09-01,50" | "its arrears are over the limit"
+  needs     | "2 20"         | "2"             | "the new home no longer fits its needs or the rules"
+}
+
+test "a ring dissolves if a household's circumstances have changed" {
+  change = each(Edit.all)
+  with_consents(() => {
+    write_file("applications.csv", samples.sheet.replace(change.from, change.to))
+    stdout = "Ring 1 is dissolved: berger can't take part, since {change.reason}.\n"
+    expect run_command("commit") == CommandResult { exit_code: 3, stdout }
+    expect Peers.ever_held.is_empty()
+  })
+}
+
+test "a sheet that can't be read holds up a decision, but not a decided ring" {
+  with_consents(() => {
+    write_file("applications.csv", "")
+    expect run_command("commit").exit_code == 4 and Peers.ever_held.is_empty()
+
+    write_file("applications.csv", samples.sheet)
+    Peers.stalls.add("M2")
+    expect run_command("commit").exit_code == 5
+
+    write_file("applications.csv", "")
+    Peers.stalls.clear()
+    expect run_command("commit").exit_code == 0 and everyone_has_moved()
+  })
+}

@@ -85,6 +85,9 @@ pub fn explain(obstacle: Obstacle) -> Text {
   text = match obstacle {
     :declined(household) => "{household} declined"
     :canceled(reason) => "the office canceled it ({reason})"
+    :overdue([]) => "it wasn't committed by its deadline"
+    :overdue(silent) => "no consent came from {silent.join(", ")} by its deadline"
+    :ineligible(household, reason) => "{household} can't take part, since {reason}"
     :refused(home, reason) =>
       "the {home.register.name} register refused {home.apartment} ({reason})"
     :moving_day_passed => "its moving day passed before anything was confirmed"

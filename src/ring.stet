@@ -11,6 +11,8 @@ pub type Consent = awaited | given | refused
 pub type Obstacle =
   | declined(household: Id)
   | canceled(reason: Text)
+  | overdue(silent: List<Id>)  // the households that hadn't answered by the deadline
+  | ineligible(household: Id, reason: Text)
   | refused(home: Address, reason: Text)  // by the home's register
   | moving_day_passed
 
@@ -94,6 +96,8 @@ pub fn Ring.new(number: Number, take key: Id, take swap: Swap, schedule: Schedul
 
 // An open ring keeps its households and homes out of other rings.
 pub fn Ring.is_open(self) -> Bool { @stage is not :complete | :dissolved(_) }
+
+pub fn Ring.is_undecided(self) -> Bool { @stage is :consenting | :reserving }
 
 pub fn Ring.has_all_consents(self) -> Bool { @consents.all(consent => consent is :given) }
 

@@ -1,0 +1,47 @@
+// The last look at a ring before it's decided. Weeks may have passed since it was proposed.
+import time { Date }
+import ./eligibility { Schedule }
+import ./housing { Id }
+import ./office { Office }
+import ./ring { Obstacle, Ring }
+
+// Compares the ring with the calendar, the applications and the rules as they stand today.
+pub fn obstacle(ring: Ring, files: Office, today: Date) -> Obstacle? {
+  if today > ring.schedule.deadline { return :overdue(silent_households(ring)) }
+
+  for at, member in ring.swap.members {
+    if objection(ring, at, files, today) is some(reason) {
+      return :ineligible(member.household, reason)
+    }
+  }
+
+  none
+}
+
+fn silent_households(ring: Ring) -> List<Id> {
+  var silent = List<Id>()
+  for at, member in ring.swap.members {
+    if ring.consents[at] is :awaited { silent.push(member.household) }
+  }
+
+  silent
+}
+
+fn objection(ring: Ring, at: Size, files: Office, today: Date) -> Text? {
+  member = ring.swap.members[at]
+  application = files.applications.first_where(each => each.household == member.household)
+    else return "its application is no longer listed"
+
+  // Another household consented to this home as it was described, rent included.
+  if application.home != member.home { return "its home's details have changed" }
+
+  if files.rules.bar(application, Schedule { ..ring.schedule, proposed: today }) is some(bar) {
+    return "{bar.reason}"
+  }
+
+  if not files.rules.allows(application, ring.swap.giver(at).home) {
+    return "the new home no longer fits its needs or the rules"
+  }
+
+  none
+}
