@@ -8,8 +8,10 @@ pub shared type FakeRegisters {
   pub tenants: Map<Text, Text> =
     Map.of_pairs([("M1", "aigner"), ("C1", "berger"), ("M2", "celik")]),
   pub refuses: Set<Text> = Set(),  // apartments that can't be reserved
-  pub stalls: Set<Text> = Set(),   // apartments whose confirmations get a 500, and aren't made
+  pub stalls: Set<Text> = Set(),  // apartments whose confirmations get a 500, and aren't made
+  pub late: Text? = none,  // a reservation whose confirmation arrives just before its release
   pub max_hold: Duration = 15m,
+  pub confirm_time: Duration = 0s,
   pub confirmed: Set<Text> = Set(),
   pub released: Set<Text> = Set(),
   pub ever_held: Set<Text> = Set(),
@@ -20,6 +22,7 @@ pub FakeRegisters is Peers {
   fn respond(edit self, request: PeerRequest) -> FakeResponse {
     expect request.header("authorization") == "Bearer {request.peer}-placeholder"
     id = request.route[2]
+    if request.route[0] == "DELETE" and @late == id { @hand_over(id) }
     if @confirmed.has(id) { return reply(request, 200, "confirmed") }
     if @released.has(id) { return reply(request, 200, "released") }
 
@@ -59,10 +62,14 @@ fn FakeRegisters.confirm(edit self, id: Text, request: PeerRequest) -> FakeRespo
   if @stalls.has(hold.apartment) { return FakeResponse { status: 500 } }
   if hold.until <= request.at { return reply(request, 410, "expired") }
 
-  _ = @holds.swap_remove(id)
+  @hand_over(id)
+  FakeResponse { ..reply(request, 200, "confirmed"), delay_ms: @confirm_time.ms() }
+}
+
+fn FakeRegisters.hand_over(edit self, id: Text) {
+  hold = @holds.swap_remove(id) else panic("it's held")
   @tenants[hold.apartment] = hold.incoming
   @confirmed.add(id)
-  reply(request, 200, "confirmed")
 }
 
 fn reply(request: PeerRequest, status: Int, state: Str, left: Duration = 0s) -> FakeResponse {

@@ -1,8 +1,8 @@
 // These tests run the real main on a simulated machine. Each begins on 2027-03-01 at 09:00 UTC.
 import tasks
 import server/scenarios {
-  CommandResult, Peers, peer_address, set_peer, check_all_or_nothing, check_concurrent, read_file,
-  remove_file, run_command, wait, write_file,
+  CommandResult, Peers, peer_address, set_peer, checkpoint, check_all_or_nothing, check_concurrent,
+  read_file, remove_file, run_command, wait, write_file,
 }
 import ./fake_registers { FakeRegisters }
 import ./samples
@@ -291,5 +291,192 @@ test "a sheet that can't be read holds up a decision, but not a decided ring" {
     write_file("applications.csv", "")
     Peers.stalls.clear()
     expect run_command("commit").exit_code == 0 and everyone_has_moved()
+  })
+}
+
+// ## Crashes, outages and lapsed reservations
+
+fn held_id(apartment: Str) -> Text {
+  Peers.holds.entry_list().filter(entry => entry.value.apartment == apartment)[0].key
+}
+
+// Checks what a run said against what the registers have really done.
+fn expect_truthful(run: CommandResult) {
+  if run.stdout.contains("is complete") { expect everyone_has_moved() }
+  if run.stdout.contains("is dissolved") {
+    expect Peers.confirmed.is_empty() and Peers.holds.is_empty()
+  }
+
+  if run.stdout.contains("PARTLY") { expect not Peers.confirmed.is_empty() }
+}
+
+test "a partly confirmed ring stays so while a register refuses, and is finished afterward" {
+  with_consents(() => {
+    Peers.stalls.add("M2")
+    expect run_command("commit").exit_code == 5
+    Peers.stalls.clear()
+    Peers.refuses.add("M2")
+    wait(24h * 100)  // Every hold lapses, and the moving day passes.
+
+    expect run_command("commit") == CommandResult {
+      exit_code: 5,
+      stdout: "Ring 1 is PARTLY CONFIRMED, with 1 of 3 changes known to be made. Run commit to finish it.\n"
+        + "{aigner_move}: confirmed for 2027-06-01\n{berger_move}: unconfirmed\n{celik_move}: unconfirmed\n",
+      stderr: "rings: ring 1 is held up: {sealed_m2}\n",
+    }
+
+    expect run_command("cancel 1 stuck")
+      == refusal(1, "ring 1 wasn't changed: it has already been decided")
+    expect run_command("check").stdout.contains("0 of 3")
+    expect Peers.confirmed.size == 1 and Peers.released.is_empty()
+
+    Peers.refuses.clear()
+    expect run_command("commit").exit_code == 0 and everyone_has_moved()
+  })
+}
+
+// Leaves the ring decided, with nothing confirmed.
+fn stall_first_confirmation() {
+  Peers.stalls.add("C1")
+  expect run_command("commit").stdout.starts_with("Ring 1 is decided")
+  Peers.stalls.clear()
+}
+
+test "a decided ring isn't begun if a lapsed reservation can't be had again" {
+  with_consents(() => {
+    stall_first_confirmation()
+    wait(1h)
+    Peers.refuses.add("M2")
+    expect run_command("commit").stdout == "Ring 1 is dissolved: {sealed_m2}.\n"
+    expect Peers.confirmed.is_empty()
+  })
+}
+
+test "a decided ring isn't begun after its moving day" {
+  with_consents(() => {
+    stall_first_confirmation()
+    wait(24h * 93)
+    expect run_command("commit").stdout
+      == "Ring 1 is dissolved: its moving day passed before anything was confirmed.\n"
+  })
+}
+
+test "a confirmation that overtakes the release keeps the ring from dissolving" {
+  with_consents(() => {
+    stall_first_confirmation()
+    Peers.late = held_id("C1")
+    Peers.refuses.add("M2")
+    expect run_command("commit").exit_code == 5 and Peers.released.is_empty()
+
+    Peers.refuses.clear()
+    expect run_command("commit").exit_code == 0 and everyone_has_moved()
+  })
+}
+
+test "a reservation that a register released is placed again under a new id" {
+  with_consents(() => {
+    stall_first_confirmation()
+    id = held_id("M1")
+    _ = Peers.holds.swap_remove(id)
+    Peers.released.add(id)
+    expect run_command("commit").exit_code == 0 and everyone_has_moved()
+  })
+}
+
+test "nothing is decided on holds that are about to lapse" {
+  with_consents(() => {
+    Peers.max_hold = 59s
+    run = run_command("commit")
+    expect run.exit_code == 4 and run.stdout.starts_with("Ring 1 is being reserved")
+    expect Peers.confirmed.is_empty()
+  })
+}
+
+test "confirming pauses to renew the holds that have run low" {
+  with_consents(() => {
+    Peers.max_hold = 65s
+    Peers.confirm_time = 6s
+    since = checkpoint()
+    expect run_command("commit").exit_code == 0 and everyone_has_moved()
+    expect since.outgoing_calls("PUT").size == 3 + 2 + 1
+  })
+}
+
+test "whatever fails during a commit, the reports are true and the next run finishes it" {
+  with_consents(() => {
+    expect_truthful(simulate(() => run_command("commit")))
+    expect_truthful(run_command("status"))
+
+    // The decision reached the disk before any confirmation left.
+    if not Peers.confirmed.is_empty() { expect run_command("decline 1 celik").exit_code == 1 }
+
+    wait(1h)
+    expect run_command("commit 1").exit_code == 0 and everyone_has_moved()
+  })
+}
+
+test "whatever fails while a refused ring is released, nobody moves and no hold is left" {
+  with_consents(() => {
+    Peers.refuses.add("M2")
+    expect_truthful(simulate(() => run_command("commit")))
+    expect run_command("commit 1").stdout == "Ring 1 is dissolved: {sealed_m2}.\n"
+    expect Peers.confirmed.is_empty() and Peers.holds.is_empty()
+  })
+}
+
+test "of two commits and a withdrawal at once, either the withdrawal or the move wins" {
+  with_consents(() => {
+    lines = ["commit", "decline 1 celik", "commit"]
+    runs = simulate(only: [], () => tasks.map_index(3, at => run_command(lines[at])))
+    for run in runs { expect_truthful(run) }
+    if runs[1].exit_code == 0 {
+      expect Peers.confirmed.is_empty()
+    } else {
+      expect everyone_has_moved()
+    }
+  })
+}
+
+type Apartment = Int where 0 <= it < 3
+
+type Event =
+  | commit
+  | flaky_commit
+  | refuse(Apartment)
+  | stall(Apartment)
+  | repair
+  | holds_lapse
+  | withdraw
+
+fn act_out(event: Event) {
+  apartments = ["C1", "M2", "M1"]
+  match event {
+    :commit => expect_truthful(run_command("commit"))
+    :flaky_commit => {
+      for name in ["municipal", "cooperative"] { set_peer(name, :flaky(50), optional: true) }
+      expect_truthful(run_command("commit"))
+      for name in ["municipal", "cooperative"] { set_peer(name, :ok, optional: true) }
+    }
+    :refuse(at) => Peers.refuses.add(apartments[at])
+    :stall(at) => Peers.stalls.add(apartments[at])
+    :repair => {
+      Peers.refuses.clear()
+      Peers.stalls.clear()
+    }
+    :holds_lapse => wait(20m)
+    :withdraw => expect_truthful(run_command("decline 1 berger"))
+  }
+}
+
+test "after any run of bad luck, everyone moves or nobody does" (events: [Event; 8]) {
+  set_time_limit(120s)
+  with_consents(() => {
+    for event in events { act_out(event) }
+    act_out(:repair)
+    wait(1m)  // Late calls arrive.
+
+    last = run_command("commit 1")
+    expect last.exit_code == if everyone_has_moved() { 0 } else { 3 }
+    expect_truthful(last)
   })
 }
