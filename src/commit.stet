@@ -48,6 +48,21 @@ fn explain(holdup: Holdup) -> Text {
 
 // Returns with the ring still open if another pass could help, as when a hold has lapsed.
 fn reserve_and_confirm(edit records: Ledger, edit ring: Ring, both: Registers) {
+  // Nothing is confirmed until the decision has been saved, with every consent.
+  claim before Registers.confirm(_, _) {
+    last Ledger.update(_, saved) returned _
+      and saved.number == old ring.number
+      and saved.stage is :decided
+      and saved.has_all_consents()
+  }
+
+  // Nor until this pass has found every reservation in hand.
+  claim before Registers.confirm(_, _) {
+    last reserve_all returned found
+      and found.size == old ring.swap.members.size
+      and every answer in found { answer is :held(_) | :confirmed }
+  }
+
   if not ring.has_all_consents() { fail Holdup.no_consent }
 
   ring.prepare()
@@ -73,8 +88,32 @@ fn reserve_and_confirm(edit records: Ledger, edit ring: Ring, both: Registers) {
 
 // Returns each reservation's state. If one register is down, the other's holds are still renewed.
 fn reserve_all(edit ring: Ring, both: Registers) -> List<Answer> {
+  // Each answer is its register's own, unless the change was already known to be confirmed.
+  claim if succeeds {
+    result.size == ring.reservations.size and every i in 0..result.size {
+      (old ring).reservations[i].standing is :confirmed
+        or any Registers.reserve(_, asked) returned answer {
+          asked.address == (old ring).swap.giver(i).home.address and answer == result[i]
+        }
+    }
+  }
+
   var answers = List<Answer>(), silence: NoAnswer? = none
   for at in 0..ring.reservations.size {
+    invariant ring.swap == old ring.swap
+    invariant every i in at..ring.reservations.size {
+      ring.reservations[i] == (old ring).reservations[i]
+    }
+
+    invariant if silence is none {
+      answers.size == at and every i in 0..at {
+        (old ring).reservations[i].standing is :confirmed
+          or any Registers.reserve(_, asked) returned answer {
+            asked.address == (old ring).swap.giver(i).home.address and answer == answers[i]
+          }
+      }
+    }
+
     if ring.reservations[at].standing is :confirmed {
       answers.push(:confirmed)
       continue

@@ -40,6 +40,15 @@ pub data Needs is Json {
 }
 
 pub fn Home.meets(self, needs: Needs) -> Bool {
+  // Nobody gets stairs that they can't climb, a rent that they can't pay, or the wrong size or
+  // place.
+  claim if needs.step_free and not @is_step_free { not result }
+  claim if @rent > needs.max_rent { not result }
+  claim if @rooms < needs.min_rooms or @rooms > needs.max_rooms { not result }
+  claim if needs.districts.size > 0 and needs.districts.all(each => each != @district) {
+    not result
+  }
+
   needs.min_rooms <= @rooms <= needs.max_rooms
     and @rent <= needs.max_rent
     and (@is_step_free or not needs.step_free)

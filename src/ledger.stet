@@ -44,12 +44,17 @@ pub fn Ledger.add(edit self, take proposed: List<Ring>) {
 }
 
 pub fn Ledger.update(edit self, changed: Ring) {
+  claim if succeeds {
+    @rings[changed.number - 1] == changed and last save(saved) returned _ and saved == @rings
+  }
+
   @rings[changed.number - 1] = changed
   save(@rings)
 }
 
 fn save(rings: [Ring]) {
   claim before io.save(_, _, _) { is_consistent(rings) }
+  claim if succeeds { io.save returned _ }
 
   if not is_consistent(rings) {
     panic("only free households and homes are put in a new ring")

@@ -4,7 +4,14 @@ import client
 import io
 import system
 import ./commands
+import ./commit
+import ./ledger
+import ./registers
 import ./ring { Number }
+
+// These leave no way around the claims on the functions that they list.
+claim never uses registers.Registers.confirm except [commit.reserve_and_confirm]
+claim never uses files except [files.read, ledger.save, io.lock, io.make_private_folders]
 
 // Arranges circular apartment swaps across two housing registers.
 type Command =
