@@ -3,14 +3,17 @@
 ## Open questions
 SPEC.md is a brief, so these were decided here. The owner may want them otherwise.
 
-- **What do the registers' APIs look like?** The spec gives none, so this program defines one. Real
-  registers need to offer it, or to have an adapter in front of them.
+- **What do the registers' APIs look like?** The spec gives none, so this program defines one in
+  REGISTERS.md. Real registers need to offer it, or to have an adapter in front of them.
 - **What are the office's eligibility rules?** The spec names none. The program knows minimum
   tenancy, arrears, crowding and spare rooms, and the office sets every number.
 - **What if a register refuses for good after another change was confirmed?** Reservations expire,
   so a long outage allows this, and a confirmed tenancy can't be taken back. The ring stays "partly
   confirmed", with its households and homes kept out of other rings, until the register accepts.
-- **May a household withdraw its consent?** Yes, until the decision is recorded, and not after.
+- **May a household withdraw its consent?** Yes, until the decision is recorded, and not after. If a
+  register then reports a confirmation that this program never sent, the ring stays partly confirmed,
+  since it can neither go on without consent nor dissolve. No command closes such a ring.
+- **Should the search move as many households as possible?** It serves the longest wait first instead.
 
 ## Rules that must always hold
 1. Each household in a ring gives up exactly one home and receives exactly one.
@@ -21,3 +24,20 @@ SPEC.md is a brief, so these were decided here. The owner may want them otherwis
 5. A partly confirmed ring is never reported as complete or dissolved.
 6. After a crash or an outage, running the command again finishes the job, and no tenancy is changed
    twice.
+
+## Other rules
+- Each household in turn, by date of application and then by id, gets the shortest ring left for it.
+- All of a ring's households move on one day. One whose `earliest_move` is later waits for a later ring.
+- Dates are Vienna's, and a deadline includes its own day.
+- One bad row, or a household or home that's listed twice, makes the whole sheet unreadable.
+- Before a decision, the ring is checked against today's sheet and rules. It dissolves if a household
+  is gone or barred, its home's details have changed, or its new home no longer fits.
+- A decided ring is finished whatever the sheet, the rules or the deadline say. It dissolves only if
+  nothing is confirmed yet, and a register refuses or the moving day has passed.
+- A ring that has asked for reservations is "stopped", and not dissolved, until the registers have
+  released them all. Until then its households aren't in any new ring.
+- Reservations are asked for 15 minutes, and nothing is confirmed while one has under a minute left.
+- The pause applies to the move that was declined, unanswered or refused, and to every move of a ring
+  that the office canceled. A ring that dissolves for any other reason pauses nothing.
+- After a completed ring, a household needs an application dated on or after its moving day.
+- Commands that change the record take turns, so they wait while `commit` calls the registers.

@@ -150,7 +150,7 @@ fn Ring.position(self, household: Str) -> Size {
 // Marks every reservation as asked for, with a new id for any that was released. Save the ring
 // before you ask, or a crash would leave a reservation that nobody knows of.
 pub fn Ring.prepare(edit self) {
-  require @has_all_consents() and @stage is :consenting | :reserving | :decided
+  proved require @has_all_consents() and @stage is :consenting | :reserving | :decided
   claim every each in @reservations { each.standing is :asked | :confirmed }
 
   if @stage is :consenting { @stage = :reserving }
@@ -170,7 +170,7 @@ pub fn Ring.decide(edit self) {
 // Unlike `call_off`, this may follow the decision, since reservations can lapse before any is
 // confirmed.
 pub fn Ring.give_up(edit self, take obstacle: Obstacle) {
-  require @stage is :reserving | :decided and not @has_confirmation()
+  proved require @stage is :reserving | :decided and not @has_confirmation()
 
   @stage = :releasing(obstacle)
 }
