@@ -48,6 +48,8 @@ fn explain(holdup: Holdup) -> Text {
 
 // Returns with the ring still open if another pass could help, as when a hold has lapsed.
 fn reserve_and_confirm(edit records: Ledger, edit ring: Ring, both: Registers) {
+  require ring.stage is :consenting | :reserving | :decided
+
   // Nothing is confirmed until the decision has been saved, with every consent.
   claim before Registers.confirm(_, _) {
     last Ledger.update(_, saved) returned _
@@ -88,6 +90,9 @@ fn reserve_and_confirm(edit records: Ledger, edit ring: Ring, both: Registers) {
 
 // Returns each reservation's state. If one register is down, the other's holds are still renewed.
 fn reserve_all(edit ring: Ring, both: Registers) -> List<Answer> {
+  require ring.stage is :reserving | :decided
+  claim ring.stage is :reserving | :decided | :complete
+
   // Each answer is its register's own, unless the change was already known to be confirmed.
   claim if succeeds {
     result.size == ring.reservations.size and every i in 0..result.size {
@@ -100,6 +105,7 @@ fn reserve_all(edit ring: Ring, both: Registers) -> List<Answer> {
 
   var answers = List<Answer>(), silence: NoAnswer? = none
   for at in 0..ring.reservations.size {
+    invariant ring.stage is :reserving | :decided | :complete
     invariant ring.swap == old ring.swap
     invariant every i in at..ring.reservations.size {
       ring.reservations[i] == (old ring).reservations[i]
