@@ -105,7 +105,6 @@ fn reserve_all(edit ring: Ring, both: Registers) -> List<Answer> {
 
   var answers = List<Answer>(), silence: NoAnswer? = none
   for at in 0..ring.reservations.size {
-    invariant ring.stage is :reserving | :decided | :complete
     invariant ring.swap == old ring.swap
     invariant every i in at..ring.reservations.size {
       ring.reservations[i] == (old ring).reservations[i]
