@@ -135,7 +135,7 @@ pub fn Ring.call_off(edit self, take obstacle: Obstacle) {
 
   match @stage {
     :consenting => @stage = :dissolved(obstacle)
-    :reserving => @stage = :releasing(obstacle)
+    :reserving => @stage = stopped(obstacle, @reservations)
     :decided | :complete => fail Refusal.already_decided
     :releasing(_) | :dissolved(_) => fail Refusal.given_up
   }
@@ -172,7 +172,7 @@ pub fn Ring.decide(edit self) {
 pub fn Ring.give_up(edit self, take obstacle: Obstacle) {
   proved require @stage is :reserving | :decided and not @has_confirmation()
 
-  @stage = :releasing(obstacle)
+  @stage = stopped(obstacle, @reservations)
 }
 
 // One confirmation commits the whole ring, even one that was being given up.
@@ -188,7 +188,13 @@ pub fn Ring.note_released(edit self, at: Size) {
   require at < @reservations.size and @reservations[at].standing is :asked
 
   @reservations[at].standing = :released
-  if @stage is :releasing(obstacle) and @reservations.all(each => each.standing is :released) {
-    @stage = :dissolved(obstacle)
+  if @stage is :releasing(obstacle) { @stage = stopped(obstacle, @reservations) }
+}
+
+fn stopped(take obstacle: Obstacle, reservations: [Reservation]) -> Stage {
+  if reservations.all(each => each.standing is :released) {
+    :dissolved(obstacle)
+  } else {
+    :releasing(obstacle)
   }
 }

@@ -73,3 +73,11 @@ test "a saved ring whose stage says more than its reservations do can't be read"
   expect json.try_decode<Ring>(saved.replace(`"decided"`, `"complete"`)) is none
   expect json.try_decode<Ring>(saved.replace(`"given"`, `"awaited"`)) is none
 }
+
+test "a ring that's stopped when everything is already released dissolves at once" {
+  var ring = consented()
+  ring.prepare()
+  for at in 0..3 { ring.note_released(at) }
+  if each(false, true) { ring.give_up(:moving_day_passed) } else { ring.decline("celik") }
+  expect ring.stage is :dissolved(_)
+}
