@@ -15,8 +15,25 @@ const max_passes = 4
 // Why a ring can't get any further for now.
 type Holdup = no_answer(NoAnswer) | blocked(Obstacle) | not_held | not_released | no_consent
 
+// Whether this is the move that the member at this position was asked to consent to.
+spec fn is_move(change: Change, ring: Ring, at: Int) -> Bool {
+  members = ring.swap.members
+  next = members[if at + 1 == members.size { 0 } else { at + 1 }]
+  change.incoming == members[at].household
+    and change.outgoing == next.household
+    and change.address == next.home.address
+    and change.moving_day == ring.schedule.moving_day
+}
+
+spec fn is_agreed(change: Change, ring: Ring) -> Bool {
+  any at in 0..ring.swap.members.size { is_move(change, ring, at) }
+}
+
 // Takes the ring as far as it will go, and saves it. If it's left open, this says why.
 pub fn advance(edit records: Ledger, edit ring: Ring, both: Registers) -> Text? {
+  // Every call to a register is about one of the ring's moves, on the terms that were consented to.
+  claim before Registers.ask(_, sent, _, _) { is_agreed(sent, old ring) }
+
   holdup = run_passes(edit records, edit ring, both)
   records.update(ring)
   holdup.map(each => explain(each))
@@ -98,14 +115,14 @@ fn reserve_all(edit ring: Ring, both: Registers) -> List<Answer> {
     result.size == ring.reservations.size and every i in 0..result.size {
       (old ring).reservations[i].standing is :confirmed
         or any Registers.reserve(_, asked) returned answer {
-          asked.address == (old ring).swap.giver(i).home.address and answer == result[i]
+          is_move(asked, old ring, i) and answer == result[i]
         }
     }
   }
 
   var answers = List<Answer>(), silence: NoAnswer? = none
   for at in 0..ring.reservations.size {
-    invariant ring.swap == old ring.swap
+    invariant ring.swap == old ring.swap and ring.schedule == old ring.schedule
     invariant every i in at..ring.reservations.size {
       ring.reservations[i] == (old ring).reservations[i]
     }
@@ -114,7 +131,7 @@ fn reserve_all(edit ring: Ring, both: Registers) -> List<Answer> {
       answers.size == at and every i in 0..at {
         (old ring).reservations[i].standing is :confirmed
           or any Registers.reserve(_, asked) returned answer {
-            asked.address == (old ring).swap.giver(i).home.address and answer == answers[i]
+            is_move(asked, old ring, i) and answer == answers[i]
           }
       }
     }
@@ -188,6 +205,8 @@ fn note(edit ring: Ring, at: Size, answer: Answer) {
 
 // The tenancy change that gives this member its new home.
 fn change(ring: Ring, at: Size) -> Change {
+  claim is_move(result, ring, at)
+
   giver = ring.swap.giver(at)
   Change {
     id: ring.reservation_id(at),

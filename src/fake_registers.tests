@@ -2,11 +2,12 @@
 import json
 import server/scenarios { FakeResponse, PeerRequest, Peers }
 
-pub data Hold { apartment: Text, incoming: Text, until: Moment }
+pub data Hold { apartment: Text, incoming: Text, moving_day: Text, until: Moment }
 
 pub shared type FakeRegisters {
   pub tenants: Map<Text, Text> =
     Map.of_pairs([("M1", "aigner"), ("C1", "berger"), ("M2", "celik")]),
+  pub moving_days: Map<Text, Text> = Map(),  // by apartment, once its tenancy has changed
   pub refuses: Set<Text> = Set(),  // apartments that can't be reserved
   pub stalls: Set<Text> = Set(),  // apartments whose confirmations get a 500, and aren't made
   pub late: Text? = none,  // a reservation whose confirmation arrives just before its release
@@ -50,7 +51,13 @@ fn FakeRegisters.reserve(edit self, id: Text, request: PeerRequest) -> FakeRespo
   }
 
   length = min(Duration.from_seconds(request.int_at("hold_seconds")), @max_hold)
-  @holds[id] = Hold { apartment, incoming: request.text_at("incoming"), until: request.at + length }
+  @holds[id] = Hold {
+    apartment,
+    incoming: request.text_at("incoming"),
+    moving_day: request.text_at("moving_day"),
+    until: request.at + length,
+  }
+
   @ever_held.add(apartment)
   reply(request, 201, "held", length)
 }
@@ -69,6 +76,7 @@ fn FakeRegisters.confirm(edit self, id: Text, request: PeerRequest) -> FakeRespo
 fn FakeRegisters.hand_over(edit self, id: Text) {
   hold = @holds.swap_remove(id) else panic("it's held")
   @tenants[hold.apartment] = hold.incoming
+  @moving_days[hold.apartment] = hold.moving_day
   @confirmed.add(id)
 }
 

@@ -180,6 +180,7 @@ fn with_consents(scene: fn()) {
 fn everyone_has_moved() -> Bool {
   Peers.tenants == Map.of_pairs([("C1", "aigner"), ("M2", "berger"), ("M1", "celik")])
     and Peers.confirmed.size == 3
+    and Peers.moving_days.values() == ["2027-06-01", "2027-06-01", "2027-06-01"]
 }
 
 test "a ring with every consent is committed once, and its moving dates are printed" {

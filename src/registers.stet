@@ -46,6 +46,17 @@ data Terms is Json {
 
 // Places or renews the reservation.
 pub fn Registers.reserve(self, change: Change) -> Answer {
+  // The body has the change's own terms.
+  claim before Registers.ask(_, about, _, request) {
+    about == change
+      and request.body is :json(body)
+      and json.try_decode<Terms>(body) is some(sent)
+      and sent.apartment == change.address.apartment
+      and sent.outgoing == change.outgoing
+      and sent.incoming == change.incoming
+      and sent.moving_day == change.moving_day
+  }
+
   terms = json.encode(Terms {
     apartment: change.address.apartment,
     outgoing: change.outgoing,

@@ -46,8 +46,18 @@ fn after(at: Size, size: Size) -> Size {
 // The member whose home goes to the one at this position.
 pub fn Swap.giver(self, at: Size) -> read Member {
   require at < @members.size
+  claim result == @members[(at + 1) % @members.size]
   claim result.home.meets(@members[at].needs)
   claim result.household != @members[at].household
 
   @members[after(at, @members.size)]
+}
+
+// Every home that's given up goes to a household of the ring, and to only one.
+pub proof fn each_home_is_received_once(swap: Swap, leaver: Size) {
+  require leaver < swap.members.size
+
+  spec home = swap.members[leaver].home.address
+  spec taker = if leaver == 0 { swap.members.size - 1 } else { leaver - 1 }
+  claim every at in 0..swap.members.size { (swap.giver(at).home.address == home) == (at == taker) }
 }
