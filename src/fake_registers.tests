@@ -12,6 +12,7 @@ pub shared type FakeRegisters {
   pub stalls: Set<Text> = Set(),  // apartments whose confirmations get a 500, and aren't made
   pub late: Text? = none,  // a reservation whose confirmation arrives just before its release
   pub max_hold: Duration = 15m,
+  pub reserve_time: Duration = 0s,
   pub confirm_time: Duration = 0s,
   pub confirmed: Set<Text> = Set(),
   pub released: Set<Text> = Set(),
@@ -59,7 +60,7 @@ fn FakeRegisters.reserve(edit self, id: Text, request: PeerRequest) -> FakeRespo
   }
 
   @ever_held.add(apartment)
-  reply(request, 201, "held", length)
+  FakeResponse { ..reply(request, 201, "held", length), delay_ms: @reserve_time.ms() }
 }
 
 fn FakeRegisters.confirm(edit self, id: Text, request: PeerRequest) -> FakeResponse {

@@ -6,11 +6,14 @@ import system
 import ./commands
 import ./commit
 import ./ledger
-import ./registers
+import ./registers { Registers }
 import ./ring { Number }
 
 // These leave no way around the claims on the functions that they list.
-claim never uses registers.Registers.confirm except [commit.reserve_and_confirm]
+claim never uses Registers.confirm except [commit.reserve_and_confirm]
+claim never uses Registers.ask except [commit.advance]
+claim never uses Registers.ask except [Registers.reserve, Registers.confirm, Registers.release]
+claim never uses network except [Registers.ask]
 claim never uses files except [files.read, ledger.save, io.lock, io.make_private_folders]
 
 // Arranges circular apartment swaps across two housing registers.

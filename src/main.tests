@@ -393,6 +393,16 @@ test "nothing is decided on holds that are about to lapse" {
   })
 }
 
+test "the time that a reply took counts against its hold" {
+  with_consents(() => {
+    // The first hold has 57 s left once the third reply is in.
+    Peers.max_hold = 75s
+    Peers.reserve_time = 6s
+    expect run_command("commit").stdout.starts_with("Ring 1 is being reserved")
+    expect Peers.confirmed.is_empty()
+  })
+}
+
 test "confirming pauses to renew the holds that have run low" {
   with_consents(() => {
     Peers.max_hold = 65s

@@ -46,9 +46,10 @@ data Terms is Json {
 
 // Places or renews the reservation.
 pub fn Registers.reserve(self, change: Change) -> Answer {
-  // The body has the change's own terms.
+  // It confirms nothing, and the body has the change's own terms.
   claim before Registers.ask(_, about, _, request) {
     about == change
+      and request.method == "PUT"
       and request.body is :json(body)
       and json.try_decode<Terms>(body) is some(sent)
       and sent.apartment == change.address.apartment
@@ -69,6 +70,8 @@ pub fn Registers.reserve(self, change: Change) -> Answer {
 }
 
 pub fn Registers.confirm(self, change: Change) -> Answer {
+  claim before Registers.ask(_, about, _, _) { about == change }
+
   @ask(change, "/reservations/{change.id}/confirm", web.Request {
     method: "POST",
     effect: :repeatable,
@@ -76,6 +79,10 @@ pub fn Registers.confirm(self, change: Change) -> Answer {
 }
 
 pub fn Registers.release(self, change: Change) -> Answer {
+  claim before Registers.ask(_, about, _, request) {
+    about == change and request.method == "DELETE"
+  }
+
   @ask(change, "/reservations/{change.id}", web.Request { method: "DELETE" })
 }
 
@@ -98,6 +105,29 @@ table goes_with(state: State, status: u16) -> Bool {
 }
 
 fn Registers.ask(self, change: Change, path: Url, request: web.Request) -> Answer fails NoAnswer {
+  // The request goes, as it is, to the register that the home is in.
+  claim before web.Client.send(api, to, call) {
+    identical(api, if change.address.register is :municipal { @municipal } else { @cooperative })
+      and identical(to, path)
+      and identical(call, request)
+  }
+
+  // An answer is what that register said about this reservation. Nothing else is taken for one.
+  claim if succeeds {
+    last web.Client.send returned :response(response)
+      and last json.decode<Reply>(body) returned reply
+      and body == response.body
+      and reply.register == change.address.register
+      and reply.id == change.id
+      and match result {
+        :held(_) => reply.state is :held
+        :confirmed => reply.state is :confirmed and response.status == 200
+        :released => reply.state is :released and response.status == 200
+        :expired => reply.state is :expired
+        :refused(_) => reply.state is :refused
+      }
+  }
+
   register = change.address.register
   api = match register {
     :municipal => @municipal

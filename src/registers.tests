@@ -46,6 +46,20 @@ test "a status alone, or a reply about something else, is no answer" {
   expect answer_to(200, body(`"state":"released"`).replace("cooperative", "municipal")) is none
 }
 
+test "a state only counts with its own status" {
+  (state, statuses) = each(
+    ("held", [200, 201]),
+    ("confirmed", [200, 200]),
+    ("released", [200, 200]),
+    ("expired", [410, 410]),
+    ("refused", [409, 409]),
+  )
+  for status in [200, 201, 202, 400, 404, 409, 410, 500] {
+    answer = answer_to(u16(status), body("\"state\":\"{state}\",\"seconds_left\":60"))
+    expect (answer is not none) == statuses.has(status)
+  }
+}
+
 test "a confirmation is sent again after a 503" {
   var http = web.FakeHttp { replies: [web.reply(503), web.reply(200, body(`"state":"confirmed"`))] }
   with Http = edit http { expect both().confirm(change()) == :confirmed }
