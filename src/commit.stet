@@ -29,6 +29,15 @@ spec fn is_agreed(change: Change, ring: Ring) -> Bool {
   any at in 0..ring.swap.members.size { is_move(change, ring, at) }
 }
 
+// Whether this is that member's move, under the id that the ring has for it.
+spec fn is_reservation(change: Change, ring: Ring, at: Int) -> Bool {
+  is_move(change, ring, at) and change.id == ring.reservation_id(at)
+}
+
+spec fn has_same_ids(ring: Ring, was: Ring) -> Bool {
+  every i in 0..ring.reservations.size { ring.reservation_id(i) == was.reservation_id(i) }
+}
+
 // Takes the ring as far as it will go, and saves it. If it's left open, this says why.
 pub fn advance(edit records: Ledger, edit ring: Ring, both: Registers) -> Text? {
   // Every call to a register is about one of the ring's moves, on the terms that were consented to.
@@ -82,6 +91,38 @@ fn reserve_and_confirm(edit records: Ledger, edit ring: Ring, both: Registers) {
       and every answer in found { answer is :held(_) | :confirmed }
   }
 
+  // Nor unless, by the clock that was just read, each move is either made or has a minute left.
+  claim before Registers.confirm(_, _) {
+    last read_clock returned now
+      and last reserve_all returned found
+      and every i in 0..found.size { is_made_or_held(old ring, i, found[i], now) }
+  }
+
+  claim before Registers.confirm(_, _) {
+    after Registers.ask(_, _, _, _) returned _ { read_clock called }
+  }
+
+  // What's confirmed is the very reservation that was held.
+  claim before Registers.confirm(_, sent) {
+    any Registers.reserve(_, asked) returned :held(_) { asked == sent }
+  }
+
+  // The first setback ends the pass.
+  claim before Registers.confirm(_, _) {
+    Registers.confirm never failed
+      and every Registers.confirm(_, _) returned answer { answer is :confirmed }
+  }
+
+  // A crash never leaves a reservation that the record doesn't know of.
+  claim before Registers.reserve(_, sent) {
+    last Ledger.update(_, saved) returned _
+      and saved.number == old ring.number
+      and saved.has_all_consents()
+      and any at in 0..saved.reservations.size {
+        is_reservation(sent, saved, at) and saved.reservations[at].standing is :asked
+      }
+  }
+
   if not ring.has_all_consents() { fail Holdup.no_consent }
 
   ring.prepare()
@@ -98,11 +139,17 @@ fn reserve_and_confirm(edit records: Ledger, edit ring: Ring, both: Registers) {
     return ring.give_up(:moving_day_passed)
   }
 
-  if not are_in_hand(answers, Clock.monotonic()) { return }
+  if not are_in_hand(answers, read_clock()) { return }
 
   ring.decide()
   records.update(ring)
   confirm_all(edit ring, both, answers)
+}
+
+spec fn is_made_or_held(ring: Ring, at: Int, answer: Answer, now: MonotonicTime) -> Bool {
+  answer is :confirmed
+    or (answer is :held(until) and until - now >= 60s)
+    or any Registers.confirm(_, made) returned :confirmed { is_move(made, ring, at) }
 }
 
 // Returns each reservation's state. If one register is down, the other's holds are still renewed.
@@ -113,25 +160,41 @@ fn reserve_all(edit ring: Ring, both: Registers) -> List<Answer> {
   // Each answer is its register's own, unless the change was already known to be confirmed.
   claim if succeeds {
     result.size == ring.reservations.size and every i in 0..result.size {
-      (old ring).reservations[i].standing is :confirmed
+      ((old ring).reservations[i].standing is :confirmed and result[i] is :confirmed)
         or any Registers.reserve(_, asked) returned answer {
-          is_move(asked, old ring, i) and answer == result[i]
+          is_reservation(asked, old ring, i) and answer == result[i]
         }
     }
   }
 
+  // The ring has recorded just the confirmations among those answers, and keeps its ids.
+  claim if succeeds {
+    every i in 0..result.size {
+      (result[i] is :confirmed) == (ring.reservations[i].standing is :confirmed)
+    }
+  }
+
+  claim has_same_ids(ring, old ring)
+
   var answers = List<Answer>(), silence: NoAnswer? = none
   for at in 0..ring.reservations.size {
     invariant ring.swap == old ring.swap and ring.schedule == old ring.schedule
+    invariant has_same_ids(ring, old ring)
+    invariant if silence is none {
+      answers.size == at and every i in 0..at {
+        (answers[i] is :confirmed) == (ring.reservations[i].standing is :confirmed)
+      }
+    }
+
     invariant every i in at..ring.reservations.size {
       ring.reservations[i] == (old ring).reservations[i]
     }
 
     invariant if silence is none {
       answers.size == at and every i in 0..at {
-        (old ring).reservations[i].standing is :confirmed
+        ((old ring).reservations[i].standing is :confirmed and answers[i] is :confirmed)
           or any Registers.reserve(_, asked) returned answer {
-            is_move(asked, old ring, i) and answer == answers[i]
+            is_reservation(asked, old ring, i) and answer == answers[i]
           }
       }
     }
@@ -162,6 +225,9 @@ fn refusal_in(answers: [Answer], ring: Ring) -> Obstacle? {
   none
 }
 
+// Claims name this, since the HTTP client reads the clock too.
+fn read_clock() -> MonotonicTime { Clock.monotonic() }
+
 fn are_in_hand(answers: [Answer], now: MonotonicTime) -> Bool {
   answers.all(
     answer => answer is :confirmed or (answer is :held(until) and until - now >= safety_margin)
@@ -171,8 +237,19 @@ fn are_in_hand(answers: [Answer], now: MonotonicTime) -> Bool {
 // Stops at the first setback, since each further confirmation is one more that can't be undone.
 fn confirm_all(edit ring: Ring, both: Registers, answers: [Answer]) {
   for at in 0..ring.reservations.size {
+    invariant ring.swap == old ring.swap and ring.schedule == old ring.schedule
+    invariant has_same_ids(ring, old ring)
+    invariant every i in at..ring.reservations.size {
+      ring.reservations[i] == (old ring).reservations[i]
+    }
+
+    invariant every i in 0..at {
+      (old ring).reservations[i].standing is :confirmed
+        or any Registers.confirm(_, made) returned :confirmed { is_move(made, old ring, i) }
+    }
+
     if ring.reservations[at].standing is :confirmed { continue }
-    if not are_in_hand(answers[at..], Clock.monotonic()) { return }
+    if not are_in_hand(answers[at..], read_clock()) { return }
 
     answer = both.confirm(change(ring, at)) catch failure { fail Holdup.no_answer(failure) }
     note(edit ring, at, answer)
@@ -182,6 +259,21 @@ fn confirm_all(edit ring: Ring, both: Registers, answers: [Answer]) {
 
 // Stops at any reservation that is or may be confirmed, since the ring would then need the rest.
 fn release_all(edit records: Ledger, edit ring: Ring, both: Registers) {
+  // Nothing is released until the ring has been saved as stopped, with nothing confirmed.
+  claim before Registers.release(_, _) {
+    last Ledger.update(_, saved) returned _
+      and saved == old ring
+      and saved.stage is :releasing(_)
+      and not saved.has_confirmation()
+  }
+
+  claim before Registers.release(_, _) {
+    Registers.release never failed
+      and every Registers.release(_, _) returned answer { answer is :released }
+  }
+
+  proved require ring.stage is :releasing(_)
+
   if ring.has_confirmation() { fail Holdup.no_consent }
 
   records.update(ring)

@@ -10,6 +10,8 @@ pub shared type FakeRegisters {
   pub moving_days: Map<Text, Text> = Map(),  // by apartment, once its tenancy has changed
   pub refuses: Set<Text> = Set(),  // apartments that can't be reserved
   pub stalls: Set<Text> = Set(),  // apartments whose confirmations get a 500, and aren't made
+  pub lapses: Set<Text> = Set(),  // apartments whose holds expire just as they're confirmed
+  pub keeps_holds: Bool = false,  // whether a release is answered with "held"
   pub late: Text? = none,  // a reservation whose confirmation arrives just before its release
   pub max_hold: Duration = 15m,
   pub reserve_time: Duration = 0s,
@@ -31,6 +33,7 @@ pub FakeRegisters is Peers {
     match request.route {
       ["PUT", "reservations", _] => @reserve(id, request)
       ["POST", "reservations", _, "confirm"] => @confirm(id, request)
+      ["DELETE", "reservations", _] if @keeps_holds => reply(request, 200, "held", @max_hold)
       ["DELETE", "reservations", _] => {
         _ = @holds.swap_remove(id)
         @released.add(id)
@@ -68,7 +71,9 @@ fn FakeRegisters.confirm(edit self, id: Text, request: PeerRequest) -> FakeRespo
 
   hold = copy @holds.get(id) else panic("only what was reserved is confirmed")
   if @stalls.has(hold.apartment) { return FakeResponse { status: 500 } }
-  if hold.until <= request.at { return reply(request, 410, "expired") }
+  if hold.until <= request.at or @lapses.has(hold.apartment) {
+    return reply(request, 410, "expired")
+  }
 
   @hand_over(id)
   FakeResponse { ..reply(request, 200, "confirmed"), delay_ms: @confirm_time.ms() }

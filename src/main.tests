@@ -374,6 +374,51 @@ test "a confirmation that overtakes the release keeps the ring from dissolving" 
   })
 }
 
+test "a hold that lapses at its confirmation stops the ones after it" {
+  with_consents(() => {
+    Peers.lapses.add("C1")
+    run = run_command("commit")
+    expect run.exit_code == 4 and run.stdout.starts_with("Ring 1 is decided")
+    expect Peers.confirmed.is_empty()
+
+    Peers.lapses.clear()
+    expect run_command("commit").exit_code == 0 and everyone_has_moved()
+  })
+}
+
+test "a stopped ring keeps its households until the registers have released it" {
+  with_consents(() => {
+    Peers.refuses.add("M2")
+    Peers.keeps_holds = true
+    run = run_command("commit")
+    expect run.exit_code == 4 and run.stdout.starts_with("Ring 1 is stopped: {sealed_m2}.")
+    expect run.stderr == "rings: ring 1 is held up: a register didn't release its reservation\n"
+    expect run_command("check").stdout.ends_with("0 of 3 could move on 2027-06-01.\n")
+    expect run_command("propose") == CommandResult { stdout: "No ring was found.\n" }
+
+    Peers.keeps_holds = false
+    expect run_command("commit").exit_code == 3 and Peers.holds.is_empty()
+    expect run_command("check").stdout == "3 of 3 could move on 2027-06-01.\n"
+  })
+}
+
+test "a confirmation that a register made by itself doesn't override a withdrawal" {
+  with_consents(() => {
+    Peers.max_hold = 59s  // The ring gets its holds, but isn't decided.
+    expect run_command("commit").exit_code == 4
+    expect run_command("decline 1 celik").exit_code == 0
+
+    Peers.max_hold = 15m
+    Peers.late = held_id("C1")
+    for _ in 0..2 {
+      run = run_command("commit")
+      expect run.exit_code == 5
+        and run.stdout.starts_with("Ring 1 is PARTLY CONFIRMED, with 1 of 3")
+      expect Peers.confirmed.size == 1 and Peers.released.is_empty()
+    }
+  })
+}
+
 test "a reservation that a register released is placed again under a new id" {
   with_consents(() => {
     stall_first_confirmation()

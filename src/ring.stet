@@ -57,7 +57,10 @@ pub type Ring {
   }
   // The terms that a household consents to never change.
   claim every method {
-    @swap == old @swap and @schedule == old @schedule and @number == old @number
+    @swap == old @swap
+      and @schedule == old @schedule
+      and @number == old @number
+      and @key == old @key
   }
   // A ring that has ended stays as it ended.
   claim every method {
