@@ -70,6 +70,10 @@ pub fn status(number: Number?) {
 }
 
 pub fn consent(number: Number, household: Str) {
+  claim before Ring.consent(_, given_by, day) {
+    given_by == household and last office.today returned day
+  }
+
   change_ring(number, (edit chosen) => chosen.consent(household, office.today()))
 }
 

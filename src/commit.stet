@@ -43,6 +43,18 @@ pub fn advance(edit records: Ledger, edit ring: Ring, both: Registers) -> Text? 
   // Every call to a register is about one of the ring's moves, on the terms that were consented to.
   claim before Registers.ask(_, sent, _, _) { is_agreed(sent, old ring) }
 
+  // A reservation is recorded as confirmed or released only on its register's word.
+  claim before Ring.note_confirmed(noted, at) {
+    last Registers.ask(_, about, _, _) returned :confirmed and is_reservation(about, noted, at)
+  }
+
+  claim before Ring.note_released(noted, at) {
+    last Registers.ask(_, about, _, _) returned :released and is_reservation(about, noted, at)
+  }
+
+  // What the caller goes on to report has been saved.
+  claim if succeeds { last Ledger.update(_, saved) returned _ and saved == ring }
+
   holdup = run_passes(edit records, edit ring, both)
   records.update(ring)
   holdup.map(each => explain(each))
@@ -111,6 +123,12 @@ fn reserve_and_confirm(edit records: Ledger, edit ring: Ring, both: Registers) {
   claim before Registers.confirm(_, _) {
     Registers.confirm never failed
       and every Registers.confirm(_, _) returned answer { answer is :confirmed }
+  }
+
+  // The ring is given up only if a register refuses, or its moving day has passed.
+  claim before Ring.give_up(_, _) {
+    Registers.reserve returned :refused(_)
+      or (last office.today returned today and today > (old ring).schedule.moving_day)
   }
 
   // A crash never leaves a reservation that the record doesn't know of.

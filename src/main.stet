@@ -7,12 +7,17 @@ import ./commands
 import ./commit
 import ./ledger
 import ./registers { Registers }
-import ./ring { Number }
+import ./ring { Number, Ring }
 
 // These leave no way around the claims on the functions that they list.
 claim never uses Registers.confirm except [commit.reserve_and_confirm]
 claim never uses Registers.ask except [commit.advance]
 claim never uses Registers.ask except [Registers.reserve, Registers.confirm, Registers.release]
+claim never uses Ring.consent except [commands.consent]
+claim never uses Ring.decide except [commit.reserve_and_confirm]
+claim never uses Ring.give_up except [commit.reserve_and_confirm]
+claim never uses Ring.note_confirmed except [commit.advance]
+claim never uses Ring.note_released except [commit.advance]
 claim never uses network except [Registers.ask]
 claim never uses files except [files.read, ledger.save, io.lock, io.make_private_folders]
 

@@ -58,6 +58,8 @@ pub fn Registers.reserve(self, change: Change) -> Answer {
       and sent.moving_day == change.moving_day
   }
 
+  claim if succeeds { last Registers.ask returned answer and answer == result }
+
   terms = json.encode(Terms {
     apartment: change.address.apartment,
     outgoing: change.outgoing,

@@ -70,6 +70,29 @@ pub type Ring {
   claim every method {
     every i in 0..@reservations.size { may_become((old @reservations)[i], @reservations[i]) }
   }
+  // A consent comes only from `consent`, and none comes once the ring has stopped collecting them.
+  claim every method except [consent] {
+    every i in 0..@consents.size {
+      if @consents[i] is :given { (old @consents)[i] is :given }
+    }
+  }
+  claim every method {
+    if old @stage is not :consenting {
+      @stage is not :consenting and every i in 0..@consents.size {
+        if @consents[i] is :given { (old @consents)[i] is :given }
+      }
+    }
+  }
+  // A reservation is settled only by the two methods that take a register's word for it.
+  claim every method except [note_confirmed, note_released] {
+    every i in 0..@reservations.size {
+      @reservations[i].standing is :asked or @reservations[i] == (old @reservations)[i]
+    }
+  }
+  // A decision stands, unless the ring is given up before anything is confirmed.
+  claim every method except [give_up] {
+    if old @stage is :decided { @stage is :decided | :complete }
+  }
 
 spec fn may_become(was: Reservation, now: Reservation) -> Bool {
   match was.standing {
@@ -119,6 +142,17 @@ pub fn Ring.consent(edit self, household: Str, today: Date) {
     if @swap.members[i].household != household { @consents[i] == (old @consents)[i] }
   }
 
+  // It counts only if it's on time, and a member's is always taken while the ring is waiting for
+  // it.
+  claim if fails or today > @schedule.deadline { @consents == old @consents }
+  claim every i in 0..@consents.size {
+    if @swap.members[i].household == household
+        and @stage is :consenting
+        and today <= @schedule.deadline {
+      succeeds and @consents[i] is :given
+    }
+  }
+
   at = @position(household)
   if @stage is :releasing(_) | :dissolved(_) { fail Refusal.given_up }
   if @consents[at] is :given { return }
@@ -128,6 +162,13 @@ pub fn Ring.consent(edit self, household: Str, today: Date) {
 
 // Refuses consent, or withdraws it.
 pub fn Ring.decline(edit self, household: Str) {
+  // A member can always stop the ring before the decision.
+  claim every i in 0..@consents.size {
+    if @swap.members[i].household == household and old @stage is :consenting | :reserving {
+      succeeds and @consents[i] is :refused and @stage is :releasing(_) | :dissolved(_)
+    }
+  }
+
   at = @position(household)
   @call_off(:declined(@swap.members[at].household))
   @consents[at] = :refused
@@ -135,6 +176,9 @@ pub fn Ring.decline(edit self, household: Str) {
 
 pub fn Ring.call_off(edit self, take obstacle: Obstacle) {
   claim succeeds == (old @stage is :consenting | :reserving)
+  claim if succeeds {
+    @stage == :releasing(old obstacle) or @stage == :dissolved(old obstacle)
+  }
 
   match @stage {
     :consenting => @stage = :dissolved(obstacle)
@@ -181,6 +225,7 @@ pub fn Ring.give_up(edit self, take obstacle: Obstacle) {
 // One confirmation commits the whole ring, even one that was being given up.
 pub fn Ring.note_confirmed(edit self, at: Size) {
   require at < @reservations.size and @reservations[at].standing is :asked
+  claim settles(old self, self, at, :confirmed)
 
   @reservations[at].standing = :confirmed
   if not @has_all_consents() { return }
@@ -189,9 +234,21 @@ pub fn Ring.note_confirmed(edit self, at: Size) {
 
 pub fn Ring.note_released(edit self, at: Size) {
   require at < @reservations.size and @reservations[at].standing is :asked
+  claim settles(old self, self, at, :released)
 
   @reservations[at].standing = :released
   if @stage is :releasing(obstacle) { @stage = stopped(obstacle, @reservations) }
+}
+
+// Whether this reservation now has this standing, and the others are as they were.
+spec fn settles(was: Ring, now: Ring, at: Int, standing: Standing) -> Bool {
+  every i in 0..now.reservations.size {
+    if i == at {
+      now.reservations[i].standing == standing
+    } else {
+      now.reservations[i] == was.reservations[i]
+    }
+  }
 }
 
 fn stopped(take obstacle: Obstacle, reservations: [Reservation]) -> Stage {
