@@ -5,6 +5,7 @@ import json { Json }
 import ./housing { Address, Id }
 import ./office { BadFile }
 import ./ring { Ring }
+import ./swap { Member }
 
 data Saved { rings: List<Ring> }
 
@@ -14,6 +15,11 @@ Saved is Json { is_saved = true }
 pub type Ledger { lock: io.Lock, pub readonly rings: List<Ring> }
 
 pub fn open() -> Ledger {
+  // The rings are those that were on disk once it was this run's turn, and they're there to stay.
+  claim before read_rings { io.lock returned _ }
+  claim before save(saved) { last read_rings returned found and saved == found }
+  claim if succeeds { last save(saved) returned _ and saved == result.rings }
+
   io.make_private_folders("records")
   lock = io.lock("records/")
   rings = read_rings()
@@ -26,6 +32,11 @@ pub fn open() -> Ledger {
 
 // For commands that only look, and so needn't wait for the lock.
 pub fn read_rings() -> List<Ring> {
+  claim if succeeds { are_apart(result) }
+
+  // Only a missing file is taken for an empty record.
+  claim every io.read(_, _) failed problem { fails or problem.reason is :missing }
+
   contents = io.read("records/rings.json") catch io.Error { reason: :missing, .. } { return [] }
   saved = json.decode_saved<Saved>(contents) catch e {
     fail BadFile { name: "records/rings.json", problem: "{e}" }
@@ -39,11 +50,19 @@ pub fn read_rings() -> List<Ring> {
 }
 
 pub fn Ledger.add(edit self, take proposed: List<Ring>) {
+  claim @rings == old @rings + old proposed
+  claim if succeeds { last save(saved) returned _ and saved == @rings }
+
   @rings.append(proposed)
   save(@rings)
 }
 
 pub fn Ledger.update(edit self, changed: Ring) {
+  // A stale copy of the ring mustn't undo what has been recorded since.
+  require changed.follows(@rings[changed.number - 1])
+  claim @rings.size == old @rings.size
+    and every i in 0..@rings.size { i == changed.number - 1 or @rings[i] == (old @rings)[i] }
+
   claim if succeeds {
     @rings[changed.number - 1] == changed and last save(saved) returned _ and saved == @rings
   }
@@ -54,6 +73,10 @@ pub fn Ledger.update(edit self, changed: Ring) {
 
 fn save(rings: [Ring]) {
   claim before io.save(_, _, _) { is_consistent(rings) }
+  claim before io.save(_, contents, durable) {
+    are_apart(rings) and durable and json.spells(contents, Saved { rings: copy rings })
+  }
+
   claim if succeeds { io.save returned _ }
 
   if not is_consistent(rings) {
@@ -63,14 +86,56 @@ fn save(rings: [Ring]) {
   io.save("records/rings.json", json.encode(Saved { rings: copy rings }))
 }
 
+// No household and no home is in two open rings.
+spec fn are_apart(rings: [Ring]) -> Bool {
+  every i in 0..rings.size {
+    every j in 0..i {
+      if rings[i].is_open() and rings[j].is_open() {
+        every one in rings[i].swap.members { is_outside(one, rings[j]) }
+      }
+    }
+  }
+}
+
+spec fn is_outside(one: Member, ring: Ring) -> Bool {
+  every other in ring.swap.members {
+    one.household != other.household and one.home.address != other.home.address
+  }
+}
+
+spec fn are_noted(rings: [Ring], households: Set<Id>, addresses: Set<Address>) -> Bool {
+  every each in rings {
+    if each.is_open() {
+      every one in each.swap.members {
+        households.has(one.household) and addresses.has(one.home.address)
+      }
+    }
+  }
+}
+
 // Whether the rings are numbered from 1, and no household or home is in two open ones.
 fn is_consistent(rings: [Ring]) -> Bool {
+  claim if result { are_apart(rings) }
+  claim if result {
+    every at in 0..rings.size { rings[at].number == at + 1 }
+  }
+
   var households = Set<Id>(), addresses = Set<Address>()
   for at, each in rings {
+    invariant are_apart(rings[..at])
+    invariant are_noted(rings[..at], households, addresses)
+
     if each.number != at + 1 { return false }
     if not each.is_open() { continue }
 
-    for member in each.swap.members {
+    for position, member in each.swap.members {
+      invariant are_noted(rings[..at], households, addresses)
+      invariant every one in each.swap.members[..position] {
+        households.has(one.household)
+          and addresses.has(one.home.address)
+          and every earlier in rings[..at] { not earlier.is_open() or is_outside(one, earlier) }
+      }
+
       if not households.add(member.household) { return false }
       if not addresses.add(member.home.address) { return false }
     }

@@ -121,7 +121,11 @@ pub fn Ring.new(number: Number, take key: Id, take swap: Swap, schedule: Schedul
 }
 
 // An open ring keeps its households and homes out of other rings.
-pub fn Ring.is_open(self) -> Bool { @stage is not :complete | :dissolved(_) }
+pub fn Ring.is_open(self) -> Bool {
+  claim result == (@stage is :consenting | :reserving | :decided | :releasing(_))
+
+  @stage is not :complete | :dissolved(_)
+}
 
 pub fn Ring.is_undecided(self) -> Bool { @stage is :consenting | :reserving }
 
@@ -129,6 +133,24 @@ pub fn Ring.has_all_consents(self) -> Bool { @consents.all(consent => consent is
 
 pub fn Ring.has_confirmation(self) -> Bool {
   @reservations.any(each => each.standing is :confirmed)
+}
+
+// Whether this could be a later state of that ring: the same terms and ids, the same ending if it
+// had one, and no confirmation or request forgotten.
+pub fn Ring.follows(self, earlier: Ring) -> Bool {
+  @key == earlier.key
+    and @swap == earlier.swap
+    and @schedule == earlier.schedule
+    and (earlier.is_open() or @stage == earlier.stage)
+    and every i in 0..@reservations.size {
+      was = earlier.reservations[i]
+      now = @reservations[i]
+      now.attempt >= was.attempt and match was.standing {
+        :unasked => true
+        :asked | :released => now.standing is not :unasked
+        :confirmed => now == was
+      }
+    }
 }
 
 pub fn Ring.reservation_id(self, at: Size) -> Text { "{@key}-{at + 1}-{@reservations[at].attempt}" }

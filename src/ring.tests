@@ -81,3 +81,32 @@ test "a ring that's stopped when everything is already released dissolves at onc
   if each(false, true) { ring.give_up(:moving_day_passed) } else { ring.decline("celik") }
   expect ring.stage is :dissolved(_)
 }
+
+test "a ring follows its earlier states, but not its later ones or another ring" {
+  var ring = consented()
+  var states: List<Ring> = [ring]
+  ring.prepare()
+  states.push(ring)
+  ring.note_released(0)
+  ring.note_confirmed(1)
+  states.push(ring)
+  ring.prepare()
+  states.push(ring)
+  for at in [0, 2] { ring.note_confirmed(at) }
+  states.push(ring)
+  for now, later in states {
+    for was, earlier in states { expect later.follows(earlier) == (now >= was) }
+  }
+
+  var declined = consented()
+  declined.decline("celik")
+  expect not consented().follows(declined)
+  expect not Ring { ..consented(), key: "other" }.follows(consented())
+  expect not Ring {
+    ..consented(),
+    swap: samples.ring_of(1, [("a", "A"), ("b", "B"), ("c", "C")]).swap,
+  }.follows(consented())
+
+  later_move = Schedule { ..schedule(), moving_day: samples.date("2027-07-01") }
+  expect not Ring { ..consented(), schedule: later_move }.follows(consented())
+}

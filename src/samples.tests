@@ -4,7 +4,9 @@ import json
 import time { Date }
 import ./applications
 import ./eligibility { Rules, Schedule }
-import ./housing { Application }
+import ./housing { Address, Application, Home, Needs }
+import ./ring { Number, Ring }
+import ./swap { Member, Swap }
 
 pub const header = "household,applied,people,tenant_since,arrears,"
   + "register,apartment,district,rooms,step_free,rent,"
@@ -37,4 +39,26 @@ pub fn schedule() -> Schedule {
     deadline: date("2027-03-15"),
     moving_day: date("2027-06-01"),
   }
+}
+
+// A household that would take any municipal apartment like its own.
+pub fn tenant(household: Str, apartment: Str) -> Application {
+  aigner = households()[0]
+  Application {
+    ..aigner,
+    household,
+    people: 2,
+    home: Home { ..aigner.home, address: Address { register: :municipal, apartment } },
+    needs: Needs { ..aigner.needs, min_rooms: 2 },
+  }
+}
+
+// A ring that has just been proposed to these households, which live in these apartments.
+pub fn ring_of(number: Number, tenants: [(Str, Str)]) -> Ring {
+  members = tenants.map(((household, apartment)) => {
+    each = tenant(household, apartment)
+    Member { household: each.household, home: each.home, needs: each.needs }
+  })
+
+  Ring(number, "key{number}", Swap.of(members) else panic("they make a ring"), schedule())
 }
