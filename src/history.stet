@@ -13,10 +13,37 @@ pub type History {
   setbacks: Map<Id, List<Setback>> = Map(),
 }
 
+// Whether the first `count` members of this ring, and their homes, are marked as taken if it's
+// open.
+spec fn History.keeps_out(self, ring: Ring, count: Int) -> Bool {
+  if ring.is_open() {
+    every member in ring.swap.members[..count] {
+      @open_by_household.has(member.household) and @open_by_home.has(member.home.address)
+    }
+  } else {
+    true
+  }
+}
+
 pub fn History.new(rings: [Ring]) -> History {
+  // A ring keeps its households and homes out of new rings until it's complete or dissolved.
+  claim every each in rings { result.keeps_out(each, each.swap.members.size) }
+
   var history = History {}
-  for each in rings {
-    for at in 0..each.swap.members.size { history.note(each, at) }
+  for done, each in rings {
+    invariant every earlier in rings[..done] {
+      history.keeps_out(earlier, earlier.swap.members.size)
+    }
+
+    for at in 0..each.swap.members.size {
+      invariant every earlier in rings[..done] {
+        history.keeps_out(earlier, earlier.swap.members.size)
+      }
+
+      invariant history.keeps_out(each, at)
+
+      history.note(each, at)
+    }
   }
 
   history
@@ -40,6 +67,12 @@ fn History.note(edit self, ring: Ring, at: Size) {
 // Whether the obstacle lay in this member's move. The other moves may be part of a new ring at
 // once.
 fn fell_through(obstacle: Obstacle, ring: Ring, at: Size) -> Bool {
+  // A register's refusal pauses the move into that home, and not the move out of it.
+  claim if obstacle is :refused(home, _) {
+    members = ring.swap.members
+    result == (home == members[(at + 1) % members.size].home.address)
+  }
+
   match obstacle {
     :declined(household) => household == ring.swap.members[at].household
     :canceled(_) => true
@@ -65,6 +98,20 @@ pub fn History.bar(self, application: Application) -> Text? {
   }
 
   none
+}
+
+// No open ring's household or home gets past `bar`, whatever the sheet now says about it.
+pub proof fn open_rings_are_barred(rings: [Ring], application: Application) {
+  claim if History(rings).bar(application) is none {
+    every each in rings {
+      if each.is_open() {
+        every member in each.swap.members {
+          member.household != application.household
+            and member.home.address != application.home.address
+        }
+      }
+    }
+  }
 }
 
 // The homes that this household isn't offered today. Without the pause, the next search would

@@ -1,0 +1,73 @@
+import ./samples { date, ring_of, schedule, tenant }
+
+const tenants: [(Str, Str)] = [("a", "A"), ("b", "B"), ("c", "C")]
+
+fn municipal(apartment: Str) -> Address { Address { register: :municipal, apartment } }
+
+// Each household is to get the next one's home: a gets B, b gets C and c gets A.
+fn reserving() -> Ring {
+  var ring = ring_of(1, tenants)
+  for (name, _) in tenants { ring.consent(name, schedule().proposed) }
+  ring.prepare()
+  ring
+}
+
+fn paused_moves(rings: [Ring], today: Str = "2027-03-16") -> Text {
+  past = History(rings)
+  var moves = List<Text>()
+  for (name, _) in tenants {
+    for home in past.paused_homes(name, date(today), 10) { moves.push("{name}>{home.apartment}") }
+  }
+
+  moves.join(" ")
+}
+
+fn paused_by(obstacle: Obstacle) -> Text {
+  var ring = ring_of(1, tenants)
+  ring.call_off(obstacle)
+  paused_moves([ring])
+}
+
+test "each obstacle pauses just the moves that it lay in" {
+  expect paused_by(:declined("b")) == "b>C"
+  expect paused_by(:refused(municipal("B"), "sealed")) == "a>B"
+  expect paused_by(:refused(municipal("A"), "sealed")) == "c>A"
+  expect paused_by(:refused(Address { register: :cooperative, apartment: "B" }, "sealed")) == ""
+  expect paused_by(:overdue(["a", "c"])) == "a>B c>A"
+  expect paused_by(:overdue([])) == ""
+  expect paused_by(:canceled("damp")) == "a>B b>C c>A"
+  expect paused_by(:ineligible("b", "arrears")) == ""
+  expect paused_by(:moving_day_passed) == ""
+}
+
+test "a household's pauses add up, and end after their last day" {
+  var rings: List<Ring> = [ring_of(1, tenants), ring_of(2, [("a", "A"), ("d", "D")])]
+  for edit ring in rings { ring.decline("a") }
+  expect paused_moves(rings, today: "2027-03-25") == "a>B a>D"
+  expect paused_moves(rings, today: "2027-03-26") == ""
+}
+
+test "a ring bars its households and homes at each open stage, and no others" {
+  var decided = reserving(), stopped = reserving()
+  decided.decide()
+  stopped.decline("c")
+  for ring in [ring_of(1, tenants), reserving(), decided, stopped] {
+    past = History([ring])
+    for (name, apartment) in tenants {
+      expect past.bar(tenant(name, "Z")) == "it's in ring 1"
+      expect past.bar(tenant("z", apartment)) == "its home is in ring 1"
+    }
+
+    expect past.bar(tenant("z", "Z")) is none
+  }
+}
+
+test "a later ring that dissolves doesn't hide a household's move" {
+  var moved = reserving(), declined = ring_of(2, tenants)
+  for at in 0..3 { moved.note_confirmed(at) }
+  declined.decline("a")
+  for (name, apartment) in tenants {
+    stale = Application { ..tenant(name, apartment), applied: date("2027-05-31") }
+    expect History([moved, declined]).bar(stale) == "it was granted a move on 2027-06-01"
+  }
+}
