@@ -98,6 +98,17 @@ fn change_ring(number: Number, change: fn(edit Ring) fails Refusal) {
 
 // Commits this ring, or else every ring that's due. Returns the worst of their verdicts.
 pub fn commit_rings(number: Number?) -> Verdict {
+  // No ring ends up worse than the result says, and the result is some ring's, unless all is well.
+  claim if succeeds {
+    every review_and_advance(_, ended, _, _) returned _ {
+      report.verdict(ended).exit_code <= result.exit_code
+    }
+  }
+
+  claim if succeeds and result is not :complete {
+    any review_and_advance(_, ended, _, _) returned _ { report.verdict(ended) == result }
+  }
+
   both = registers.connect()
   var records = ledger.open()
   var due = if number is some(chosen) {
@@ -132,6 +143,10 @@ pub fn commit_rings(number: Number?) -> Verdict {
 }
 
 fn is_due(ring: Ring) -> Bool {
+  // A ring that was interrupted, or has every consent, is always taken up.
+  claim if ring.stage is :reserving | :decided | :releasing(_) { result }
+  claim if ring.stage is :consenting and ring.has_all_consents() { result }
+
   if ring.stage is not :consenting { return ring.is_open() }
   ring.has_all_consents() or office.today() > ring.schedule.deadline
 }

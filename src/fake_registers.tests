@@ -1,4 +1,4 @@
-// Both registers as REGISTERS.md describes them, holding the sample's three apartments.
+// Both registers as REGISTERS.md describes them, holding the sample's three apartments at first.
 import json
 import server/scenarios { FakeResponse, PeerRequest, Peers }
 
@@ -19,6 +19,7 @@ pub shared type FakeRegisters {
   pub confirmed: Set<Text> = Set(),
   pub released: Set<Text> = Set(),
   pub ever_held: Set<Text> = Set(),
+  pub successors: Map<Text, Text> = Map(),  // who each household's home was ever held for
   pub holds: Map<Text, Hold> = Map(),
 }
 
@@ -63,13 +64,14 @@ fn FakeRegisters.reserve(edit self, id: Text, request: PeerRequest) -> FakeRespo
   }
 
   @ever_held.add(apartment)
+  @successors[request.text_at("outgoing")] = request.text_at("incoming")
   FakeResponse { ..reply(request, 201, "held", length), delay_ms: @reserve_time.ms() }
 }
 
 fn FakeRegisters.confirm(edit self, id: Text, request: PeerRequest) -> FakeResponse {
-  expect @ever_held.size == 3  // Nothing is confirmed before everything has been reserved.
-
   hold = copy @holds.get(id) else panic("only what was reserved is confirmed")
+  expect @is_whole_ring_reserved(hold.incoming)
+
   if @stalls.has(hold.apartment) { return FakeResponse { status: 500 } }
   if hold.until <= request.at or @lapses.has(hold.apartment) {
     return reply(request, 410, "expired")
@@ -77,6 +79,17 @@ fn FakeRegisters.confirm(edit self, id: Text, request: PeerRequest) -> FakeRespo
 
   @hand_over(id)
   FakeResponse { ..reply(request, 200, "confirmed"), delay_ms: @confirm_time.ms() }
+}
+
+// Whether the reservations lead from this household's home all the way round to it again.
+fn FakeRegisters.is_whole_ring_reserved(self, first: Text) -> Bool {
+  var household = copy first
+  for _ in 0..@successors.size {
+    household = @successors.get(household) else return false
+    if household == first { return true }
+  }
+
+  false
 }
 
 fn FakeRegisters.hand_over(edit self, id: Text) {

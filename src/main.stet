@@ -36,6 +36,10 @@ type Command =
 Command is cli.Cli
 
 fn run(command: Command) -> u8 {
+  claim if succeeds {
+    every commands.commit_rings(_) returned worst { result == worst.exit_code }
+  }
+
   match command {
     :check => commands.check_applications()
     :find => commands.find()

@@ -311,6 +311,14 @@ fn expect_truthful(run: CommandResult) {
   if run.stdout.contains("PARTLY") { expect not Peers.confirmed.is_empty() }
 }
 
+// A script sees only the exit code, which has to be as true as the words.
+fn expect_truthful_commit(run: CommandResult) {
+  expect_truthful(run)
+  if run.exit_code == 0 { expect everyone_has_moved() or Peers.confirmed.is_empty() }
+  if run.exit_code == 3 { expect Peers.confirmed.is_empty() and Peers.holds.is_empty() }
+  if run.exit_code == 5 { expect not Peers.confirmed.is_empty() }
+}
+
 test "a partly confirmed ring stays so while a register refuses, and is finished afterward" {
   with_consents(() => {
     Peers.stalls.add("M2")
@@ -460,7 +468,7 @@ test "confirming pauses to renew the holds that have run low" {
 
 test "whatever fails during a commit, the reports are true and the next run finishes it" {
   with_consents(() => {
-    expect_truthful(simulate(() => run_command("commit")))
+    expect_truthful_commit(simulate(() => run_command("commit")))
     expect_truthful(run_command("status"))
 
     // The decision reached the disk before any confirmation left.
@@ -474,7 +482,7 @@ test "whatever fails during a commit, the reports are true and the next run fini
 test "whatever fails while a refused ring is released, nobody moves and no hold is left" {
   with_consents(() => {
     Peers.refuses.add("M2")
-    expect_truthful(simulate(() => run_command("commit")))
+    expect_truthful_commit(simulate(() => run_command("commit")))
     expect run_command("commit 1").stdout == "Ring 1 is dissolved: {sealed_m2}.\n"
     expect Peers.confirmed.is_empty() and Peers.holds.is_empty()
   })
@@ -507,10 +515,10 @@ type Event =
 fn act_out(event: Event) {
   apartments = ["C1", "M2", "M1"]
   match event {
-    :commit => expect_truthful(run_command("commit"))
+    :commit => expect_truthful_commit(run_command("commit"))
     :flaky_commit => {
       for name in ["municipal", "cooperative"] { set_peer(name, :flaky(50), optional: true) }
-      expect_truthful(run_command("commit"))
+      expect_truthful_commit(run_command("commit"))
       for name in ["municipal", "cooperative"] { set_peer(name, :ok, optional: true) }
     }
     :refuse(at) => Peers.refuses.add(apartments[at])
@@ -534,5 +542,92 @@ test "after any run of bad luck, everyone moves or nobody does" (events: [Event;
     last = run_command("commit 1")
     expect last.exit_code == if everyone_has_moved() { 0 } else { 3 }
     expect_truthful(last)
+  })
+}
+
+// ## Several rings
+
+// Ring 1 is the sample's, and in ring 2 Dvorak and Eder swap M3 and C2.
+fn with_two_rings(scene: fn()) {
+  in_office(() => {
+    Peers.tenants["M3"] = "dvorak"
+    Peers.tenants["C2"] = "eder"
+    write_file(
+      "applications.csv",
+      samples.sheet
+        + "dvorak,2026-04-02,1,2004-03-01,0,municipal,M3,16,2,no,450.00,1,2,yes,520,,\n"
+        + "eder,2026-05-19,2,2021-07-01,0,cooperative,C2,11,1,yes,390.00,2,2,no,600,16,\n",
+    )
+    _ = run_command("propose")
+    for who in ["1 aigner", "1 berger", "1 celik", "2 dvorak", "2 eder"] {
+      expect run_command("consent {who}").exit_code == 0
+    }
+
+    scene()
+  })
+}
+
+table Fate         | exit_code: Int | words: Str {
+  complete         | 0              | "is complete"
+  dissolved        | 3              | "is dissolved"
+  unfinished       | 4              | "is decided"
+  partly_confirmed | 5              | "is PARTLY CONFIRMED"
+}
+
+// Sets up the registers for a ring whose first two confirmations are of these apartments.
+fn arrange(fate: Fate, first: Str, second: Str) {
+  match fate {
+    :complete => {}
+    :dissolved => Peers.refuses.add(first)
+    :unfinished => Peers.stalls.add(first)
+    :partly_confirmed => Peers.stalls.add(second)
+  }
+}
+
+test "commit exits with the worst ring's code, whichever comes first" {
+  one = each(Fate.all)
+  two = each(Fate.all)
+  with_two_rings(() => {
+    arrange(one, "C1", "M2")
+    arrange(two, "C2", "M3")
+    run = run_command("commit")
+    expect run.exit_code == max(one.exit_code, two.exit_code)
+    expect run.stdout.contains("Ring 1 {one.words}") and run.stdout.contains("Ring 2 {two.words}")
+
+    status = run_command("status").stdout
+    expect status.contains("Ring 1 {one.words}") and status.contains("Ring 2 {two.words}")
+  })
+}
+
+test "a ring that's named is committed alone, and a decided ring goes before the others" {
+  with_two_rings(() => {
+    Peers.stalls.add("M3")
+    expect run_command("commit 2").exit_code == 5
+    expect Peers.ever_held == Set.of(["C2", "M3"])
+
+    Peers.stalls.clear()
+    run = run_command("commit")
+    expect run.exit_code == 0 and run.stdout.starts_with("Ring 2 is complete")
+    expect run.stdout.contains("Ring 1 is complete")
+  })
+}
+
+test "whatever fails while two rings are committed, the next run finishes both" {
+  set_time_limit(120s)
+  with_two_rings(() => {
+    Peers.refuses.add("M2")
+    expect simulate(() => run_command("commit")).exit_code != 0
+    wait(1h)
+    _ = run_command("commit")
+    expect run_command("status").stdout
+      == "Ring 1 is dissolved: {sealed_m2}.\nRing 2 is complete. Everyone moves on 2027-06-01.\n"
+    expect Peers.tenants == Map.of_pairs([
+      ("M1", "aigner"),
+      ("C1", "berger"),
+      ("M2", "celik"),
+      ("C2", "dvorak"),
+      ("M3", "eder"),
+    ])
+    expect Peers.confirmed.size == 2 and Peers.holds.is_empty()
   })
 }

@@ -18,6 +18,12 @@ pub table Verdict  | exit_code: u8 {
   partly_confirmed | 5
 }
 
+// Only a complete ring exits with 0, and no verdict outranks a partly confirmed one.
+claim every each: Verdict {
+  (each.exit_code == 0) == (each is :complete)
+    and (each is :partly_confirmed or each.exit_code < Verdict.partly_confirmed.exit_code)
+}
+
 // The headline and the exit code both come from this.
 pub fn verdict(ring: Ring) -> Verdict {
   claim if result is :complete {
