@@ -158,6 +158,16 @@ fn review_and_advance(
   files: Office?,
   both: Registers,
 ) -> Text? {
+  // A ring that isn't decided yet goes on only if it has just passed its review.
+  claim before commit.advance(_, going, _) {
+    if going.stage is :consenting | :reserving {
+      last review.obstacle(reviewed, against, day) returned none
+        and reviewed == going
+        and files == against
+        and last office.today returned day
+    }
+  }
+
   if ring.is_undecided() {
     current = files else return "it can't be checked against the office's files"
     if review.obstacle(ring, current, office.today()) is some(obstacle) {

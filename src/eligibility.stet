@@ -23,6 +23,13 @@ pub data Schedule is Json { proposed: Date, deadline: Date, moving_day: Date }
 
 // Tenancies begin on the first of a month. Returns none for dates beyond the end of the calendar.
 pub fn Rules.schedule(self, today: Date) -> Schedule? {
+  // Nobody has to answer before being asked, or to move before the deadline.
+  claim if result is some(dates) {
+    dates.proposed == today
+      and today <= dates.deadline <= dates.moving_day
+      and dates.moving_day.day == 1
+  }
+
   deadline = try today.plus_days(@consent_days)
   soonest = try deadline.plus_days(@notice_days)
   moving_day = if soonest.day == 1 { soonest } else { try soonest.with_day(1).plus_months(1) }
@@ -36,8 +43,19 @@ pub table Bar   | reason: Str {
   not_ready     | "it can't move that soon"
 }
 
+// Whether, on this day, the household may take part in a ring with this moving day.
+pub spec fn Rules.admits(self, application: Application, today: Date, moving_day: Date) -> Bool {
+  application.applied <= today
+    and application.arrears <= @max_arrears
+    and application.tenant_since.plus_months(@min_tenancy_months) is some(qualified)
+    and qualified <= today
+    and (application.earliest_move else moving_day) <= moving_day
+}
+
 // Returns what keeps this household out of a ring with these dates, if anything does.
 pub fn Rules.bar(self, application: Application, schedule: Schedule) -> Bar? {
+  claim (result is none) == @admits(application, schedule.proposed, schedule.moving_day)
+
   if application.applied > schedule.proposed { return :postdated }
 
   qualifies_on =
@@ -53,6 +71,10 @@ pub fn Rules.bar(self, application: Application, schedule: Schedule) -> Bar? {
 // crowd it nor leave too much of it empty.
 pub fn Rules.allows(self, application: Application, home: Home) -> Bool {
   claim if result { home.meets(application.needs) }
+  claim result
+    == (home.meets(application.needs)
+      and home.rooms <= application.people + @max_spare_rooms
+      and application.people <= home.rooms * @max_people_per_room)
 
   home.meets(application.needs)
     and home.rooms - application.people <= @max_spare_rooms

@@ -41,6 +41,11 @@ test "a mistake in a file is reported with its place" {
     expect run_command("check")
       == refusal(2, "applications.csv: line 4: municipal M1 is listed twice")
 
+    write_file("applications.csv", samples.sheet)
+    write_file("rules.json", samples.rules_file.replace("60", "3000000"))
+    expect run_command("propose")
+      == refusal(2, "rules.json: the moving day would be after the year 9999")
+
     write_file("rules.json", samples.rules_file.replace("max_arrears", "max_arears"))
     misspelled = run_command("check")
     expect misspelled.exit_code == 2 and misspelled.stderr.contains("max_arears")
@@ -280,6 +285,27 @@ test "a ring dissolves if a household's circumstances have changed" {
   })
 }
 
+test "a ring that already has reservations is reviewed again, by today's rules" {
+  with_consents(() => {
+    set_peer("cooperative", :down)
+    expect run_command("commit").stdout.starts_with("Ring 1 is being reserved")
+
+    set_peer("cooperative", :ok)
+    write_file("rules.json", samples.rules_file.replace(`_months": 24`, `_months": 120`))
+    stdout = "Ring 1 is dissolved: aigner can't take part, since its tenancy is too recent.\n"
+    expect run_command("commit") == CommandResult { exit_code: 3, stdout }
+    expect Peers.confirmed.is_empty() and Peers.holds.is_empty()
+  })
+}
+
+test "an application that was renewed since the proposal doesn't dissolve the ring" {
+  with_consents(() => {
+    wait(24h * 5)
+    write_file("applications.csv", samples.sheet.replace("2026-02-10", "2027-03-04"))
+    expect run_command("commit").exit_code == 0 and everyone_has_moved()
+  })
+}
+
 test "a sheet that can't be read holds up a decision, but not a decided ring" {
   with_consents(() => {
     write_file("applications.csv", "")
@@ -358,6 +384,15 @@ test "a decided ring isn't begun if a lapsed reservation can't be had again" {
     Peers.refuses.add("M2")
     expect run_command("commit").stdout == "Ring 1 is dissolved: {sealed_m2}.\n"
     expect Peers.confirmed.is_empty()
+  })
+}
+
+test "a decided ring is finished on its moving day, whatever the deadline and the sheet say" {
+  with_consents(() => {
+    stall_first_confirmation()
+    write_file("applications.csv", samples.header)
+    wait(24h * 92)
+    expect run_command("commit").exit_code == 0 and everyone_has_moved()
   })
 }
 

@@ -7,6 +7,11 @@ import ./ring { Obstacle, Ring }
 
 // Compares the ring with the calendar, the applications and the rules as they stand today.
 pub fn obstacle(ring: Ring, files: Office, today: Date) -> Obstacle? {
+  claim if result is none {
+    today <= ring.schedule.deadline
+      and every at in 0..ring.swap.members.size { still_qualifies(ring, at, files, today) }
+  }
+
   if today > ring.schedule.deadline { return :overdue(silent_households(ring)) }
 
   for at, member in ring.swap.members {
@@ -16,6 +21,17 @@ pub fn obstacle(ring: Ring, files: Office, today: Date) -> Obstacle? {
   }
 
   none
+}
+
+// Whether the member is listed with the home that it offered, and the rules allow its move today.
+spec fn still_qualifies(ring: Ring, at: Size, files: Office, today: Date) -> Bool {
+  member = ring.swap.members[at]
+  any listed in files.applications {
+    listed.household == member.household
+      and listed.home == member.home
+      and files.rules.admits(listed, today, ring.schedule.moving_day)
+      and files.rules.allows(listed, ring.swap.giver(at).home)
+  }
 }
 
 fn silent_households(ring: Ring) -> List<Id> {
