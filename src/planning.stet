@@ -21,6 +21,19 @@ pub fn why_left_out(
 
 // Returns swaps that share no household. Those who have waited longest are served first.
 pub fn find_swaps(files: Office, past: History, schedule: Schedule) -> List<Swap> {
+  // Each member has the home and the needs of its own row, and nothing keeps it out of a ring.
+  claim every found in result {
+    every each in found.members {
+      any listed in files.applications {
+        each.household == listed.household
+          and each.home == listed.home
+          and each.needs == listed.needs
+          and past.bar(listed) is none
+          and files.rules.admits(listed, schedule.proposed, schedule.moving_day)
+      }
+    }
+  }
+
   var waiting = files.applications.filter(
     application => why_left_out(application, files.rules, past, schedule) is none
   )

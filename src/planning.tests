@@ -30,6 +30,12 @@ test "a household that's barred is in no ring" (barred: u8) {
   expect rings_among(all).is_empty()
 }
 
+test "a home that meets a household's needs isn't offered against the office's rules" {
+  var all = households()
+  all[0].people = each(2, 9)  // Berger's four rooms would be mostly empty, or crowded.
+  expect rings_among(all).is_empty()
+}
+
 test "the longer wait wins, and then the lower id, wherever the rows are" {
   for (applied, winner) in [
     ("2026-01-09", "adler"),

@@ -25,6 +25,8 @@ pub Swap is Json
 
 // Returns none unless these members, in this order, make a ring.
 pub fn Swap.of(take members: List<Member>) -> Swap? {
+  claim if result is some(made) { made.members == old members }
+
   if members.size < 2 { return none }
 
   for i in 0..members.size {
