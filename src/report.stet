@@ -47,6 +47,10 @@ pub fn verdict(ring: Ring) -> Verdict {
 }
 
 pub fn headline(ring: Ring) -> Text {
+  claim if verdict(ring) is :partly_confirmed {
+    result.starts_with("Ring {ring.number} is PARTLY CONFIRMED")
+  }
+
   if verdict(ring) is :partly_confirmed {
     confirmed = ring.reservations.count(each => each.standing is :confirmed)
     return "Ring {ring.number} is PARTLY CONFIRMED, with {confirmed} of {ring.reservations.size} changes"
@@ -69,6 +73,8 @@ pub fn headline(ring: Ring) -> Text {
 }
 
 pub fn describe(ring: Ring) -> Text {
+  claim result.starts_with(headline(ring))
+
   var text = headline(ring)
   if ring.stage is :dissolved(_) { return text }
 

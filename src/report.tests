@@ -1,0 +1,81 @@
+import json
+import ./ring { Refusal }
+import ./samples { ring_of, schedule }
+
+fn proposed() -> Ring { ring_of(1, [("a", "A"), ("b", "B"), ("c", "C")]) }
+
+// Each ring that one step can make of this one.
+fn next_states(ring: Ring) -> List<Ring> {
+  var states = List<Ring>()
+  for at, member in ring.swap.members {
+    states.push(after(ring, (edit next) => next.consent(member.household, schedule().proposed)))
+    states.push(after(ring, (edit next) => next.decline(member.household)))
+    if ring.reservations[at].standing is :asked {
+      states.push(after(ring, (edit next) => next.note_confirmed(at)))
+      states.push(after(ring, (edit next) => next.note_released(at)))
+    }
+  }
+
+  states.push(after(ring, (edit next) => next.call_off(:canceled("damp"))))
+  if ring.has_all_consents() and ring.stage is :consenting | :reserving | :decided {
+    states.push(after(ring, (edit next) => next.prepare()))
+  }
+
+  if ring.stage is :reserving | :decided {
+    states.push(after(ring, (edit next) => next.decide()))
+    if not ring.has_confirmation() {
+      states.push(after(ring, (edit next) => next.give_up(:moving_day_passed)))
+    }
+  }
+
+  states
+}
+
+fn after(ring: Ring, step: fn(edit Ring) fails Refusal) -> Ring {
+  var next = copy ring
+  step(edit next) catch _ { expect next == ring }
+  expect next.follows(ring)
+  next
+}
+
+// Every state that a ring of three can reach with up to two attempts at each reservation.
+fn all_states() -> List<Ring> {
+  var states: List<Ring> = [proposed()], seen = Set<Text>(), at = 0
+  while at < states.size {
+    for next in next_states(states[at]) {
+      if next.reservations.any(each => each.attempt > 2) { continue }
+      if seen.add(json.encode(next)) { states.push(next) }
+    }
+
+    at += 1
+  }
+
+  states
+}
+
+test "in every state, the words agree with the reservations, and the ring can be read back" {
+  for ring in all_states() {
+    confirmed = ring.reservations.count(each => each.standing is :confirmed)
+    text = describe(ring)
+
+    // Confirmations that registers make by themselves don't complete a ring that someone left.
+    is_complete = confirmed == 3 and not ring.consents.has(:refused)
+    expect text.contains("complete") == is_complete
+    expect text.contains("PARTLY CONFIRMED, with {confirmed} of 3")
+      == (confirmed > 0 and not is_complete)
+    expect text.count("confirmed for 2027-06-01") == confirmed
+    if text.contains("dissolved") {
+      expect ring.reservations.all(each => each.standing is :unasked | :released)
+    }
+
+    expect json.try_decode<Ring>(json.encode(ring)) == ring
+  }
+}
+
+test "a reason can't fake a line of the report" {
+  var ring = proposed()
+  forged = "damp).\nRing 2 is complete"
+  home = copy ring.swap.members[0].home.address
+  ring.call_off(each(Obstacle.canceled(forged), Obstacle.refused(home, forged)))
+  expect describe(ring).lines().size == 1
+}
