@@ -43,6 +43,9 @@ pub fn find() {
 }
 
 pub fn propose() {
+  // Nobody is asked to consent to a ring that a crash could lose.
+  claim before report.describe(shown) { last Ledger.add(_, saved) returned _ and saved.has(shown) }
+
   var records = ledger.open()
   files = office.load()
   schedule = files.schedule(office.today())
@@ -86,6 +89,9 @@ pub fn cancel(number: Number, reason: Str) {
 }
 
 fn change_ring(number: Number, change: fn(edit Ring) fails Refusal) {
+  // A consent or a withdrawal is on disk before staff are told of it.
+  claim before report.describe(shown) { last Ledger.update(_, saved) returned _ and saved == shown }
+
   var records = ledger.open()
   var chosen = numbered(records.rings, number)
   change(edit chosen) catch refusal {
@@ -179,5 +185,8 @@ fn review_and_advance(
 }
 
 fn numbered(rings: [Ring], number: Number) -> Ring {
+  claim succeeds == (number <= rings.size)
+  claim if succeeds { result == rings[number - 1] }
+
   rings.get(number - 1) else fail Refused { reason: "there's no ring {number}" }
 }

@@ -523,6 +523,16 @@ test "whatever fails while a refused ring is released, nobody moves and no hold 
   })
 }
 
+test "whatever fails, a withdrawal that staff were told of holds" {
+  with_consents(() => {
+    run = simulate(() => run_command("decline 1 celik"))
+    was_told = run.exit_code == 0 or run.stdout.contains("celik declined")
+    last = run_command("commit 1")
+    expect_truthful_commit(last)
+    if was_told { expect last.exit_code == 3 and Peers.ever_held.is_empty() }
+  })
+}
+
 test "of two commits and a withdrawal at once, either the withdrawal or the move wins" {
   with_consents(() => {
     lines = ["commit", "decline 1 celik", "commit"]
