@@ -26,6 +26,51 @@ test "each column reaches its field" {
   expect parse(sheet)[2].earliest_move == date("2027-04-01")
 }
 
+fn yes_or_no(answer: Bool) -> Str {
+  if answer { "yes" } else { "no" }
+}
+
+// The columns are in another order than the sample's, as staff may arrange them.
+fn sheet_of(application: Application) -> Text {
+  home = application.home
+  needs = application.needs
+  cells: List<(Text, Text)> = [
+    ("min_rooms", "{needs.min_rooms}"),
+    ("max_rooms", "{needs.max_rooms}"),
+    ("needs_step_free", yes_or_no(needs.step_free)),
+    ("max_rent", "{needs.max_rent}"),
+    ("districts", needs.districts.map(each => "{each}").join(" ")),
+    ("register", home.address.register.name),
+    ("apartment", home.address.apartment),
+    ("district", "{home.district}"),
+    ("rooms", "{home.rooms}"),
+    ("step_free", yes_or_no(home.is_step_free)),
+    ("rent", "{home.rent}"),
+    ("household", application.household),
+    ("applied", "{application.applied}"),
+    ("people", "{application.people}"),
+    ("tenant_since", "{application.tenant_since}"),
+    ("arrears", "{application.arrears}"),
+    ("earliest_move", application.earliest_move.map(day => "{day}") else ""),
+  ]
+  "{cells.map(cell => cell.0).join(",")}\n{cells.map(cell => cell.1).join(",")}\n"
+}
+
+test "any application is read as it was written" (application: Application) {
+  if application.needs.min_rooms > application.needs.max_rooms {
+    expect problem_in(sheet_of(application)) == "line 2: min_rooms is above max_rooms"
+  } else {
+    expect parse(sheet_of(application)) == [application]
+  }
+}
+
+test "a row or a header that could hide a need is refused" {
+  expect problem_in(sheet.replace("2 20,", "2,20,")).contains("different number of cells")
+  expect problem_in(sheet.replace("700,2 20,", "700")).contains("different number of cells")
+  twice = sheet.replace("\n", ",\n").replace("earliest_move,", "earliest_move,districts")
+  expect problem_in(twice).contains("two columns have the same name")
+}
+
 test "a sheet may be empty or have blank rows" {
   expect parse(header).is_empty()
   expect parse(sheet + ",".repeat(16) + "\n").size == 3

@@ -83,6 +83,7 @@ test "a proposed ring is recorded, and its households and homes aren't offered a
     )
     expect run_command("status 1") == proposal
     expect run_command("status 2") == refusal(1, "there's no ring 2")
+    expect run_command("find").stdout == "No ring was found.\n"
     expect run_command("propose").stdout == "No ring was found.\n"
 
     write_file("applications.csv", samples.sheet.replace("aigner", "adler").replace("C1", "C2"))
@@ -146,6 +147,18 @@ test "the deadline ends at midnight in Vienna" {
     wait(20m)
     expect run_command("consent 1 berger")
       == refusal(1, "ring 1 wasn't changed: its deadline has passed")
+  })
+}
+
+test "in summer, the deadline ends an hour sooner" {
+  in_office(() => {
+    wait(24h * 31)
+    expect run_command("propose").stdout.starts_with("Ring 1 awaits consent by 2027-04-15")
+    wait(24h * 14 + 12h + 50m)
+    expect run_command("consent 1 aigner").exit_code == 0
+    expect run_command("commit").stdout == "No ring is ready to commit.\n"
+    wait(20m)
+    expect run_command("consent 1 berger").exit_code == 1
   })
 }
 
