@@ -10,6 +10,7 @@ pub shared type FakeRegisters {
   pub moving_days: Map<Text, Text> = Map(),  // by apartment, once its tenancy has changed
   pub refuses: Set<Text> = Set(),  // apartments that can't be reserved
   pub stalls: Set<Text> = Set(),  // apartments whose confirmations get a 500, and aren't made
+  pub hangs: Set<Text> = Set(),  // the same, but the 500 takes an hour
   pub lapses: Set<Text> = Set(),  // apartments whose holds expire just as they're confirmed
   pub keeps_holds: Bool = false,  // whether a release is answered with "held"
   pub late: Text? = none,  // a reservation whose confirmation arrives just before its release
@@ -73,6 +74,7 @@ fn FakeRegisters.confirm(edit self, id: Text, request: PeerRequest) -> FakeRespo
   expect @is_whole_ring_reserved(hold.incoming)
 
   if @stalls.has(hold.apartment) { return FakeResponse { status: 500 } }
+  if @hangs.has(hold.apartment) { return FakeResponse { status: 500, delay_ms: 3_600_000 } }
   if hold.until <= request.at or @lapses.has(hold.apartment) {
     return reply(request, 410, "expired")
   }

@@ -239,11 +239,27 @@ test "a refusal dissolves the ring, and every reservation is released" {
   })
 }
 
+test "another office's confirmations are never taken for this ring's" {
+  with_consents(() => {
+    expect run_command("commit").exit_code == 0
+
+    // An office with the same, now outdated, sheet has a ring 1 of its own.
+    remove_file("records/rings.json")
+    _ = run_command("propose")
+    for name in ["aigner", "berger", "celik"] { _ = run_command("consent 1 {name}") }
+    expect run_command("commit").exit_code == 3 and everyone_has_moved()
+  })
+}
+
 test "a register that's down holds the ring up until it's back" {
   with_consents(() => {
     set_peer("cooperative", :down)
     held_up = run_command("commit")
-    expect held_up.exit_code == 4 and held_up.stdout.starts_with("Ring 1 is being reserved.")
+    expect held_up.exit_code == 4
+      and held_up.stdout.starts_with(
+        "Ring 1 is being reserved. Run commit by 2027-03-15 to finish it."
+      )
+    expect Peers.ever_held == Set.of(["M1", "M2"])
     expect held_up.stderr.contains("the cooperative register gave no answer")
     expect Peers.confirmed.is_empty()
 
@@ -482,6 +498,34 @@ test "a reservation that a register released is placed again under a new id" {
     _ = Peers.holds.swap_remove(id)
     Peers.released.add(id)
     expect run_command("commit").exit_code == 0 and everyone_has_moved()
+  })
+}
+
+test "a confirmation that overtakes the release is finished in the same run, if it can be" {
+  with_consents(() => {
+    stall_first_confirmation()
+    Peers.late = held_id("M2")
+    wait(24h * 93)  // The ring is given up, and C1 is released before M2 turns out to be confirmed.
+    expect run_command("commit") is CommandResult { exit_code: 0, stderr: "", .. }
+    expect everyone_has_moved() and Peers.released.size == 1
+  })
+}
+
+test "reservations are asked for 15 minutes" {
+  with_consents(() => {
+    Peers.max_hold = 24h
+    stall_first_confirmation()
+    expect Peers.holds.size == 3
+    expect Peers.holds.all((_, hold) => 14m < hold.until - Clock.now() <= 15m)
+  })
+}
+
+test "a confirmation that hangs is given up within the minute that its hold had left" {
+  with_consents(() => {
+    Peers.hangs.add("C1")
+    started = Clock.now()
+    expect run_command("commit").exit_code == 4
+    expect Clock.now() - started < 60s
   })
 }
 
