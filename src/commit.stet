@@ -31,7 +31,9 @@ spec fn is_agreed(change: Change, ring: Ring) -> Bool {
 
 // Whether this is that member's move, under the id that the ring has for it.
 spec fn is_reservation(change: Change, ring: Ring, at: Int) -> Bool {
-  is_move(change, ring, at) and change.id == ring.reservation_id(at)
+  0 <= at < ring.reservations.size
+    and is_move(change, ring, at)
+    and change.id == ring.reservation_id(at)
 }
 
 spec fn has_same_ids(ring: Ring, was: Ring) -> Bool {

@@ -153,7 +153,11 @@ pub fn Ring.follows(self, earlier: Ring) -> Bool {
     }
 }
 
-pub fn Ring.reservation_id(self, at: Size) -> Text { "{@key}-{at + 1}-{@reservations[at].attempt}" }
+pub fn Ring.reservation_id(self, at: Size) -> Text {
+  require at < @reservations.size
+
+  "{@key}-{at + 1}-{@reservations[at].attempt}"
+}
 
 // ## What households and staff say
 
