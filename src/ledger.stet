@@ -122,6 +122,7 @@ fn is_consistent(rings: [Ring]) -> Bool {
 
   var households = Set<Id>(), addresses = Set<Address>()
   for at, each in rings {
+    // The rings so far are apart, and the two sets have all that the open ones hold.
     invariant are_apart(rings[..at])
     invariant are_noted(rings[..at], households, addresses)
 
