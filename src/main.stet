@@ -11,7 +11,9 @@ import ./ring { Number, Ring }
 
 // These leave no way around the claims on the functions that they list.
 claim never uses commit.advance except [commands.review_and_advance]
+claim never uses Registers.reserve except [commit.reserve_and_confirm]
 claim never uses Registers.confirm except [commit.reserve_and_confirm]
+claim never uses Registers.release except [commit.release_all]
 claim never uses Registers.ask except [commit.advance]
 claim never uses Registers.ask except [Registers.reserve, Registers.confirm, Registers.release]
 claim never uses Ring.consent except [commands.consent]
