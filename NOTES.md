@@ -40,4 +40,6 @@ SPEC.md is a brief, so these were decided here. The owner may want them otherwis
 - The pause applies to the move that was declined, unanswered or refused, and to every move of a ring
   that the office canceled. A ring that dissolves for any other reason pauses nothing.
 - After a completed ring, a household needs an application dated on or after its moving day.
+- If the record can't be saved, `commit` stops at once with exit code 2, even if a ring is partly
+  confirmed. The next run finds out from the registers how far it got.
 - Commands that change the record take turns, so they wait while `commit` calls the registers.
