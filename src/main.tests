@@ -55,6 +55,15 @@ test "a mistake in a file is reported with its place" {
   })
 }
 
+test "a rent of 1.200, as Austrians write twelve hundred, isn't taken for €1.20" {
+  in_office(() => {
+    write_file("applications.csv", samples.sheet.replace("820.50", "1.200"))  // Aigner can pay 900.
+    run = run_command("propose")
+    expect run.stdout == "" and run.exit_code == 2
+    expect run.stderr.contains("rent") and run.stderr.contains("line 3")
+  })
+}
+
 // ## Proposing
 
 const aigner_move = "  aigner: municipal M1 -> cooperative C1 (district 22, 4 rooms, €820.50)"
