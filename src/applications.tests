@@ -64,6 +64,32 @@ test "any application is read as it was written" (application: Application) {
   }
 }
 
+type Group = Int where 0 <= it <= 999
+type Cents = Int where 0 <= it <= 99
+
+// Whether the sheet is read with this cell as Berger's arrears, rent or highest rent. If it is, the
+// cell has to come to the amount that was meant.
+fn is_accepted(cell: Str, meant: Euros) -> Bool {
+  (at, from, to) =
+    each((0, "1998-09-01,0", "1998-09-01,"), (1, "no,820.50", "no,"), (2, "yes,700", "yes,"))
+  listed = parse(sheet.replace(from, "{to}\"{cell}\"")) catch _ { return false }
+  expect [listed[1].arrears, listed[1].home.rent, listed[1].needs.max_rent][at] == meant
+  true
+}
+
+test "however an amount is written, it's read as it was meant or refused" (
+  thousands: Group,
+  units: Group,
+  cents: Cents?,
+) {
+  whole = thousands * 1000 + units - units % each(1, 100)
+  (separator, point) = each(("", "."), ("", ","), (".", ","), (",", "."), (" ", ","))
+  fraction = cents.map(count => "{point}{count.zero_pad(2)}") else ""
+  cell = whole.with_commas().replace(",", separator) + fraction
+  accepted = is_accepted(cell, housing.Money.units(whole * 100 + (cents else 0)))
+  if separator == "" and point == "." { expect accepted }
+}
+
 test "a row or a header that could hide a need is refused" {
   expect problem_in(sheet.replace("2 20,", "2,20,")).contains("different number of cells")
   expect problem_in(sheet.replace("700,2 20,", "700")).contains("different number of cells")
