@@ -1,7 +1,7 @@
 // Reads the office's spreadsheet of applications.
 import csv
 import time { Date }
-import ./housing { Address, Application, Count, District, Euros, Home, Id, Needs, Register }
+import ./housing { Address, Amount, Application, Count, District, Home, Id, Needs, Register }
 
 pub data BadRow { line: Int, problem: Text }
 
@@ -14,17 +14,17 @@ data Row {
   applied: Date,
   people: Count,
   tenant_since: Date,
-  arrears: Euros,
+  arrears: Amount,
   register: Register,
   apartment: Id,
   district: District,
   rooms: Count,
   step_free: Bool,
-  rent: Euros,
+  rent: Amount,
   min_rooms: Count,
   max_rooms: Count,
   needs_step_free: Bool,
-  max_rent: Euros,
+  max_rent: Amount,
   districts: Text,
   earliest_move: Date?,
 }
@@ -73,20 +73,20 @@ fn Row.application(self, line: Int) -> Application {
     applied: @applied,
     people: @people,
     tenant_since: @tenant_since,
-    arrears: @arrears,
+    arrears: @arrears.euros,
     earliest_move: @earliest_move,
     home: Home {
       address: Address { register: @register, apartment: @apartment },
       district: @district,
       rooms: @rooms,
       is_step_free: @step_free,
-      rent: @rent,
+      rent: @rent.euros,
     },
     needs: Needs {
       min_rooms: @min_rooms,
       max_rooms: @max_rooms,
       step_free: @needs_step_free,
-      max_rent: @max_rent,
+      max_rent: @max_rent.euros,
       districts,
     },
   }

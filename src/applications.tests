@@ -69,7 +69,7 @@ type Cents = Int where 0 <= it <= 99
 
 // Whether the sheet is read with this cell as Berger's arrears, rent or highest rent. If it is, the
 // cell has to come to the amount that was meant.
-fn is_accepted(cell: Str, meant: Euros) -> Bool {
+fn is_accepted(cell: Str, meant: housing.Euros) -> Bool {
   (at, from, to) =
     each((0, "1998-09-01,0", "1998-09-01,"), (1, "no,820.50", "no,"), (2, "yes,700", "yes,"))
   listed = parse(sheet.replace(from, "{to}\"{cell}\"")) catch _ { return false }

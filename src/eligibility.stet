@@ -1,7 +1,7 @@
 // The office's rules: who may exchange, into what, and by when.
 import json { Json }
 import time { Date }
-import ./housing { Application, Count, Euros, Home }
+import ./housing { Amount, Application, Count, Home }
 
 pub type RingSize = Int where it >= 2
 pub type Span = Int where it >= 0
@@ -10,7 +10,7 @@ pub type Span = Int where it >= 0
 pub data Rules is Json {
   max_ring_size: RingSize,
   min_tenancy_months: Span,
-  max_arrears: Euros,
+  max_arrears: Amount,
   max_people_per_room: Count,
   max_spare_rooms: Span,  // rooms beyond one for each person
   consent_days: Span,     // from a proposal to its deadline
@@ -46,7 +46,7 @@ pub table Bar   | reason: Str {
 // Whether, on this day, the household may take part in a ring with this moving day.
 pub spec fn Rules.admits(self, application: Application, today: Date, moving_day: Date) -> Bool {
   application.applied <= today
-    and application.arrears <= @max_arrears
+    and application.arrears <= @max_arrears.euros
     and application.tenant_since.plus_months(@min_tenancy_months) is some(qualified)
     and qualified <= today
     and (application.earliest_move else moving_day) <= moving_day
@@ -62,7 +62,7 @@ pub fn Rules.bar(self, application: Application, schedule: Schedule) -> Bar? {
     application.tenant_since.plus_months(@min_tenancy_months) else return :short_tenancy
   if qualifies_on > schedule.proposed { return :short_tenancy }
 
-  if application.arrears > @max_arrears { return :arrears }
+  if application.arrears > @max_arrears.euros { return :arrears }
   if application.earliest_move is some(day) and day > schedule.moving_day { return :not_ready }
   none
 }

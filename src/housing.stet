@@ -16,6 +16,24 @@ pub type Count = Int where it >= 1
 pub type Money = Decimal(2)
 pub type Euros = Money where it >= 0
 
+// An amount as staff write it. Euros alone would take 1.200, which is twelve hundred in Austria,
+// for 1.20.
+pub data Amount { euros: Euros }
+
+pub Amount is Shown {
+  fn text(self) -> Text { "{@euros}" }
+}
+
+pub Amount is FromText {
+  is_number = true
+  misfit = "must be an amount such as 1200 or 1200.50, with no mark between the thousands"
+
+  fn read(text: Str) -> Amount? {
+    if text.cut('.').1 is some(places) and places.size > 2 { return none }
+    Amount { euros: try Euros.of(try Money.read(text)) }
+  }
+}
+
 // The two registers number their apartments independently.
 pub data Address is Json { register: Register, apartment: Id }
 

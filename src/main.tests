@@ -64,6 +64,20 @@ test "a rent of 1.200, as Austrians write twelve hundred, isn't taken for €1.2
   })
 }
 
+test "the limit on arrears is read by the same rule" {
+  in_office(() => {
+    write_file("applications.csv", samples.sheet.replace("1998-09-01,0", "1998-09-01,999.50"))
+    for (limit, eligible) in [("1000", 3), ("999.5", 3), ("999.49", 2)] {
+      write_file("rules.json", samples.rules_file.replace(`arrears": 0`, `arrears": ` + limit))
+      expect run_command("check").stdout.contains("{eligible} of 3")
+    }
+
+    write_file("rules.json", samples.rules_file.replace(`arrears": 0`, `arrears": 1.000`))
+    run = run_command("check")
+    expect run.exit_code == 2 and run.stderr.contains("max_arrears")
+  })
+}
+
 // ## Proposing
 
 const aigner_move = "  aigner: municipal M1 -> cooperative C1 (district 22, 4 rooms, €820.50)"
