@@ -78,6 +78,17 @@ test "the limit on arrears is read by the same rule" {
   })
 }
 
+test "outside the office's folder, no command says that there are no rings" {
+  line = each("commit", "commit 1", "status", "status 1", "decline 1 celik", "propose")
+  stray_record: Text? = each(none, `{"rings":[]}`)
+  in_office(() => {
+    for name in ["rules.json", "applications.csv"] { remove_file(name) }
+    if stray_record is some(text) { write_file("records/rings.json", text) }
+    expect run_command(line) == refusal(2, `"rules.json": no such file or folder`)
+    expect read_file("records/rings.json") == stray_record
+  })
+}
+
 // ## Proposing
 
 const aigner_move = "  aigner: municipal M1 -> cooperative C1 (district 22, 4 rooms, €820.50)"
