@@ -37,6 +37,9 @@ pub fn read_rings() -> List<Ring> {
   // Only a missing file is taken for an empty record.
   claim every io.read(_, _) failed problem { fails or problem.reason is :missing }
 
+  // Any other folder has no rings either, so that's believed only beside the office's files.
+  claim if succeeds and result.is_empty() { office.load returned _ }
+
   contents = io.read("records/rings.json") catch io.Error { reason: :missing, .. } { return [] }
   saved = json.decode_saved<Saved>(contents) catch e {
     fail BadFile { name: "records/rings.json", problem: "{e}" }
