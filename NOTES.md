@@ -30,6 +30,8 @@ SPEC.md is a brief, so these were decided here. The owner may want them otherwis
 - All of a ring's households move on one day. One whose `earliest_move` is later waits for a later ring.
 - Dates are Vienna's, and a deadline includes its own day.
 - One bad row, or a household or home that's listed twice, makes the whole sheet unreadable.
+- Where no ring is on record, every command needs a readable sheet and rules, and otherwise exits with 2.
+  So a run in the wrong folder isn't taken for an office with nothing to do.
 - Before a decision, the ring is checked against today's sheet and rules. It dissolves if a household
   is gone or barred, its home's details have changed, or its new home no longer fits.
 - A decided ring is finished whatever the sheet, the rules or the deadline say. It dissolves only if

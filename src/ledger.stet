@@ -20,6 +20,9 @@ pub fn open() -> Ledger {
   claim before save(saved) { last read_rings returned found and saved == found }
   claim if succeeds { last save(saved) returned _ and saved == result.rings }
 
+  // A record is only begun in an office's folder.
+  if not io.exists("records") { _ = office.load() }
+
   io.make_private_folders("records")
   lock = io.lock("records/")
   rings = read_rings()
@@ -40,6 +43,12 @@ pub fn read_rings() -> List<Ring> {
   // Any other folder has no rings either, so that's believed only beside the office's files.
   claim if succeeds and result.is_empty() { office.load returned _ }
 
+  rings = read_saved()
+  if rings.is_empty() { _ = office.load() }
+  rings
+}
+
+fn read_saved() -> List<Ring> {
   contents = io.read("records/rings.json") catch io.Error { reason: :missing, .. } { return [] }
   saved = json.decode_saved<Saved>(contents) catch e {
     fail BadFile { name: "records/rings.json", problem: "{e}" }
