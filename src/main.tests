@@ -748,6 +748,26 @@ test "a ring that's named is committed alone, and a decided ring goes before the
   })
 }
 
+test "a need that's entered while an earlier ring is being committed still counts" {
+  with_two_rings(() => {
+    Peers.confirm_time = 5s
+    (_, run) = tasks.all(
+      () => {
+        wait(3s)
+        expect Peers.ever_held == Set.of(["C1", "M2", "M1"])  // Ring 2 hasn't begun.
+        sheet = read_file("applications.csv") else panic("the office has a sheet")
+        write_file("applications.csv", sheet.replace("2,2,no,600", "2,2,yes,600"))
+      },
+      () => run_command("commit"),
+    )
+
+    expect run.stdout.ends_with(
+      "Ring 2 is dissolved: eder can't take part, since the new home no longer fits its needs or the rules.\n"
+    )
+    expect run.exit_code == 3 and Peers.tenants["M3"] == "dvorak"
+  })
+}
+
 test "whatever fails while two rings are committed, the next run finishes both" {
   set_time_limit(120s)
   with_two_rings(() => {
