@@ -174,6 +174,9 @@ fn review_and_advance(
     }
   }
 
+  // The files are read for this ring, since the ones before it may have taken a long time.
+  claim before review.obstacle(_, against, _) { last office.load returned against }
+
   if ring.is_undecided() {
     current = files else return "it can't be checked against the office's files"
     if review.obstacle(ring, current, office.today()) is some(obstacle) {
