@@ -4,7 +4,7 @@ import uuid
 import ./commit
 import ./history { History }
 import ./ledger { Ledger }
-import ./office { Office }
+import ./office
 import ./planning
 import ./registers { Registers }
 import ./report { Verdict }
@@ -106,13 +106,13 @@ fn change_ring(number: Number, change: fn(edit Ring) fails Refusal) {
 pub fn commit_rings(number: Number?) -> Verdict {
   // No ring ends up worse than the result says, and the result is some ring's, unless all is well.
   claim if succeeds {
-    every review_and_advance(_, ended, _, _) returned _ {
+    every review_and_advance(_, ended, _) returned _ {
       report.verdict(ended).exit_code <= result.exit_code
     }
   }
 
   claim if succeeds and result is not :complete {
-    any review_and_advance(_, ended, _, _) returned _ { report.verdict(ended) == result }
+    any review_and_advance(_, ended, _) returned _ { report.verdict(ended) == result }
   }
 
   both = registers.connect()
@@ -128,15 +128,9 @@ pub fn commit_rings(number: Number?) -> Verdict {
   // A decided ring's holds are running out, so it goes first.
   due.sort_by(each => each.stage is not :decided)
 
-  // A mistake in these files mustn't keep a decided ring from being finished.
-  files: Office? = office.load() catch e {
-    io.print_error("rings: {e}")
-    none
-  }
-
   var worst = Verdict.complete
   for edit each in due {
-    if review_and_advance(edit records, edit each, files, both) is some(holdup) {
+    if review_and_advance(edit records, edit each, both) is some(holdup) {
       io.print_error("rings: ring {each.number} is held up: {holdup}")
     }
 
@@ -158,18 +152,12 @@ fn is_due(ring: Ring) -> Bool {
 }
 
 // If the ring is left open, this says why.
-fn review_and_advance(
-  edit records: Ledger,
-  edit ring: Ring,
-  files: Office?,
-  both: Registers,
-) -> Text? {
+fn review_and_advance(edit records: Ledger, edit ring: Ring, both: Registers) -> Text? {
   // A ring that isn't decided yet goes on only if it has just passed its review.
   claim before commit.advance(_, going, _) {
     if going.stage is :consenting | :reserving {
-      last review.obstacle(reviewed, against, day) returned none
+      last review.obstacle(reviewed, _, day) returned none
         and reviewed == going
-        and files == against
         and last office.today returned day
     }
   }
@@ -177,9 +165,13 @@ fn review_and_advance(
   // The files are read for this ring, since the ones before it may have taken a long time.
   claim before review.obstacle(_, against, _) { last office.load returned against }
 
+  // A decided ring doesn't need them, so a mistake in one can't keep it from being finished.
   if ring.is_undecided() {
-    current = files else return "it can't be checked against the office's files"
-    if review.obstacle(ring, current, office.today()) is some(obstacle) {
+    files = office.load() catch e {
+      return "it can't be checked against the office's files ({e})"
+    }
+
+    if review.obstacle(ring, files, office.today()) is some(obstacle) {
       ring.call_off(obstacle) catch _ { panic("an undecided ring can be called off") }
     }
   }

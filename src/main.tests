@@ -372,7 +372,9 @@ test "an application that was renewed since the proposal doesn't dissolve the ri
 test "a sheet that can't be read holds up a decision, but not a decided ring" {
   with_consents(() => {
     write_file("applications.csv", "")
-    expect run_command("commit").exit_code == 4 and Peers.ever_held.is_empty()
+    held_up = run_command("commit")
+    expect held_up.exit_code == 4 and Peers.ever_held.is_empty()
+    expect held_up.stderr.contains("applications.csv: line 1: there's no column household")
 
     write_file("applications.csv", samples.sheet)
     Peers.stalls.add("M2")
