@@ -36,6 +36,11 @@ test "each state is read" {
   expect answer_to(409, body(`"state":"refused","reason":"sealed"`)) == :refused("sealed")
 }
 
+test "a confirmation counts even with a null reason, or a hold that has run out" {
+  expect answer_to(200, body(`"state":"confirmed","reason":null`)) == :confirmed
+  expect answer_to(200, body(`"state":"confirmed","seconds_left":-3600`)) == :confirmed
+}
+
 test "a status alone, or a reply about something else, is no answer" {
   expect answer_to(200, "<html>Welcome</html>") is none
   expect answer_to(409, "") is none
