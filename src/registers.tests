@@ -41,6 +41,23 @@ test "a confirmation counts even with a null reason, or a hold that has run out"
   expect answer_to(200, body(`"state":"confirmed","seconds_left":-3600`)) == :confirmed
 }
 
+test "no field that a state doesn't need can change the answer" (number: Int, words: Text) {
+  (status, needed) = each(
+    (201, `"state":"held","seconds_left":60`),
+    (200, `"state":"confirmed"`),
+    (200, `"state":"released"`),
+    (410, `"state":"expired"`),
+    (409, `"state":"refused","reason":"sealed"`),
+  )
+  plain = answer_to(u16(status), body(needed))
+  expect plain is not none
+  for field in ["seconds_left", "reason", "other"].filter(name => not needed.contains(name)) {
+    for value in ["null", "false", "-0.5", "[]", `{}`, "{number}", "{json.encode(words)}"] {
+      expect answer_to(u16(status), body("{needed},\"{field}\":{value}")) == plain
+    }
+  }
+}
+
 test "a status alone, or a reply about something else, is no answer" {
   expect answer_to(200, "<html>Welcome</html>") is none
   expect answer_to(409, "") is none
