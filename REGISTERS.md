@@ -15,6 +15,7 @@ Every answer is a JSON object that names the register and the reservation, and g
 | `expired` | 410 | It isn't held, so it can't be confirmed |
 | `refused` | 409 | It can't be held. `reason` says why, in words for staff |
 
+`seconds_left` is a whole number, and a field that the state doesn't need is ignored.
 The program takes anything else, such as a proxy's error page, as no answer at all.
 
 ## `PUT /reservations/ID`

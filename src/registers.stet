@@ -90,13 +90,11 @@ pub fn Registers.release(self, change: Change) -> Answer {
 
 type State = held | confirmed | released | expired | refused
 
-data Reply is Json {
-  register: Register,
-  id: Text,
-  state: State,
-  seconds_left: u32?,
-  reason: Text = "no reason given",
-}
+data Reply is Json { register: Register, id: Text, state: State }
+
+// Each of these is read only in its own state, so that it can't spoil a reply in another.
+data HeldReply is Json { seconds_left: u32 }
+data RefusedReply is Json { reason: Text? }
 
 table goes_with(state: State, status: u16) -> Bool {
   :held                   | 200 or 201 => true
@@ -151,10 +149,16 @@ fn Registers.ask(self, change: Change, path: Url, request: web.Request) -> Answe
   }
 
   match reply.state {
-    :held => :held(asked_at + Duration.from_seconds(reply.seconds_left else fail unreadable))
+    :held => {
+      hold = json.decode<HeldReply>(response.body) catch _ { fail unreadable }
+      :held(asked_at + Duration.from_seconds(hold.seconds_left))
+    }
     :confirmed => :confirmed
     :released => :released
     :expired => :expired
-    :refused => :refused(reply.reason)
+    :refused => {
+      refusal = json.decode<RefusedReply>(response.body) catch _ { fail unreadable }
+      :refused(refusal.reason else "no reason given")
+    }
   }
 }

@@ -1,3 +1,4 @@
+import sim
 import ./samples
 
 fn change() -> Change {
@@ -34,6 +35,9 @@ test "each state is read" {
   expect answer_to(200, body(`"state":"released"`)) == :released
   expect answer_to(410, body(`"state":"expired"`)) == :expired
   expect answer_to(409, body(`"state":"refused","reason":"sealed"`)) == :refused("sealed")
+  for rest in [`"state":"refused"`, `"state":"refused","reason":null`] {
+    expect answer_to(409, body(rest)) == :refused("no reason given")
+  }
 }
 
 test "a confirmation counts even with a null reason, or a hold that has run out" {
@@ -42,6 +46,7 @@ test "a confirmation counts even with a null reason, or a hold that has run out"
 }
 
 test "no field that a state doesn't need can change the answer" (number: Int, words: Text) {
+  sim.set_max_delay(0ms)  // Equal holds then end at the same time.
   (status, needed) = each(
     (201, `"state":"held","seconds_left":60`),
     (200, `"state":"confirmed"`),
