@@ -527,6 +527,27 @@ test "a confirmation that a register made by itself doesn't override a withdrawa
   })
 }
 
+test "nor does it override a cancellation, or a need that the last look found unmet" {
+  is_canceled = each(true, false)
+  with_consents(() => {
+    Peers.max_hold = 59s
+    expect run_command("commit").exit_code == 4
+    if is_canceled {
+      expect run_command("cancel 1 'fire in M1'").exit_code == 0
+    } else {
+      write_file("applications.csv", samples.sheet.replace("1,2,no,500", "1,2,yes,500"))
+    }
+
+    Peers.max_hold = 15m
+    Peers.late = held_id("C1")
+    for _ in 0..2 {
+      run = run_command("commit")
+      expect Peers.confirmed.size == 1 and run.exit_code == 5
+      expect run.stderr.contains(if is_canceled { "fire in M1" } else { "no longer fits" })
+    }
+  })
+}
+
 test "a reservation that a register released is placed again under a new id" {
   with_consents(() => {
     stall_first_confirmation()
