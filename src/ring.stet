@@ -93,6 +93,12 @@ pub type Ring {
   claim every method except [give_up] {
     if old @stage is :decided { @stage is :decided | :complete }
   }
+  // A ring that a household, the office or the last look has stopped never goes on again.
+  claim every method {
+    if old @stage is :releasing(why) and why is not :refused(_, _) | :moving_day_passed {
+      @stage == :releasing(why) or @stage == :dissolved(why)
+    }
+  }
 
 spec fn may_become(was: Reservation, now: Reservation) -> Bool {
   match was.standing {
