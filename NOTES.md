@@ -10,9 +10,12 @@ SPEC.md is a brief, so these were decided here. The owner may want them otherwis
 - **What if a register refuses for good after another change was confirmed?** Reservations expire,
   so a long outage allows this, and a confirmed tenancy can't be taken back. The ring stays "partly
   confirmed", with its households and homes kept out of other rings, until the register accepts.
-- **May a household withdraw its consent?** Yes, until the decision is recorded, and not after. If a
-  register then reports a confirmation that this program never sent, the ring stays partly confirmed,
-  since it can neither go on without consent nor dissolve. No command closes such a ring.
+- **May a household withdraw its consent?** Yes, until the decision is recorded, and not after.
+- **What if a register reports a confirmation that this program never sent?** If a household had
+  withdrawn, the office had canceled, or the ring had failed its last look or missed its deadline, it
+  stays partly confirmed, since it may neither go on nor dissolve. No command closes such a ring, though
+  its headline says to run `commit`. Any other ring is finished, even one that a refusal had stopped.
+  The alternative is a command by which staff finish or close it.
 - **Should the search move as many households as possible?** It serves the longest wait first instead.
 
 ## Rules that must always hold

@@ -294,7 +294,9 @@ fn release_all(edit records: Ledger, edit ring: Ring, both: Registers) {
 
   proved require ring.stage is :releasing(_)
 
-  if ring.has_confirmation() { fail Holdup.no_consent }
+  if ring.stage is :releasing(obstacle) and ring.has_confirmation() {
+    fail Holdup.blocked(obstacle)
+  }
 
   records.update(ring)
   for at in 0..ring.reservations.size {

@@ -58,8 +58,9 @@ test "in every state, the words agree with the reservations, and the ring can be
     confirmed = ring.reservations.count(each => each.standing is :confirmed)
     text = describe(ring)
 
-    // Confirmations that registers make by themselves don't complete a ring that someone left.
-    is_complete = confirmed == 3 and not ring.consents.has(:refused)
+    // Confirmations that registers make by themselves don't complete a ring that was called off.
+    is_called_off = ring.consents.has(:refused) or ring.stage is :releasing(:canceled(_))
+    is_complete = confirmed == 3 and not is_called_off
     expect text.contains("complete") == is_complete
     expect text.contains("PARTLY CONFIRMED, with {confirmed} of 3")
       == (confirmed > 0 and not is_complete)

@@ -16,6 +16,9 @@ pub type Obstacle =
   | refused(home: Address, reason: Text)  // by the home's register
   | moving_day_passed
 
+// Only these can stop a ring whose confirmations may already be on their way.
+fn Obstacle.can_follow_decision(self) -> Bool { self is :refused(_, _) | :moving_day_passed }
+
 pub type Stage =
   | consenting
   | reserving
@@ -254,13 +257,15 @@ pub fn Ring.give_up(edit self, take obstacle: Obstacle) {
   @stage = stopped(obstacle, @reservations)
 }
 
-// One confirmation commits the whole ring, even one that was being given up.
+// One confirmation commits the whole ring, even one that was being given up, but not one that was
+// called off.
 pub fn Ring.note_confirmed(edit self, at: Size) {
   require at < @reservations.size and @reservations[at].standing is :asked
   claim settles(old self, self, at, :confirmed)
 
   @reservations[at].standing = :confirmed
   if not @has_all_consents() { return }
+  if @stage is :releasing(obstacle) and not obstacle.can_follow_decision() { return }
   @stage = if @reservations.all(each => each.standing is :confirmed) { :complete } else { :decided }
 }
 
