@@ -92,3 +92,15 @@ test "a confirmation is sent again after a 503" {
   with Http = edit http { expect both().confirm(change()) == :confirmed }
   expect http.sent.size == 2
 }
+
+type Seconds = Int where 0 <= it <= 120
+
+test "however long a register asks it to wait, a confirmation is over within a minute" (
+  first: Seconds,
+  second: Seconds,
+) {
+  replies = [first, second].map(wait => web.reply(503, "", [("retry-after", "{wait}")]))
+  started = Clock.monotonic()
+  with Http = web.FakeHttp { replies } { expect both().confirm(change()) fails NoAnswer { .. } }
+  expect Clock.monotonic() - started < 60s
+}
