@@ -115,6 +115,15 @@ pub fn commit_rings(number: Number?) -> Verdict {
     any review_and_advance(_, ended, _) returned _ { report.verdict(ended) == result }
   }
 
+  // Unless one ring is named, none that was interrupted or has every consent is passed over.
+  claim if succeeds and number is none {
+    last ledger.read_rings returned found and every waiting in found {
+      if is_ready(waiting) {
+        any review_and_advance(_, ended, _) returned _ { ended.number == waiting.number }
+      }
+    }
+  }
+
   both = registers.connect()
   var records = ledger.open()
   var due = if number is some(chosen) {
@@ -123,13 +132,30 @@ pub fn commit_rings(number: Number?) -> Verdict {
     records.rings.filter(is_due)
   }
 
+  prove if number is none {
+    every waiting in records.rings {
+      not is_ready(waiting) or any one in due { one.number == waiting.number }
+    }
+  }
+
   if due.is_empty() { Console.print("No ring is ready to commit.") }
 
   // A decided ring's holds are running out, so it goes first.
   due.sort_by(each => each.stage is not :decided)
 
+  prove if number is none {
+    every waiting in records.rings {
+      not is_ready(waiting) or any one in due { one.number == waiting.number }
+    }
+  }
+
   var worst = Verdict.complete
-  for edit each in due {
+  for at in 0..due.size {
+    invariant every i in 0..at {
+      any review_and_advance(_, ended, _) returned _ { ended.number == due[i].number }
+    }
+
+    var each = copy due[at]
     if review_and_advance(edit records, edit each, both) is some(holdup) {
       io.print_error("rings: ring {each.number} is held up: {holdup}")
     }
@@ -140,6 +166,11 @@ pub fn commit_rings(number: Number?) -> Verdict {
   }
 
   worst
+}
+
+spec fn is_ready(ring: Ring) -> Bool {
+  ring.stage is :reserving | :decided | :releasing(_)
+    or (ring.stage is :consenting and ring.has_all_consents())
 }
 
 fn is_due(ring: Ring) -> Bool {
