@@ -17,6 +17,16 @@ SPEC.md is a brief, so these were decided here. The owner may want them otherwis
   its headline says to run `commit`. Any other ring is finished, even one that a refusal had stopped.
   The alternative is a command by which staff finish or close it.
 - **Should the search move as many households as possible?** It serves the longest wait first instead.
+- **Should a withdrawal get ahead of a running `commit`?** It waits for the whole run, and is refused if
+  its ring was decided meanwhile, even one that hadn't begun. `commit` could give way between rings.
+  For now, taking the household off the sheet stops a ring that hasn't begun.
+- **Should `commit` begin more rings while a register fails to confirm?** It does, so one outage can
+  leave every ready ring partly confirmed. It could stop at the first, and let the others wait.
+- **Should a decided ring be finished when the record can't be saved?** `commit` stops at once with exit
+  code 2, and doesn't say if a ring is partly confirmed. The next run that can save finds out from the
+  registers how far it got. It could go on confirming, and exit with 5 if it can't finish.
+- **Should a missing row dissolve a ring?** It does, so an export with only some of the rows loses the
+  consents of every ready ring that it leaves out. Such a ring could be held up until its deadline.
 
 ## Rules that must always hold
 1. Each household in a ring gives up exactly one home and receives exactly one.
@@ -37,6 +47,7 @@ SPEC.md is a brief, so these were decided here. The owner may want them otherwis
   So a run in the wrong folder isn't taken for an office with nothing to do.
 - Before a decision, the ring is checked against today's sheet and rules. It dissolves if a household
   is gone or barred, its home's details have changed, or its new home no longer fits.
+- A sheet or rules that can't be read hold up each undecided ring, with exit code 4.
 - A decided ring is finished whatever the sheet, the rules or the deadline say. It dissolves only if
   nothing is confirmed yet, and a register refuses or the moving day has passed.
 - A ring that has asked for reservations is "stopped", and not dissolved, until the registers have
@@ -45,6 +56,4 @@ SPEC.md is a brief, so these were decided here. The owner may want them otherwis
 - The pause applies to the move that was declined, unanswered or refused, and to every move of a ring
   that the office canceled. A ring that dissolves for any other reason pauses nothing.
 - After a completed ring, a household needs an application dated on or after its moving day.
-- If the record can't be saved, `commit` stops at once with exit code 2, even if a ring is partly
-  confirmed. The next run finds out from the registers how far it got.
 - Commands that change the record take turns, so they wait while `commit` calls the registers.
