@@ -810,3 +810,69 @@ test "whatever fails while two rings are committed, the next run finishes both" 
     expect Peers.confirmed.size == 2 and Peers.holds.is_empty()
   })
 }
+
+// ## Many rings
+
+// The two homes of a ring of two, in the order that they're confirmed.
+table Pair | first: Str | second: Str {
+  mixed    | "C"        | "M"
+}
+
+fn homes(pair: Pair, ring: Int) -> [Text; 2] { ["{pair.first}{ring}", "{pair.second}{ring}"] }
+
+// In ring k, households ak and bk swap their homes, and both have consented.
+fn with_pairs(pairs: [Pair], scene: fn()) {
+  in_office(() => {
+    Peers.tenants.clear()
+    var sheet = "{samples.header}"
+    for at, pair in pairs {
+      [first, second] = homes(pair, at + 1)
+      for (name, home, district, wish) in [("a", second, 1, 2), ("b", first, 2, 1)] {
+        register = if home.starts_with("M") { "municipal" } else { "cooperative" }
+        Peers.tenants[home] = "{name}{at + 1}"
+        sheet.add("{name}{at + 1},2026-01-{(at + 1).zero_pad(2)},2,2015-01-01,0,{register},{home},")
+        sheet.add("{district},2,yes,500,2,2,no,600,{wish},\n")
+      }
+    }
+
+    write_file("applications.csv", sheet)
+    _ = run_command("propose")
+    for ring in 1..=pairs.size {
+      for name in ["a", "b"] {
+        expect run_command("consent {ring} {name}{ring}").exit_code == 0
+      }
+    }
+
+    scene()
+  })
+}
+
+// Ring k swaps municipal Mk with cooperative Ck.
+fn with_mixed_pairs(count: Size, scene: fn()) { with_pairs(List.filled(count, Pair.mixed), scene) }
+
+fn headlines(run: CommandResult) -> List<Text> {
+  run.stdout.lines().filter(line => line.starts_with("Ring ")).map(line => "{line}")
+}
+
+fn complete(ring: Int) -> Text { "Ring {ring} is complete. Everyone moves on 2027-06-01." }
+
+// ## Commands that wait for a commit
+
+fn run_after(delay: Duration, line: Str) -> CommandResult {
+  wait(delay)
+  run_command(line)
+}
+
+test "a household that withdraws while an earlier ring is being committed isn't moved" {
+  with_mixed_pairs(5, () => {
+    Peers.confirm_time = 5s
+    since = checkpoint()
+    (withdrawal, run) = tasks.all(() => run_after(3s, "decline 5 a5"), () => run_command("commit"))
+
+    expect withdrawal == CommandResult { stdout: "Ring 5 is dissolved: a5 declined.\n" }
+    expect run.exit_code == 3
+    expect headlines(run) == [1, 2, 3, 4].map(complete) + ["Ring 5 is dissolved: a5 declined."]
+    expect run_command("status").stdout.lines().map(line => "{line}") == headlines(run)
+    expect Peers.tenants["M5"] == "a5" and since.outgoing_calls("").size == 4 * 4
+  })
+}
