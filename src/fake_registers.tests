@@ -20,7 +20,8 @@ pub shared type FakeRegisters {
   pub confirmed: Set<Text> = Set(),
   pub released: Set<Text> = Set(),
   pub ever_held: Set<Text> = Set(),
-  pub successors: Map<Text, Text> = Map(),  // who each household's home was ever held for
+  pub first_asked: Map<Text, Moment> = Map(),  // when each apartment's first reservation came
+  pub successors: Map<Text, Text> = Map(),     // who each household's home was ever held for
   pub holds: Map<Text, Hold> = Map(),
 }
 
@@ -49,6 +50,8 @@ pub FakeRegisters is Peers {
 fn FakeRegisters.reserve(edit self, id: Text, request: PeerRequest) -> FakeResponse {
   apartment = request.text_at("apartment")
   expect apartment.starts_with("M") == (request.peer == "municipal")
+  if not @first_asked.has(apartment) { @first_asked[apartment] = request.at }
+
   is_taken = @holds.any(
     (other, hold) => other != id and hold.apartment == apartment and hold.until > request.at
   )

@@ -820,22 +820,26 @@ table Pair | first: Str | second: Str {
 
 fn homes(pair: Pair, ring: Int) -> [Text; 2] { ["{pair.first}{ring}", "{pair.second}{ring}"] }
 
-// In ring k, households ak and bk swap their homes, and both have consented.
+// Adds the households that will make this ring to the sheet. In ring k, they're ak and bk.
+fn list_pair(pair: Pair, ring: Int) {
+  var sheet = read_file("applications.csv") else panic("the office has a sheet")
+  [first, second] = homes(pair, ring)
+  for (name, home, district, wish) in [("a", second, 1, 2), ("b", first, 2, 1)] {
+    register = if home.starts_with("M") { "municipal" } else { "cooperative" }
+    Peers.tenants[home] = "{name}{ring}"
+    sheet.add("{name}{ring},2026-01-{ring.zero_pad(2)},2,2015-01-01,0,{register},{home},")
+    sheet.add("{district},2,yes,500,2,2,no,600,{wish},\n")
+  }
+
+  write_file("applications.csv", sheet)
+}
+
+// Each ring has every consent.
 fn with_pairs(pairs: [Pair], scene: fn()) {
   in_office(() => {
     Peers.tenants.clear()
-    var sheet = "{samples.header}"
-    for at, pair in pairs {
-      [first, second] = homes(pair, at + 1)
-      for (name, home, district, wish) in [("a", second, 1, 2), ("b", first, 2, 1)] {
-        register = if home.starts_with("M") { "municipal" } else { "cooperative" }
-        Peers.tenants[home] = "{name}{at + 1}"
-        sheet.add("{name}{at + 1},2026-01-{(at + 1).zero_pad(2)},2,2015-01-01,0,{register},{home},")
-        sheet.add("{district},2,yes,500,2,2,no,600,{wish},\n")
-      }
-    }
-
-    write_file("applications.csv", sheet)
+    write_file("applications.csv", samples.header)
+    for at, pair in pairs { list_pair(pair, at + 1) }
     _ = run_command("propose")
     for ring in 1..=pairs.size {
       for name in ["a", "b"] {
@@ -874,5 +878,86 @@ test "a household that withdraws while an earlier ring is being committed isn't 
     expect headlines(run) == [1, 2, 3, 4].map(complete) + ["Ring 5 is dissolved: a5 declined."]
     expect run_command("status").stdout.lines().map(line => "{line}") == headlines(run)
     expect Peers.tenants["M5"] == "a5" and since.outgoing_calls("").size == 4 * 4
+  })
+}
+
+type RingOfFour = Int where 1 <= it <= 4
+type Tenths = Int where 0 <= it <= 160  // of a second, up to the end of the fourth ring
+type Request = decline | cancel | consent | commit | commit_one | propose
+
+data Entry { delay: Tenths, request: Request, ring: RingOfFour }
+
+fn Entry.line(self) -> Text {
+  match @request {
+    :decline => "decline {@ring} a{@ring}"
+    :cancel => "cancel {@ring} mistake"
+    :consent => "consent {@ring} b{@ring}"
+    :commit => "commit"
+    :commit_one => "commit {@ring}"
+    :propose => "propose"
+  }
+}
+
+test "whatever is entered during a commit, no ring is begun ahead of a waiting clerk" (
+  entries: [Entry; 4],
+) {
+  set_time_limit(120s)
+  with_mixed_pairs(4, () => {
+    Peers.confirm_time = 2s
+    started = Clock.now()
+    (ended, _) = tasks.all(
+      () => tasks.map(
+        entries,
+        entry => (run_after(100ms * entry.delay, entry.line()), Clock.now()),
+      ),
+      () => run_command("commit"),
+    )
+
+    status = run_command("status").stdout
+    for at, entry in entries {
+      if entry.request is not :decline | :cancel | :consent { continue }
+
+      // It takes a moment to start, and a ring is in hand a moment before its first call.
+      (run, answered) = ended[at]
+      waiting = started + 100ms * entry.delay + 200ms
+      expect Peers.first_asked.all((_, asked) => asked < waiting or asked > answered - 200ms)
+      if entry.request is :consent { continue }
+
+      is_begun = Peers.first_asked.has("C{entry.ring}")
+      expect status.contains("Ring {entry.ring} is dissolved") == not is_begun
+      if is_begun {
+        expect run.exit_code == 1 and Peers.first_asked["C{entry.ring}"] < waiting
+      }
+    }
+
+    // Every other ring is carried out.
+    for ring in 1..=4 {
+      if not entries.any(entry => entry.ring == ring and entry.request is :decline | :cancel) {
+        expect status.contains(complete(ring)) and Peers.tenants["M{ring}"] == "b{ring}"
+      }
+    }
+  })
+}
+
+test "however commands overlap, none loses what another has recorded" {
+  set_time_limit(120s)
+  with_mixed_pairs(3, () => {
+    // Ring 4 awaits its consents, and two more households could make a ring 5.
+    list_pair(:mixed, 4)
+    _ = run_command("propose")
+    list_pair(:mixed, 5)
+
+    Peers.confirm_time = 1s
+    lines = ["commit", "decline 3 a3", "consent 4 a4", "propose", "cancel 2 mistake", "commit"]
+    runs = simulate(only: [], () => tasks.map_index(6, at => run_after(200ms * at, lines[at])))
+
+    // No ring here can change again once a command has reported on it.
+    status = run_command("status").stdout
+    for run in runs { expect headlines(run).all(line => status.contains(line)) }
+    expect run_command("status 4").stdout.count("consent given") == 1
+    expect status.contains("Ring 5 awaits consent")
+    for ring in 1..=3 {
+      expect status.contains(complete(ring)) == Peers.ever_held.has("C{ring}")
+    }
   })
 }
