@@ -17,9 +17,6 @@ SPEC.md is a brief, so these were decided here. The owner may want them otherwis
   its headline says to run `commit`. Any other ring is finished, even one that a refusal had stopped.
   The alternative is a command by which staff finish or close it.
 - **Should the search move as many households as possible?** It serves the longest wait first instead.
-- **Should a withdrawal get ahead of a running `commit`?** It waits for the whole run, and is refused if
-  its ring was decided meanwhile, even one that hadn't begun. `commit` could give way between rings.
-  For now, taking the household off the sheet stops a ring that hasn't begun.
 - **Should `commit` begin more rings while a register fails to confirm?** It does, so one outage can
   leave every ready ring partly confirmed. It could stop at the first, and let the others wait.
 - **Should a decided ring be finished when the record can't be saved?** `commit` stops at once with exit
@@ -37,6 +34,8 @@ SPEC.md is a brief, so these were decided here. The owner may want them otherwis
 5. A partly confirmed ring is never reported as complete or dissolved.
 6. After a crash or an outage, running the command again finishes the job, and no tenancy is changed
    twice.
+7. A withdrawal that's waiting before its ring is taken up stops that ring.
+8. Nothing that one command has recorded is lost by another.
 
 ## Other rules
 - Each household in turn, by date of application and then by id, gets the shortest ring left for it.
@@ -56,4 +55,7 @@ SPEC.md is a brief, so these were decided here. The owner may want them otherwis
 - The pause applies to the move that was declined, unanswered or refused, and to every move of a ring
   that the office canceled. A ring that dissolves for any other reason pauses nothing.
 - After a completed ring, a household needs an application dated on or after its moving day.
-- Commands that change the record take turns, so they wait while `commit` calls the registers.
+- Commands that change the record take turns. A `consent`, `decline` or `cancel` waits for the ring that
+  `commit` has in hand, and goes before its next. A `propose` or another `commit` may wait for the whole run.
+- `commit` chooses its rings as it starts. One that ends meanwhile is reported as it then stands, and
+  counts toward the exit code. One that becomes ready meanwhile is left for the next run.

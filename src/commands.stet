@@ -92,7 +92,7 @@ fn change_ring(number: Number, change: fn(edit Ring) fails Refusal) {
   // A consent or a withdrawal is on disk before staff are told of it.
   claim before report.describe(shown) { last Ledger.update(_, saved) returned _ and saved == shown }
 
-  var records = ledger.open()
+  var records = ledger.open_promptly()
   var chosen = numbered(records.rings, number)
   change(edit chosen) catch refusal {
     fail Refused { reason: "ring {number} wasn't changed: {refusal.reason}" }
@@ -117,45 +117,35 @@ pub fn commit_rings(number: Number?) -> Verdict {
 
   // Unless one ring is named, none that was interrupted or has every consent is passed over.
   claim if succeeds and number is none {
-    last ledger.read_rings returned found and every waiting in found {
-      if is_ready(waiting) {
-        any review_and_advance(_, ended, _) returned _ { ended.number == waiting.number }
+    any ledger.open returned found {
+      every waiting in found.rings {
+        if is_ready(waiting) {
+          any review_and_advance(_, ended, _) returned _ { ended.number == waiting.number }
+        }
       }
     }
   }
 
+  // Whoever is waiting goes before each ring, which is then taken up as the record has it.
+  claim before review_and_advance(current, taken, _) {
+    Ledger.give_way returned _
+      and taken == current.rings[taken.number - 1]
+      and after review_and_advance returned _ { Ledger.give_way returned _ }
+  }
+
   both = registers.connect()
   var records = ledger.open()
-  var due = if number is some(chosen) {
-    [numbered(records.rings, chosen)]
-  } else {
-    records.rings.filter(is_due)
-  }
-
-  prove if number is none {
-    every waiting in records.rings {
-      not is_ready(waiting) or any one in due { one.number == waiting.number }
-    }
-  }
-
+  due = due_numbers(records.rings, number)
   if due.is_empty() { Console.print("No ring is ready to commit.") }
-
-  // A decided ring's holds are running out, so it goes first.
-  due.sort_by(each => each.stage is not :decided)
-
-  prove if number is none {
-    every waiting in records.rings {
-      not is_ready(waiting) or any one in due { one.number == waiting.number }
-    }
-  }
 
   var worst = Verdict.complete
   for at in 0..due.size {
     invariant every i in 0..at {
-      any review_and_advance(_, ended, _) returned _ { ended.number == due[i].number }
+      any review_and_advance(_, ended, _) returned _ { ended.number == due[i] }
     }
 
-    var each = copy due[at]
+    records.give_way()
+    var each = numbered(records.rings, due[at])
     if review_and_advance(edit records, edit each, both) is some(holdup) {
       io.print_error("rings: ring {each.number} is held up: {holdup}")
     }
@@ -166,6 +156,20 @@ pub fn commit_rings(number: Number?) -> Verdict {
   }
 
   worst
+}
+
+// The rings that a commit is to take up, in order.
+fn due_numbers(rings: [Ring], named: Number?) -> List<Number> {
+  claim if named is none {
+    every waiting in rings { not is_ready(waiting) or result.has(waiting.number) }
+  }
+
+  if named is some(chosen) { return [chosen] }
+
+  // A decided ring's holds are running out, so it goes first.
+  var due = rings.filter(is_due)
+  due.sort_by(each => each.stage is not :decided)
+  due.map(each => each.number)
 }
 
 spec fn is_ready(ring: Ring) -> Bool {

@@ -11,19 +11,37 @@ data Saved { rings: List<Ring> }
 
 Saved is Json { is_saved = true }
 
-// The rings, with the right to change them. Other runs wait until it's dropped.
-pub type Ledger { lock: io.Lock, pub readonly rings: List<Ring> }
+// The rings, with the right to change them. Other runs wait until it's dropped or gives way.
+pub type Ledger { lock: io.Lock?, pub readonly rings: List<Ring> }
 
 pub fn open() -> Ledger {
+  make_folder()
+  take_turn()
+}
+
+// Like `open`, but goes ahead of a run that calls `give_way`.
+pub fn open_promptly() -> Ledger {
+  make_folder()
+
+  // A lock's waiters aren't served in order, so these make themselves known by sharing another.
+  io.make_folders("records/waiting", durable: false)
+  _waiting = io.lock("records/waiting/", shared: true)
+  take_turn()
+}
+
+fn make_folder() {
+  // A record is only begun in an office's folder.
+  if not io.exists("records") { _ = office.load() }
+
+  io.make_private_folders("records")
+}
+
+fn take_turn() -> Ledger {
   // The rings are those that were on disk once it was this run's turn, and they're there to stay.
   claim before read_rings { io.lock returned _ }
   claim before save(saved) { last read_rings returned found and saved == found }
   claim if succeeds { last save(saved) returned _ and saved == result.rings }
 
-  // A record is only begun in an office's folder.
-  if not io.exists("records") { _ = office.load() }
-
-  io.make_private_folders("records")
   lock = io.lock("records/")
   rings = read_rings()
 
@@ -32,6 +50,35 @@ pub fn open() -> Ledger {
   save(rings)
   Ledger { lock, rings }
 }
+
+// Lets each run that's waiting in `open_promptly` have its turn. Any other run may get in too, so a
+// ring that was copied before this call may be stale after it.
+pub fn Ledger.give_way(edit self) {
+  // It ends with the record in hand and nobody waiting, even one who came while it was away.
+  claim if succeeds {
+    last is_anyone_waiting returned false
+      and after take_turn returned _ { is_anyone_waiting called }
+  }
+
+  while is_anyone_waiting() {
+    @lock = none
+    let_waiters_pass(forever)
+    self = take_turn()
+  }
+}
+
+fn is_anyone_waiting() -> Bool {
+  let_waiters_pass(0s) catch e {
+    if e.reason is :busy { return true }
+    if e.reason is :missing { return false }
+    fail e
+  }
+
+  false
+}
+
+// Returns once each of them has got the record, and fails with `busy` if that takes longer.
+fn let_waiters_pass(wait: Duration) { _nobody_waits = io.lock("records/waiting/", wait) }
 
 // For commands that only look, and so needn't wait for the lock.
 pub fn read_rings() -> List<Ring> {
@@ -62,6 +109,7 @@ fn read_saved() -> List<Ring> {
 }
 
 pub fn Ledger.add(edit self, take proposed: List<Ring>) {
+  require @lock is not none
   claim @rings == old @rings + old proposed
   claim if succeeds { last save(saved) returned _ and saved == @rings }
 
@@ -70,6 +118,8 @@ pub fn Ledger.add(edit self, take proposed: List<Ring>) {
 }
 
 pub fn Ledger.update(edit self, changed: Ring) {
+  require @lock is not none
+
   // A stale copy of the ring mustn't undo what has been recorded since.
   require changed.follows(@rings[changed.number - 1])
   claim @rings.size == old @rings.size

@@ -22,8 +22,15 @@ claim never uses Ring.give_up except [commit.reserve_and_confirm]
 claim never uses Ring.note_confirmed except [commit.advance]
 claim never uses Ring.note_released except [commit.advance]
 claim never uses network except [Registers.ask]
-claim never uses ledger.save except [ledger.open, ledger.Ledger.add, ledger.Ledger.update]
-claim never uses files except [files.read, ledger.save, io.lock, io.make_private_folders]
+claim never uses ledger.save except [ledger.take_turn, ledger.Ledger.add, ledger.Ledger.update]
+
+claim never uses files except [
+  files.read,
+  ledger.save,
+  io.lock,
+  io.make_folders,
+  io.make_private_folders,
+]
 
 // Arranges circular apartment swaps across two housing registers.
 type Command =
