@@ -961,3 +961,36 @@ test "however commands overlap, none loses what another has recorded" {
     }
   })
 }
+
+// ## A register that gives no answer
+
+fn partly_confirmed(ring: Int) -> Text {
+  "Ring {ring} is PARTLY CONFIRMED, with 1 of 2 changes known to be made. Run commit to finish it."
+}
+
+fn ready(ring: Int) -> Text { "Ring {ring} has every consent. Commit it by 2027-03-15." }
+
+fn held_up(ring: Int, register: Str, half_done: Int) -> Text {
+  "rings: ring {ring} is held up: the {register} register gave no answer for ring {half_done},"
+    + " which is unfinished"
+}
+
+test "an outage leaves one of twenty rings half done, however often commit is run" {
+  set_time_limit(120s)
+  with_mixed_pairs(20, () => {
+    rest = List.filled_by(19, at => at + 2)
+    for ring in 1..=20 { Peers.stalls.add("M{ring}") }
+    for _ in 0..2 {
+      run = run_command("commit")
+      expect run.exit_code == 5 and headlines(run) == [partly_confirmed(1)] + rest.map(ready)
+      expect run.stderr.lines()[1..].join("\n")
+        == rest.map(ring => held_up(ring, "municipal", 1)).join("\n")
+      expect Peers.ever_held == Set.of(["C1", "M1"])
+    }
+
+    Peers.stalls.clear()
+    run = run_command("commit")
+    expect run.exit_code == 0 and headlines(run) == [complete(1)] + rest.map(complete)
+    expect Peers.confirmed.size == 40
+  })
+}
