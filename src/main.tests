@@ -814,21 +814,27 @@ test "whatever fails while two rings are committed, the next run finishes both" 
 // ## Many rings
 
 // The two homes of a ring of two, in the order that they're confirmed.
-table Pair | first: Str | second: Str {
-  mixed    | "C"        | "M"
+table Pair    | first: Str | second: Str {
+  mixed       | "C"        | "M"
+  reversed    | "M"        | "C"
+  municipal   | "MA"       | "MB"
+  cooperative | "CA"       | "CB"
 }
 
 fn homes(pair: Pair, ring: Int) -> [Text; 2] { ["{pair.first}{ring}", "{pair.second}{ring}"] }
+
+fn register_of(home: Str) -> Str {
+  if home.starts_with("M") { "municipal" } else { "cooperative" }
+}
 
 // Adds the households that will make this ring to the sheet. In ring k, they're ak and bk.
 fn list_pair(pair: Pair, ring: Int) {
   var sheet = read_file("applications.csv") else panic("the office has a sheet")
   [first, second] = homes(pair, ring)
   for (name, home, district, wish) in [("a", second, 1, 2), ("b", first, 2, 1)] {
-    register = if home.starts_with("M") { "municipal" } else { "cooperative" }
     Peers.tenants[home] = "{name}{ring}"
-    sheet.add("{name}{ring},2026-01-{ring.zero_pad(2)},2,2015-01-01,0,{register},{home},")
-    sheet.add("{district},2,yes,500,2,2,no,600,{wish},\n")
+    sheet.add("{name}{ring},2026-01-{ring.zero_pad(2)},2,2015-01-01,0,{register_of(home)},")
+    sheet.add("{home},{district},2,yes,500,2,2,no,600,{wish},\n")
   }
 
   write_file("applications.csv", sheet)
@@ -992,5 +998,75 @@ test "an outage leaves one of twenty rings half done, however often commit is ru
     run = run_command("commit")
     expect run.exit_code == 0 and headlines(run) == [complete(1)] + rest.map(complete)
     expect Peers.confirmed.size == 40
+  })
+}
+
+type Start = ready | reserving | decided | partly_confirmed
+type Service = normal | no_confirmations | down
+
+// Has an earlier run leave a ring like this.
+fn start_as(start: Start, pair: Pair, ring: Int) {
+  [first, second] = homes(pair, ring)
+  match start {
+    :ready => return
+    :reserving => Peers.max_hold = 59s
+    :decided => Peers.stalls.add(first)
+    :partly_confirmed => Peers.stalls.add(second)
+  }
+
+  expect run_command("commit {ring}").exit_code >= 4
+  Peers.max_hold = 15m
+  Peers.stalls.clear()
+}
+
+fn set_service(register: Str, service: Service) {
+  set_peer(register, if service is :down { :down } else { :ok }, optional: true)
+  for home in Peers.tenants.keys().filter(home => register_of(home) == register) {
+    if service is :no_confirmations {
+      Peers.stalls.add(home)
+    } else {
+      _ = Peers.stalls.swap_remove(home)
+    }
+  }
+}
+
+fn half_done_rings() -> Set<Int> {
+  var rings = Set<Int>()
+  for at, line in headlines(run_command("status")) {
+    if line.contains("is decided") or line.contains("PARTLY") { rings.add(at + 1) }
+  }
+
+  rings
+}
+
+test "in any outage, each silent register leaves at most one more ring half done" (
+  rings: [(Pair, Start); 4],
+) {
+  set_time_limit(120s)
+  services = Map.of_pairs([("municipal", each(Service.all)), ("cooperative", each(Service.all))])
+  with_pairs(rings.map(((pair, _)) => pair), () => {
+    for at, (pair, start) in rings { start_as(start, pair, at + 1) }
+    for register, service in services { set_service(register, service) }
+
+    before = half_done_rings()
+    run = run_command("commit")
+    after = half_done_rings()
+    expect after.difference(before).size <= services.count((_, service) => service is not :normal)
+    for at, (pair, _) in rings {
+      if homes(pair, at + 1).all(home => services[register_of(home)] is :normal) {
+        expect run.stdout.contains(complete(at + 1))
+      }
+
+      // No ring goes unmentioned.
+      expect run.stdout.contains(complete(at + 1))
+        != run.stderr.contains("ring {at + 1} is held up")
+    }
+
+    asked = Peers.first_asked.size
+    _ = run_command("commit")
+    expect half_done_rings() == after and Peers.first_asked.size == asked
+
+    for register, _ in services { set_service(register, :normal) }
+    expect run_command("commit").exit_code == 0 and Peers.confirmed.size == 8
   })
 }
