@@ -17,8 +17,6 @@ SPEC.md is a brief, so these were decided here. The owner may want them otherwis
   its headline says to run `commit`. Any other ring is finished, even one that a refusal had stopped.
   The alternative is a command by which staff finish or close it.
 - **Should the search move as many households as possible?** It serves the longest wait first instead.
-- **Should `commit` begin more rings while a register fails to confirm?** It does, so one outage can
-  leave every ready ring partly confirmed. It could stop at the first, and let the others wait.
 - **Should a decided ring be finished when the record can't be saved?** `commit` stops at once with exit
   code 2, and doesn't say if a ring is partly confirmed. The next run that can save finds out from the
   registers how far it got. It could go on confirming, and exit with 5 if it can't finish.
@@ -36,6 +34,7 @@ SPEC.md is a brief, so these were decided here. The owner may want them otherwis
    twice.
 7. A withdrawal that's waiting before its ring is taken up stops that ring.
 8. Nothing that one command has recorded is lost by another.
+9. One register's silence leaves at most one more ring decided but unfinished in a run.
 
 ## Other rules
 - Each household in turn, by date of application and then by id, gets the shortest ring left for it.
@@ -49,6 +48,10 @@ SPEC.md is a brief, so these were decided here. The owner may want them otherwis
 - A sheet or rules that can't be read hold up each undecided ring, with exit code 4.
 - A decided ring is finished whatever the sheet, the rules or the deadline say. It dissolves only if
   nothing is confirmed yet, and a register refuses or the moving day has passed.
+- Once a run leaves a ring decided or partly confirmed because a register gave no answer, it reserves and
+  decides nothing for any undecided ring with a home in that register. Such a ring is printed as it stands
+  and counts as unfinished, and standard error names the register and the ring that holds it up. It still
+  dissolves if it's overdue or fails its last look, and `commit N` still tries it alone.
 - A ring that has asked for reservations is "stopped", and not dissolved, until the registers have
   released them all. Until then its households aren't in any new ring.
 - Reservations are asked for 15 minutes, and nothing is confirmed while one has under a minute left.

@@ -3,6 +3,7 @@ import io
 import uuid
 import ./commit
 import ./history { History }
+import ./housing { Register }
 import ./ledger { Ledger }
 import ./office
 import ./planning
@@ -138,7 +139,7 @@ pub fn commit_rings(number: Number?) -> Verdict {
   due = due_numbers(records.rings, number)
   if due.is_empty() { Console.print("No ring is ready to commit.") }
 
-  var worst = Verdict.complete
+  var worst = Verdict.complete, outages = List<Outage>()
   for at in 0..due.size {
     invariant every i in 0..at {
       any review_and_advance(_, ended, _) returned _ { ended.number == due[i] }
@@ -146,7 +147,7 @@ pub fn commit_rings(number: Number?) -> Verdict {
 
     records.give_way()
     var each = numbered(records.rings, due[at])
-    if review_and_advance(edit records, edit each, both) is some(holdup) {
+    if review_and_advance(edit records, edit each, both, edit outages) is some(holdup) {
       io.print_error("rings: ring {each.number} is held up: {holdup}")
     }
 
@@ -186,8 +187,21 @@ fn is_due(ring: Ring) -> Bool {
   ring.has_all_consents() or office.today() > ring.schedule.deadline
 }
 
+// A register whose silence has left this ring half done. For the rest of the run, no other ring
+// with a home there is begun, since it would likely end up the same.
+data Outage { register: Register, ring: Number }
+
+fn Outage.explain(self) -> Text {
+  "the {@register.name} register gave no answer for ring {@ring}, which is unfinished"
+}
+
 // If the ring is left open, this says why.
-fn review_and_advance(edit records: Ledger, edit ring: Ring, both: Registers) -> Text? {
+fn review_and_advance(
+  edit records: Ledger,
+  edit ring: Ring,
+  both: Registers,
+  edit outages: List<Outage>,
+) -> Text? {
   // A ring that isn't decided yet goes on only if it has just passed its review.
   claim before commit.advance(_, going, _) {
     if going.stage is :consenting | :reserving {
@@ -202,16 +216,28 @@ fn review_and_advance(edit records: Ledger, edit ring: Ring, both: Registers) ->
 
   // A decided ring doesn't need them, so a mistake in one can't keep it from being finished.
   if ring.is_undecided() {
+    outage =
+      outages.first_where(each => ring.swap.has_home_in(each.register)).map(each => each.explain())
     files = office.load() catch e {
-      return "it can't be checked against the office's files ({e})"
+      unchecked = "it can't be checked against the office's files ({e})"
+      return if outage is some(why) { "{why}, and {unchecked}" } else { unchecked }
     }
 
     if review.obstacle(ring, files, office.today()) is some(obstacle) {
       ring.call_off(obstacle) catch _ { panic("an undecided ring can be called off") }
+    } else if outage is not none {
+      return outage
     }
   }
 
-  commit.advance(edit records, edit ring, both)
+  holdup = try commit.advance(edit records, edit ring, both)
+  if ring.stage is :decided and holdup is :no_answer(silences) {
+    for silence in silences {
+      outages.push(Outage { register: silence.register, ring: ring.number })
+    }
+  }
+
+  commit.explain(holdup)
 }
 
 fn numbered(rings: [Ring], number: Number) -> Ring {

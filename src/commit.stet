@@ -12,8 +12,11 @@ const safety_margin = 60s
 // Enough to be refused, release, find a late confirmation, and reserve and confirm after all.
 const max_passes = 4
 
+// Each call that got no answer, since both registers may be silent at once.
+pub type Silences = List<NoAnswer> where it.size > 0
+
 // Why a ring can't get any further for now.
-type Holdup = no_answer(NoAnswer) | blocked(Obstacle) | not_held | not_released | no_consent
+pub type Holdup = no_answer(Silences) | blocked(Obstacle) | not_held | not_released | no_consent
 
 // Whether this is the move that the member at this position was asked to consent to.
 spec fn is_move(change: Change, ring: Ring, at: Int) -> Bool {
@@ -41,7 +44,7 @@ spec fn has_same_ids(ring: Ring, was: Ring) -> Bool {
 }
 
 // Takes the ring as far as it will go, and saves it. If it's left open, this says why.
-pub fn advance(edit records: Ledger, edit ring: Ring, both: Registers) -> Text? {
+pub fn advance(edit records: Ledger, edit ring: Ring, both: Registers) -> Holdup? {
   // Every call to a register is about one of the ring's moves, on the terms that were consented to.
   claim before Registers.ask(_, sent, _, _) { is_agreed(sent, old ring) }
 
@@ -59,7 +62,7 @@ pub fn advance(edit records: Ledger, edit ring: Ring, both: Registers) -> Text? 
 
   holdup = run_passes(edit records, edit ring, both)
   records.update(ring)
-  holdup.map(each => explain(each))
+  holdup
 }
 
 fn run_passes(edit records: Ledger, edit ring: Ring, both: Registers) -> Holdup? {
@@ -76,9 +79,9 @@ fn run_passes(edit records: Ledger, edit ring: Ring, both: Registers) -> Holdup?
   if ring.is_open() { :not_held } else { none }
 }
 
-fn explain(holdup: Holdup) -> Text {
+pub fn explain(holdup: Holdup) -> Text {
   match holdup {
-    :no_answer(failure) => "{failure}"
+    :no_answer(silences) => "{silences[silences.size - 1]}"
     :blocked(obstacle) => report.explain(obstacle)
     :not_held => "the registers didn't hold every reservation for long enough"
     :not_released => "a register didn't release its reservation"
@@ -196,11 +199,11 @@ fn reserve_all(edit ring: Ring, both: Registers) -> List<Answer> {
 
   claim has_same_ids(ring, old ring)
 
-  var answers = List<Answer>(), silence: NoAnswer? = none
+  var answers = List<Answer>(), silences = List<NoAnswer>()
   for at in 0..ring.reservations.size {
     invariant ring.swap == old ring.swap and ring.schedule == old ring.schedule
     invariant has_same_ids(ring, old ring)
-    invariant if silence is none {
+    invariant if silences.is_empty() {
       answers.size == at and every i in 0..at {
         (answers[i] is :confirmed) == (ring.reservations[i].standing is :confirmed)
       }
@@ -210,7 +213,7 @@ fn reserve_all(edit ring: Ring, both: Registers) -> List<Answer> {
       ring.reservations[i] == (old ring).reservations[i]
     }
 
-    invariant if silence is none {
+    invariant if silences.is_empty() {
       answers.size == at and every i in 0..at {
         ((old ring).reservations[i].standing is :confirmed and answers[i] is :confirmed)
           or any Registers.reserve(_, asked) returned answer {
@@ -225,7 +228,7 @@ fn reserve_all(edit ring: Ring, both: Registers) -> List<Answer> {
     }
 
     answer = both.reserve(change(ring, at)) catch failure {
-      silence = failure
+      silences.push(failure)
       continue
     }
 
@@ -233,7 +236,7 @@ fn reserve_all(edit ring: Ring, both: Registers) -> List<Answer> {
     answers.push(answer)
   }
 
-  if silence is some(failure) { fail Holdup.no_answer(failure) }
+  if not silences.is_empty() { fail Holdup.no_answer(silences) }
   answers
 }
 
@@ -271,7 +274,7 @@ fn confirm_all(edit ring: Ring, both: Registers, answers: [Answer]) {
     if ring.reservations[at].standing is :confirmed { continue }
     if not are_in_hand(answers[at..], read_clock()) { return }
 
-    answer = both.confirm(change(ring, at)) catch failure { fail Holdup.no_answer(failure) }
+    answer = both.confirm(change(ring, at)) catch failure { fail Holdup.no_answer([failure]) }
     note(edit ring, at, answer)
     if answer is not :confirmed { return }
   }
@@ -302,7 +305,7 @@ fn release_all(edit records: Ledger, edit ring: Ring, both: Registers) {
   for at in 0..ring.reservations.size {
     if ring.reservations[at].standing is :released { continue }
 
-    answer = both.release(change(ring, at)) catch failure { fail Holdup.no_answer(failure) }
+    answer = both.release(change(ring, at)) catch failure { fail Holdup.no_answer([failure]) }
     note(edit ring, at, answer)
     if answer is :confirmed { return }
     if answer is not :released { fail Holdup.not_released }

@@ -733,13 +733,14 @@ table Fate         | exit_code: Int | words: Str {
   partly_confirmed | 5              | "is PARTLY CONFIRMED"
 }
 
-// Sets up the registers for a ring whose first two confirmations are of these apartments.
+// Sets up the registers for a ring whose first two confirmations are of these apartments. They
+// always answer, so that one ring's fate can't hold up another.
 fn arrange(fate: Fate, first: Str, second: Str) {
   match fate {
     :complete => {}
     :dissolved => Peers.refuses.add(first)
-    :unfinished => Peers.stalls.add(first)
-    :partly_confirmed => Peers.stalls.add(second)
+    :unfinished => Peers.lapses.add(first)
+    :partly_confirmed => Peers.lapses.add(second)
   }
 }
 
@@ -1068,5 +1069,64 @@ test "in any outage, each silent register leaves at most one more ring half done
 
     for register, _ in services { set_service(register, :normal) }
     expect run_command("commit").exit_code == 0 and Peers.confirmed.size == 8
+  })
+}
+
+test "a ring that an outage holds up can be withdrawn from, dissolved, or committed by name" {
+  with_mixed_pairs(4, () => {
+    for ring in 1..=4 { Peers.stalls.add("M{ring}") }
+    sheet = read_file("applications.csv") else panic("the office has a sheet")
+    write_file("applications.csv", sheet.replace("b2,", "c2,"))
+    expect headlines(run_command("commit")) == [
+      partly_confirmed(1),
+      "Ring 2 is dissolved: b2 can't take part, since its application is no longer listed.",
+      ready(3),
+      ready(4),
+    ]
+
+    expect run_command("decline 3 a3").stdout == "Ring 3 is dissolved: a3 declined.\n"
+    expect headlines(run_command("commit 4")) == [partly_confirmed(4)]
+  })
+}
+
+test "in an outage, a stopped ring is still released, and an overdue one dissolves" {
+  with_mixed_pairs(4, () => {
+    start_as(:partly_confirmed, :mixed, 1)
+    for ring in [2, 3] { start_as(:reserving, :mixed, ring) }
+    expect run_command("cancel 2 mistake").exit_code == 0
+
+    Peers.stalls.add("M1")
+    wait(24h * 15)
+    expect headlines(run_command("commit")) == [
+      partly_confirmed(1),
+      "Ring 2 is dissolved: the office canceled it (mistake).",
+      "Ring 3 is dissolved: it wasn't committed by its deadline.",
+      "Ring 4 is dissolved: it wasn't committed by its deadline.",
+    ]
+  })
+}
+
+test "a decided ring that both registers leave unanswered holds up the rings of each" {
+  with_pairs([:mixed, :municipal, :cooperative], () => {
+    start_as(:decided, :mixed, 1)
+    for register in ["municipal", "cooperative"] { set_service(register, :down) }
+    run = run_command("commit")
+    expect run.exit_code == 4 and headlines(run)[1..] == [ready(2), ready(3)]
+    expect run.stderr.ends_with("{held_up(2, "municipal", 1)}\n{held_up(3, "cooperative", 1)}\n")
+
+    write_file("applications.csv", "")
+    expect run_command("commit").stderr
+      .contains("{held_up(2, "municipal", 1)}, and it can't be checked")
+  })
+}
+
+test "a ring holds up no other unless it's decided and a register gave no answer" {
+  with_pairs([:mixed, :cooperative, :mixed], () => {
+    set_service("municipal", :down)
+    expect headlines(run_command("commit")).count(line => line.contains("is being reserved")) == 2
+
+    set_service("municipal", :normal)
+    Peers.lapses.add("M1")
+    expect headlines(run_command("commit")) == [partly_confirmed(1), complete(3)]
   })
 }

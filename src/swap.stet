@@ -1,6 +1,6 @@
 // Who moves where in a ring. A Swap never changes once it's made.
 import json { Json }
-import ./housing { Home, Id, Needs }
+import ./housing { Home, Id, Needs, Register }
 
 // `home` is the one that the household gives up.
 pub data Member is Json { household: Id, home: Home, needs: Needs }
@@ -53,6 +53,10 @@ pub fn Swap.giver(self, at: Size) -> read Member {
   claim result.household != @members[at].household
 
   @members[after(at, @members.size)]
+}
+
+pub fn Swap.has_home_in(self, register: Register) -> Bool {
+  @members.any(member => member.home.address.register == register)
 }
 
 // Every home that's given up goes to a household of the ring, and to only one.
