@@ -2,7 +2,7 @@
 import tasks
 import server/scenarios {
   CommandResult, Peers, peer_address, set_peer, checkpoint, check_all_or_nothing, check_concurrent,
-  read_file, remove_file, run_command, wait, write_file,
+  main_host, read_file, remove_file, run_command, wait, write_file,
 }
 import ./fake_registers { FakeRegisters }
 import ./samples
@@ -1128,5 +1128,36 @@ test "a ring holds up no other unless it's decided and a register gave no answer
     set_service("municipal", :normal)
     Peers.lapses.add("M1")
     expect headlines(run_command("commit")) == [partly_confirmed(1), complete(3)]
+  })
+}
+
+// ## A record that can't be saved
+
+const disk_is_full = `rings: "records/rings.json": the disk is full` + "\n"
+
+fn fill_disk() {
+  main_host().edit_disk(disk => { disk.free_bytes = 0 })
+}
+
+// Runs commit, and fills the disk once this many changes have been confirmed in all.
+fn commit_until_full(confirmations: Int) -> CommandResult {
+  Peers.confirm_time = 1s
+  (_, run) = tasks.all(
+    () => {
+      while Peers.confirmed.size < confirmations { wait(100ms) }
+      fill_disk()
+    },
+    () => run_command("commit"),
+  )
+
+  run
+}
+
+test "a full disk doesn't hide a partly confirmed ring" {
+  with_mixed_pairs(2, () => {
+    Peers.stalls.add("M1")
+    run = commit_until_full(1)
+    expect run.exit_code == 5 and headlines(run) == [partly_confirmed(1)]
+    expect run.stderr == disk_is_full and Peers.ever_held == Set.of(["C1", "M1"])
   })
 }
