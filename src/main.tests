@@ -1161,3 +1161,37 @@ test "a full disk doesn't hide a partly confirmed ring" {
     expect run.stderr == disk_is_full and Peers.ever_held == Set.of(["C1", "M1"])
   })
 }
+
+test "whichever save fails, commit shows each of its partly confirmed rings and exits with 5" {
+  set_time_limit(120s)
+  starts = [each(Start.all), each(Start.ready, Start.partly_confirmed)]
+  stalls = each(false, true)
+  (line, last_ring) = each(("commit", 2), ("commit 1", 1))
+  good_syncs = each(0..16)
+  with_mixed_pairs(2, () => {
+    for at, start in starts { start_as(start, :mixed, at + 1) }
+    if stalls { Peers.stalls.add("M1") }
+
+    main_host().edit_disk(disk => { disk.syncs_before_failure = good_syncs })
+    run = run_command(line)
+    has_failed = main_host().edit_disk(disk => disk.has_met_fault)
+    expect run.stderr.contains("records") == has_failed
+    if has_failed {
+      expect run.exit_code == if run.stdout.contains("PARTLY") { 5 } else { 2 }
+    }
+
+    status = run_command("status").stdout
+    for ring in 1..=2 {
+      is_half_moved = Peers.moving_days.has("C{ring}") != Peers.moving_days.has("M{ring}")
+      times_shown = run.stdout.count(partly_confirmed(ring))
+      if ring > last_ring {
+        expect times_shown == 0
+      } else if is_half_moved or status.contains(partly_confirmed(ring)) {
+        expect times_shown == 1
+      } else {
+        // A save that fails may still have replaced the file, though a power cut could undo that.
+        expect times_shown == 0 or (has_failed and starts[ring - 1] is :partly_confirmed)
+      }
+    }
+  })
+}
