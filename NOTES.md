@@ -17,9 +17,6 @@ SPEC.md is a brief, so these were decided here. The owner may want them otherwis
   its headline says to run `commit`. Any other ring is finished, even one that a refusal had stopped.
   The alternative is a command by which staff finish or close it.
 - **Should the search move as many households as possible?** It serves the longest wait first instead.
-- **Should a decided ring be finished when the record can't be saved?** `commit` stops at once with exit
-  code 2, and doesn't say if a ring is partly confirmed. The next run that can save finds out from the
-  registers how far it got. It could go on confirming, and exit with 5 if it can't finish.
 - **Should a missing row dissolve a ring?** It does, so an export with only some of the rows loses the
   consents of every ready ring that it leaves out. Such a ring could be held up until its deadline.
 
@@ -52,6 +49,10 @@ SPEC.md is a brief, so these were decided here. The owner may want them otherwis
   decides nothing for any undecided ring with a home in that register. Such a ring is printed as it stands
   and counts as unfinished, and standard error names the register and the ring that holds it up. It still
   dissolves if it's overdue or fails its last look, and `commit N` still tries it alone.
+- When the record can't be saved, `commit` stops and gives the error. It first prints each ring that it took
+  up or was to take up, and that's partly confirmed by the record or by this run's answers. It exits with 5
+  if there's one, and otherwise with 2. So a ring whose last confirmation couldn't be saved is printed as
+  partly confirmed if the record has it so.
 - A ring that has asked for reservations is "stopped", and not dissolved, until the registers have
   released them all. Until then its households aren't in any new ring.
 - Reservations are asked for 15 minutes, and nothing is confirmed while one has under a minute left.

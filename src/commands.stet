@@ -19,6 +19,13 @@ pub Refused is Shown {
   fn text(self) -> Text { @reason }
 }
 
+// An error with the record that ended a commit, and whether one of its rings is partly confirmed.
+pub data Halted { problem: Text, is_partly_confirmed: Bool }
+
+pub Halted is Shown {
+  fn text(self) -> Text { @problem }
+}
+
 pub fn check_applications() {
   files = office.load()
   schedule = files.schedule(office.today())
@@ -135,7 +142,12 @@ pub fn commit_rings(number: Number?) -> Verdict {
   }
 
   both = registers.connect()
-  var records = ledger.open()
+  var warned = Set<Number>()  // the rings that have been printed as partly confirmed
+  var records = ledger.open() catch e {
+    recorded = ledger.read_rings() catch _ { fail e }
+    fail halt("{e}", recorded, due_numbers(recorded, number), warned)
+  }
+
   due = due_numbers(records.rings, number)
   if due.is_empty() { Console.print("No ring is ready to commit.") }
 
@@ -145,18 +157,43 @@ pub fn commit_rings(number: Number?) -> Verdict {
       any review_and_advance(_, ended, _) returned _ { ended.number == due[i] }
     }
 
-    records.give_way()
+    records.give_way() catch e { fail halt("{e}", records.rings, due, warned) }
+
     var each = numbered(records.rings, due[at])
-    if review_and_advance(edit records, edit each, both, edit outages) is some(holdup) {
-      io.print_error("rings: ring {each.number} is held up: {holdup}")
+    holdup = review_and_advance(edit records, edit each, both, edit outages) catch e {
+      // It may have confirmations that the record lacks.
+      if report.verdict(each) is :partly_confirmed { print_outcome(each, edit warned) }
+      fail halt("{e}", records.rings, due, warned)
     }
 
-    Console.print(report.describe(each))
+    if holdup is some(why) {
+      io.print_error("rings: ring {each.number} is held up: {why}")
+    }
+
+    print_outcome(each, edit warned)
     verdict = report.verdict(each)
     if verdict.exit_code > worst.exit_code { worst = verdict }
   }
 
   worst
+}
+
+fn print_outcome(ring: Ring, edit warned: Set<Number>) {
+  Console.print(report.describe(ring))
+  if report.verdict(ring) is :partly_confirmed { warned.add(ring.number) }
+}
+
+// Prints the due rings that the record has as partly confirmed, so that the error can't hide them.
+fn halt(take problem: Text, recorded: [Ring], due: [Number], take warned: Set<Number>) -> Halted {
+  for each in recorded {
+    if report.verdict(each) is :partly_confirmed
+        and due.has(each.number)
+        and not warned.has(each.number) {
+      print_outcome(each, edit warned)
+    }
+  }
+
+  Halted { problem, is_partly_confirmed: not warned.is_empty() }
 }
 
 // The rings that a commit is to take up, in order.

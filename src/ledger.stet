@@ -15,40 +15,42 @@ Saved is Json { is_saved = true }
 pub type Ledger { lock: io.Lock?, pub readonly rings: List<Ring> }
 
 pub fn open() -> Ledger {
-  make_folder()
-  take_turn()
+  var records = unopened()
+  records.take_turn()
+  records
 }
 
 // Like `open`, but goes ahead of a run that calls `give_way`.
 pub fn open_promptly() -> Ledger {
-  make_folder()
+  var records = unopened()
 
   // A lock's waiters aren't served in order, so these make themselves known by sharing another.
   io.make_folders("records/waiting", durable: false)
   _waiting = io.lock("records/waiting/", shared: true)
-  take_turn()
+  records.take_turn()
+  records
 }
 
-fn make_folder() {
+fn unopened() -> Ledger {
   // A record is only begun in an office's folder.
   if not io.exists("records") { _ = office.load() }
 
   io.make_private_folders("records")
+  Ledger { lock: none, rings: [] }
 }
 
-fn take_turn() -> Ledger {
+fn Ledger.take_turn(edit self) {
   // The rings are those that were on disk once it was this run's turn, and they're there to stay.
   claim before read_rings { io.lock returned _ }
   claim before save(saved) { last read_rings returned found and saved == found }
-  claim if succeeds { last save(saved) returned _ and saved == result.rings }
+  claim if succeeds { last save(saved) returned _ and saved == @rings }
 
-  lock = io.lock("records/")
-  rings = read_rings()
+  @lock = io.lock("records/")
+  @rings = read_rings()
 
   // An earlier run may have died before its save reached the disk, and this one is about to rely on
   // it.
-  save(rings)
-  Ledger { lock, rings }
+  save(@rings)
 }
 
 // Lets each run that's waiting in `open_promptly` have its turn. Any other run may get in too, so a
@@ -57,13 +59,13 @@ pub fn Ledger.give_way(edit self) {
   // It ends with the record in hand and nobody waiting, even one who came while it was away.
   claim if succeeds {
     last is_anyone_waiting returned false
-      and after take_turn returned _ { is_anyone_waiting called }
+      and after Ledger.take_turn returned _ { is_anyone_waiting called }
   }
 
   while is_anyone_waiting() {
     @lock = none
     let_waiters_pass(forever)
-    self = take_turn()
+    @take_turn()
   }
 }
 
@@ -129,8 +131,13 @@ pub fn Ledger.update(edit self, changed: Ring) {
     @rings[changed.number - 1] == changed and last save(saved) returned _ and saved == @rings
   }
 
-  @rings[changed.number - 1] = changed
-  save(@rings)
+  claim if fails { @rings == old @rings }
+
+  was = replace(edit @rings[changed.number - 1], changed)
+  save(@rings) catch e {
+    @rings[changed.number - 1] = was
+    fail e
+  }
 }
 
 fn save(rings: [Ring]) {

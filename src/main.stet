@@ -7,6 +7,7 @@ import ./commands
 import ./commit
 import ./ledger
 import ./registers { Registers }
+import ./report { Verdict }
 import ./ring { Number, Ring }
 
 // These leave no way around the claims on the functions that they list.
@@ -22,7 +23,12 @@ claim never uses Ring.give_up except [commit.reserve_and_confirm]
 claim never uses Ring.note_confirmed except [commit.advance]
 claim never uses Ring.note_released except [commit.advance]
 claim never uses network except [Registers.ask]
-claim never uses ledger.save except [ledger.take_turn, ledger.Ledger.add, ledger.Ledger.update]
+
+claim never uses ledger.save except [
+  ledger.Ledger.take_turn,
+  ledger.Ledger.add,
+  ledger.Ledger.update,
+]
 
 claim never uses files except [
   files.read,
@@ -70,7 +76,12 @@ fn main() -> u8 {
   // `commit` reports each failed call itself.
   with Http = client.new_pool(quiet: true) {
     return run(command) catch e {
-      exit_code: u8 = if e is commands.Refused(_) { 1 } else { 2 }
+      exit_code: u8 = match e {
+        commands.Refused(_) => 1
+        commands.Halted(halted) if halted.is_partly_confirmed => Verdict.partly_confirmed.exit_code
+        else => 2
+      }
+
       io.report(exit_code, "rings: {system.unquoted_line("{e}")}")
     }
   }

@@ -1,4 +1,5 @@
 // These tests run the real main on a simulated machine. Each begins on 2027-03-01 at 09:00 UTC.
+import io
 import tasks
 import server/scenarios {
   CommandResult, Peers, peer_address, set_peer, checkpoint, check_all_or_nothing, check_concurrent,
@@ -1193,5 +1194,46 @@ test "whichever save fails, commit shows each of its partly confirmed rings and 
         expect times_shown == 0 or (has_failed and starts[ring - 1] is :partly_confirmed)
       }
     }
+  })
+}
+
+test "nor does a disk that's full from the start, though without such a ring the code stays 2" {
+  with_mixed_pairs(3, () => {
+    for ring in [2, 3] { start_as(:partly_confirmed, :mixed, ring) }
+    fill_disk()
+    run = run_command("commit")
+    expect run.exit_code == 5 and headlines(run) == [partly_confirmed(2), partly_confirmed(3)]
+    expect run.stderr == disk_is_full
+    expect run_command("commit 1") == CommandResult { exit_code: 2, stderr: disk_is_full }
+  })
+}
+
+test "a ring whose last confirmation can't be saved is shown as the record has it" {
+  with_mixed_pairs(1, () => {
+    start_as(:partly_confirmed, :mixed, 1)
+    run = commit_until_full(2)
+    expect run.exit_code == 5 and headlines(run) == [partly_confirmed(1)]
+    expect headlines(run_command("status")) == headlines(run)
+  })
+}
+
+test "a disk that fills while commit gives way doesn't hide a partly confirmed ring either" {
+  with_mixed_pairs(3, () => {
+    start_as(:decided, :mixed, 1)
+    start_as(:partly_confirmed, :mixed, 2)
+    Peers.confirm_time = 1s
+    (_, run) = tasks.all(
+      () => {
+        // This waits as a clerk would, but fills the disk in its turn.
+        wait(1s)
+        _waiting = io.lock("records/waiting/", shared: true)
+        _turn = io.lock("records/")
+        fill_disk()
+      },
+      () => run_command("commit"),
+    )
+
+    expect run.exit_code == 5 and headlines(run) == [complete(1), partly_confirmed(2)]
+    expect run.stderr == disk_is_full
   })
 }
