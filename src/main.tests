@@ -549,6 +549,27 @@ test "nor does it override a cancellation, or a need that the last look found un
   })
 }
 
+test "a stopped ring that commit can never finish says so, and stays open" {
+  with_mixed_pairs(1, () => {
+    start_as(:reserving, :mixed, 1)
+    expect run_command("cancel 1 mistake").exit_code == 0
+    Peers.late = held_id("C1")
+
+    stuck = "Ring 1 is PARTLY CONFIRMED, with 1 of 2 changes known to be made."
+      + " It was stopped: the office canceled it (mistake)."
+      + " Commit can't finish it, so take it up with the registers."
+    for _ in 0..2 {
+      run = run_command("commit")
+      expect run.exit_code == 5 and headlines(run) == [stuck]
+    }
+
+    expect run_command("status") == CommandResult { stdout: "{stuck}\n" }
+    expect run_command("cancel 1 again")
+      == refusal(1, "ring 1 wasn't changed: it has been given up")
+    expect run_command("find").stdout == "No ring was found.\n"
+  })
+}
+
 test "a reservation that a register released is placed again under a new id" {
   with_consents(() => {
     stall_first_confirmation()
