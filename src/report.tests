@@ -73,6 +73,30 @@ test "in every state, the words agree with the reservations, and the ring can be
   }
 }
 
+// Whether commit would end this ring if the registers did all that it asked.
+fn can_be_ended(ring: Ring) -> Bool {
+  var next = copy ring
+  if next.has_all_consents() and next.stage is :consenting | :reserving | :decided {
+    next.prepare()
+  }
+
+  for at in 0..next.reservations.size {
+    if next.reservations[at].standing is not :asked { continue }
+    if next.stage is :releasing(_) { next.note_released(at) } else { next.note_confirmed(at) }
+  }
+
+  not next.is_open()
+}
+
+test "in every state, staff are sent to commit only if it can end the ring, and else told why not" {
+  for ring in all_states().filter(ring => ring.stage is not :consenting and ring.is_open()) {
+    text = headline(ring)
+    expect text.contains("Run commit") == can_be_ended(ring)
+    expect text.contains("Commit can't finish it") != can_be_ended(ring)
+    if ring.stage is :releasing(obstacle) { expect text.contains("stopped: {explain(obstacle)}.") }
+  }
+}
+
 test "a reason can't fake a line of the report" {
   var ring = proposed()
   forged = "damp).\nRing 2 is complete"
