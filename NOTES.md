@@ -13,8 +13,8 @@ SPEC.md is a brief, so these were decided here. The owner may want them otherwis
 - **May a household withdraw its consent?** Yes, until the decision is recorded, and not after.
 - **What if a register reports a confirmation that this program never sent?** If a household had
   withdrawn, the office had canceled, or the ring had failed its last look or missed its deadline, it
-  stays partly confirmed, since it may neither go on nor dissolve. No command closes such a ring, though
-  its headline says to run `commit`. Any other ring is finished, even one that a refusal had stopped.
+  stays partly confirmed, since it may neither go on nor dissolve. No command closes such a ring, and
+  its headline says to take it up with the registers. Any other ring is finished, even one that a refusal had stopped.
   The alternative is a command by which staff finish or close it.
 - **Should the search move as many households as possible?** It serves the longest wait first instead.
 - **Should a missing row dissolve a ring?** It does, so an export with only some of the rows loses the

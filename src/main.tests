@@ -549,27 +549,6 @@ test "nor does it override a cancellation, or a need that the last look found un
   })
 }
 
-test "a stopped ring that commit can never finish says so, and stays open" {
-  with_mixed_pairs(1, () => {
-    start_as(:reserving, :mixed, 1)
-    expect run_command("cancel 1 mistake").exit_code == 0
-    Peers.late = held_id("C1")
-
-    stuck = "Ring 1 is PARTLY CONFIRMED, with 1 of 2 changes known to be made."
-      + " It was stopped: the office canceled it (mistake)."
-      + " Commit can't finish it, so take it up with the registers."
-    for _ in 0..2 {
-      run = run_command("commit")
-      expect run.exit_code == 5 and headlines(run) == [stuck]
-    }
-
-    expect run_command("status") == CommandResult { stdout: "{stuck}\n" }
-    expect run_command("cancel 1 again")
-      == refusal(1, "ring 1 wasn't changed: it has been given up")
-    expect run_command("find").stdout == "No ring was found.\n"
-  })
-}
-
 test "a reservation that a register released is placed again under a new id" {
   with_consents(() => {
     stall_first_confirmation()
@@ -1256,5 +1235,113 @@ test "a disk that fills while commit gives way doesn't hide a partly confirmed r
 
     expect run.exit_code == 5 and headlines(run) == [complete(1), partly_confirmed(2)]
     expect run.stderr == disk_is_full
+  })
+}
+
+// ## A ring that commit can't finish
+
+fn stuck(ring: Int, obstacle: Str) -> Text {
+  "Ring {ring} is PARTLY CONFIRMED, with 1 of 2 changes known to be made. It was stopped: {obstacle}."
+    + " Commit can't finish it, so take it up with the registers."
+}
+
+test "a stopped ring that commit can never finish says so, and stays open" {
+  with_mixed_pairs(1, () => {
+    start_as(:reserving, :mixed, 1)
+    expect run_command("cancel 1 mistake").exit_code == 0
+    Peers.late = held_id("C1")
+
+    canceled = stuck(1, "the office canceled it (mistake)")
+    for _ in 0..2 {
+      run = run_command("commit")
+      expect run.exit_code == 5 and headlines(run) == [canceled]
+    }
+
+    expect run_command("status") == CommandResult { stdout: "{canceled}\n" }
+    expect run_command("cancel 1 again")
+      == refusal(1, "ring 1 wasn't changed: it has been given up")
+    expect run_command("find").stdout == "No ring was found.\n"
+  })
+}
+
+// A mixed pair as the record has it. `#` stands for its number.
+const saved_pair = """
+  \{"number": #, "key": "key#", "swap": \{"members": [
+    \{"household": "a#",
+     "home": \{"address": \{"register": "municipal", "apartment": "M#"\},
+              "district": 1, "rooms": 2, "is_step_free": true, "rent": 500\},
+     "needs": \{"min_rooms": 2, "max_rooms": 2, "step_free": false, "max_rent": 600, "districts": [2]\}\},
+    \{"household": "b#",
+     "home": \{"address": \{"register": "cooperative", "apartment": "C#"\},
+              "district": 2, "rooms": 2, "is_step_free": true, "rent": 500\},
+     "needs": \{"min_rooms": 2, "max_rooms": 2, "step_free": false, "max_rent": 600, "districts": [1]\}\}]\},
+   "schedule": \{"proposed": "2026-10-01", "deadline": "2026-10-15", "moving_day": "2027-01-01"\},
+   "stage": STAGE, "consents": ["given", "CONSENT"],
+   "reservations": [\{"attempt": 1, "standing": "FIRST"\}, \{"attempt": 1, "standing": "SECOND"\}]\}
+  """
+
+data SavedPair { stage: Str, consent: Str = "given", first: Str, second: Str = "asked" }
+
+fn with_record(pairs: [SavedPair], scene: fn()) {
+  in_office(() => {
+    write_file("applications.csv", samples.header)
+    var rings = List<Text>()
+    for at, pair in pairs {
+      list_pair(:mixed, at + 1)
+      rings.push(
+        saved_pair
+          .replace("#", "{at + 1}")
+          .replace("STAGE", pair.stage)
+          .replace("CONSENT", pair.consent)
+          .replace("FIRST", pair.first)
+          .replace("SECOND", pair.second)
+      )
+    }
+
+    write_file("records/rings.json", `{"rings": [` + rings.join(", ") + `]}`)
+    scene()
+  })
+}
+
+const stopped_by_office = `{"releasing": {"canceled": "mistake"}}`
+
+test "such a ring in an earlier record is headed the same, and keeps its households" {
+  with_record([SavedPair { stage: stopped_by_office, first: "confirmed" }], () => {
+    expect run_command("status").stdout == "{stuck(1, "the office canceled it (mistake)")}\n"
+    again = run_command("cancel 1 again")
+    expect again.exit_code == 1 and again.stdout == "" and again.stderr.contains("given up")
+    expect run_command("find").stdout == "No ring was found.\n"
+  })
+}
+
+test "its full report says which change was made" {
+  stage = `{"releasing": {"declined": "b1"}}`
+  with_record(
+    [SavedPair { stage, consent: "refused", first: "released", second: "confirmed" }],
+    () => {
+      expect run_command("status 1").stdout
+        == "{stuck(1, "b1 declined")}\n"
+          + "  a1: municipal M1 -> cooperative C1 (district 2, 2 rooms, step-free, €500.00): unconfirmed\n"
+          + "  b1: cooperative C1 -> municipal M1 (district 1, 2 rooms, step-free, €500.00): confirmed for 2027-01-01\n"
+    },
+  )
+}
+
+test "a ring that's only partly confirmed, or only stopped, still says to run commit" {
+  pairs = [
+    SavedPair { stage: `"decided"`, first: "confirmed" },
+    SavedPair { stage: stopped_by_office, first: "asked" },
+    SavedPair { stage: `{"releasing": {"overdue": []}}`, first: "confirmed" },
+  ]
+
+  with_record(pairs, () => {
+    expect headlines(run_command("status")) == [
+      partly_confirmed(1),
+      "Ring 2 is stopped: the office canceled it (mistake). Run commit to release its reservations.",
+      stuck(3, "it wasn't committed by its deadline"),
+    ]
+
+    late = run_command("decline 1 b1")
+    expect late.exit_code == 1 and late.stdout == "" and late.stderr.contains("decided")
   })
 }

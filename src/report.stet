@@ -53,8 +53,14 @@ pub fn headline(ring: Ring) -> Text {
 
   if verdict(ring) is :partly_confirmed {
     confirmed = ring.reservations.count(each => each.standing is :confirmed)
+    advice = if ring.stage is :releasing(obstacle) {
+      "It was stopped: {explain(obstacle)}. Commit can't finish it, so take it up with the registers"
+    } else {
+      "Run commit to finish it"
+    }
+
     return "Ring {ring.number} is PARTLY CONFIRMED, with {confirmed} of {ring.reservations.size} changes"
-      + " known to be made. Run commit to finish it."
+      + " known to be made. {advice}."
   }
 
   dates = ring.schedule
