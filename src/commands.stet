@@ -141,6 +141,28 @@ pub fn commit_rings(number: Number?) -> Verdict {
       and after review_and_advance returned _ { Ledger.give_way returned _ }
   }
 
+  // Once a register's silence has left a ring decided, no undecided ring with a home there goes on.
+  claim before commit.advance(_, going, _) {
+    every commit.advance(_, left, _) returned holdup {
+      if going.is_undecided() and left.stage is :decided and holdup is some(:no_answer(silences)) {
+        every silence in silences {
+          every member in going.swap.members { member.home.address.register != silence.register }
+        }
+      }
+    }
+  }
+
+  // An error doesn't hide a ring that this run's answers have left partly confirmed.
+  claim every review_and_advance(_, ended, _) returned _ {
+    if fails Halted(halted) and report.verdict(ended) is :partly_confirmed {
+      halted.is_partly_confirmed
+    }
+  }
+
+  claim every review_and_advance(_, ended, _) failed _ {
+    if report.verdict(ended) is :partly_confirmed { fails Halted { is_partly_confirmed: true, .. } }
+  }
+
   both = registers.connect()
   var warned = Set<Number>()  // the rings that have been printed as partly confirmed
   var records = ledger.open() catch e {
@@ -155,6 +177,11 @@ pub fn commit_rings(number: Number?) -> Verdict {
   for at in 0..due.size {
     invariant every i in 0..at {
       any review_and_advance(_, ended, _) returned _ { ended.number == due[i] }
+    }
+
+    invariant are_noted(outages)
+    invariant every review_and_advance(_, ended, _) returned _ {
+      if report.verdict(ended) is :partly_confirmed { not warned.is_empty() }
     }
 
     records.give_way() catch e { fail halt("{e}", records.rings, due, warned) }
@@ -185,6 +212,11 @@ fn print_outcome(ring: Ring, edit warned: Set<Number>) {
 
 // Prints the due rings that the record has as partly confirmed, so that the error can't hide them.
 fn halt(take problem: Text, recorded: [Ring], due: [Number], take warned: Set<Number>) -> Halted {
+  claim result.is_partly_confirmed
+    == (not (old warned).is_empty() or any each in recorded {
+      due.has(each.number) and report.verdict(each) is :partly_confirmed
+    })
+
   for each in recorded {
     if report.verdict(each) is :partly_confirmed
         and due.has(each.number)
@@ -206,7 +238,9 @@ fn due_numbers(rings: [Ring], named: Number?) -> List<Number> {
 
   // A decided ring's holds are running out, so it goes first.
   var due = rings.filter(is_due)
+  prove every waiting in rings { not is_ready(waiting) or due.has(waiting) }
   due.sort_by(each => each.stage is not :decided)
+  prove every waiting in rings { not is_ready(waiting) or due.has(waiting) }
   due.map(each => each.number)
 }
 
@@ -232,6 +266,17 @@ fn Outage.explain(self) -> Text {
   "the {@register.name} register gave no answer for ring {@ring}, which is unfinished"
 }
 
+// Whether these have every register whose silence has left a ring decided so far.
+spec fn are_noted(outages: [Outage]) -> Bool {
+  every commit.advance(_, left, _) returned holdup {
+    if left.stage is :decided and holdup is some(:no_answer(silences)) {
+      every silence in silences {
+        any outage in outages { outage.register == silence.register }
+      }
+    }
+  }
+}
+
 // If the ring is left open, this says why.
 fn review_and_advance(
   edit records: Ledger,
@@ -246,6 +291,10 @@ fn review_and_advance(
         and reviewed == going
         and last office.today returned day
     }
+  }
+
+  claim if succeeds {
+    are_noted(outages) and every outage in old outages { outages.has(outage) }
   }
 
   // The files are read for this ring, since the ones before it may have taken a long time.
@@ -269,9 +318,10 @@ fn review_and_advance(
 
   holdup = try commit.advance(edit records, edit ring, both)
   if ring.stage is :decided and holdup is :no_answer(silences) {
-    for silence in silences {
-      outages.push(Outage { register: silence.register, ring: ring.number })
-    }
+    outages.append(silences.map(silence => Outage {
+      register: silence.register,
+      ring: ring.number,
+    }))
   }
 
   commit.explain(holdup)

@@ -43,6 +43,12 @@ spec fn has_same_ids(ring: Ring, was: Ring) -> Bool {
   every i in 0..ring.reservations.size { ring.reservation_id(i) == was.reservation_id(i) }
 }
 
+spec fn names_all(silences: [NoAnswer]) -> Bool {
+  every Registers.ask(_, about, _, _) failed _ {
+    any silence in silences { silence.register == about.address.register }
+  }
+}
+
 // Takes the ring as far as it will go, and saves it. If it's left open, this says why.
 pub fn advance(edit records: Ledger, edit ring: Ring, both: Registers) -> Holdup? {
   // Every call to a register is about one of the ring's moves, on the terms that were consented to.
@@ -57,6 +63,15 @@ pub fn advance(edit records: Ledger, edit ring: Ring, both: Registers) -> Holdup
     last Registers.ask(_, about, _, _) returned :released and is_reservation(about, noted, at)
   }
 
+  // Every register that gave no answer is named.
+  claim if succeeds {
+    if result is some(:no_answer(silences)) {
+      names_all(silences)
+    } else {
+      Registers.ask never failed
+    }
+  }
+
   // What the caller goes on to report has been saved.
   claim if succeeds { last Ledger.update(_, saved) returned _ and saved == ring }
 
@@ -67,6 +82,8 @@ pub fn advance(edit records: Ledger, edit ring: Ring, both: Registers) -> Holdup
 
 fn run_passes(edit records: Ledger, edit ring: Ring, both: Registers) -> Holdup? {
   for _ in 0..max_passes {
+    invariant Registers.ask never failed
+
     match ring.stage {
       :consenting | :reserving | :decided => reserve_and_confirm(edit records, edit ring, both)
       :releasing(_) => release_all(edit records, edit ring, both)
@@ -203,6 +220,7 @@ fn reserve_all(edit ring: Ring, both: Registers) -> List<Answer> {
   for at in 0..ring.reservations.size {
     invariant ring.swap == old ring.swap and ring.schedule == old ring.schedule
     invariant has_same_ids(ring, old ring)
+    invariant names_all(silences)
     invariant if silences.is_empty() {
       answers.size == at and every i in 0..at {
         (answers[i] is :confirmed) == (ring.reservations[i].standing is :confirmed)
@@ -228,7 +246,10 @@ fn reserve_all(edit ring: Ring, both: Registers) -> List<Answer> {
     }
 
     answer = both.reserve(change(ring, at)) catch failure {
+      spec earlier = silences
       silences.push(failure)
+      prove silences[earlier.size].register == change(ring, at).address.register
+      prove every i in 0..earlier.size { silences[i] == earlier[i] }
       continue
     }
 
@@ -266,6 +287,7 @@ fn confirm_all(edit ring: Ring, both: Registers, answers: [Answer]) {
       ring.reservations[i] == (old ring).reservations[i]
     }
 
+    invariant Registers.ask never failed
     invariant every i in 0..at {
       (old ring).reservations[i].standing is :confirmed
         or any Registers.confirm(_, made) returned :confirmed { is_move(made, old ring, i) }
@@ -303,6 +325,8 @@ fn release_all(edit records: Ledger, edit ring: Ring, both: Registers) {
 
   records.update(ring)
   for at in 0..ring.reservations.size {
+    invariant Registers.ask never failed
+
     if ring.reservations[at].standing is :released { continue }
 
     answer = both.release(change(ring, at)) catch failure { fail Holdup.no_answer([failure]) }

@@ -13,6 +13,7 @@ Saved is Json { is_saved = true }
 
 // The rings, with the right to change them. Other runs wait until it's dropped or gives way.
 pub type Ledger { lock: io.Lock?, pub readonly rings: List<Ring> }
+  claim every at in 0..@rings.size { @rings[at].number == at + 1 }
 
 pub fn open() -> Ledger {
   var records = unopened()

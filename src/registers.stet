@@ -128,6 +128,8 @@ fn Registers.ask(self, change: Change, path: Url, request: web.Request) -> Answe
       }
   }
 
+  claim if fails NoAnswer(silence) { silence.register == change.address.register }
+
   register = change.address.register
   api = match register {
     :municipal => @municipal
