@@ -293,6 +293,7 @@ fn review_and_advance(
     }
   }
 
+  // An outage that this ring meets is noted, and none is forgotten.
   claim if succeeds {
     are_noted(outages) and every outage in old outages { outages.has(outage) }
   }

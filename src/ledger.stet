@@ -15,7 +15,17 @@ Saved is Json { is_saved = true }
 pub type Ledger { lock: io.Lock?, pub readonly rings: List<Ring> }
   claim every at in 0..@rings.size { @rings[at].number == at + 1 }
 
+// Whether these are the rings that were last read, and they've been saved again.
+spec fn are_fresh(rings: [Ring]) -> Bool {
+  last read_rings returned found
+    and found == rings
+    and last save(saved) returned _
+    and saved == rings
+}
+
 pub fn open() -> Ledger {
+  claim if succeeds { are_fresh(result.rings) }
+
   var records = unopened()
   records.take_turn()
   records
@@ -23,6 +33,8 @@ pub fn open() -> Ledger {
 
 // Like `open`, but goes ahead of a run that calls `give_way`.
 pub fn open_promptly() -> Ledger {
+  claim if succeeds { are_fresh(result.rings) }
+
   var records = unopened()
 
   // A lock's waiters aren't served in order, so these make themselves known by sharing another.
@@ -62,6 +74,9 @@ pub fn Ledger.give_way(edit self) {
     last is_anyone_waiting returned false
       and after Ledger.take_turn returned _ { is_anyone_waiting called }
   }
+
+  // If anyone was let in, what they recorded has been read.
+  claim if succeeds { is_anyone_waiting never returned true or are_fresh(@rings) }
 
   while is_anyone_waiting() {
     @lock = none
