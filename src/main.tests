@@ -970,6 +970,17 @@ test "however commands overlap, none loses what another has recorded" {
   })
 }
 
+test "however a commit and a withdrawal are scheduled, the withdrawal is kept or was too late" {
+  with_mixed_pairs(2, () => {
+    lines = ["commit", "decline 2 a2"]
+    runs = simulate(only: [], () => tasks.map_index(2, at => run_command(lines[at])))
+    is_accepted = runs[1].exit_code == 0
+    second = if is_accepted { "Ring 2 is dissolved: a2 declined." } else { complete(2) }
+    expect headlines(run_command("status")) == [complete(1), second]
+    expect Peers.ever_held.has("C2") != is_accepted
+  })
+}
+
 // ## A register that gives no answer
 
 fn partly_confirmed(ring: Int) -> Text {
