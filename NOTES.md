@@ -1,14 +1,15 @@
 # Notes
 
 ## Open questions
-- **May a late confirmation add to the rings that an outage leaves half done?** While a stopped ring is
-  released, it can turn out to have a confirmation already. It's then partly confirmed whatever `commit`
-  does, so it's reported and taken up as such, and isn't counted against rule 9.
-- **What is a ring whose last confirmation couldn't be saved?** If the record has it as partly confirmed,
-  `commit` prints it so and exits with 5, as `status` would show it, though every change was made. If the
-  record has none of its confirmations, it isn't printed. The next run that can save completes it.
+- **May a home that a chain left empty be let before its household has moved out?** Staff's `empty_from`
+  is believed, since the ticket's four reasons don't compare it with that chain's moving day. It matters
+  only if staff list too early a day, and the rules have since been changed to give an earlier moving day.
+- **Which obstacle is named if a chain's last look finds several?** The deadline, then the first household
+  that can't take part, and then the empty home.
 
 ## Rules that must always hold
+Here and below, a chain counts as a ring, and its empty home as one of its homes.
+
 1. Each household in a ring gives up exactly one home and receives exactly one.
 2. The home that a household receives meets its stated needs, and the office's rules allow the move.
 3. No household and no home is in two open rings at once.
@@ -20,22 +21,37 @@
 7. A withdrawal that's waiting before its ring is taken up stops that ring.
 8. Nothing that one command has recorded is lost by another.
 9. One register's silence leaves at most one more ring decided but unfinished in a run.
+10. However a chain's commit is cut short, it never takes a household's old home away before its new one
+    is confirmed.
+11. A complete chain leaves each of its households with exactly one home, and exactly one home empty. A
+    dissolved one has changed nothing.
+12. No empty home is promised twice.
 
 ## Other rules
 - Each household in turn, by date of application and then by id, gets the shortest ring left for it. The
   longest wait is served first, even if another choice would move more households.
+- After the rings, each empty home in the list's order goes to the longest-waiting free household that may
+  have it, and that one's home is passed on likewise, up to `max_ring_size` households. For a step-free
+  home, those who need one come first.
 - A household may withdraw its consent until the decision is recorded, and not after.
 - All of a ring's households move on one day. One whose `earliest_move` is later waits for a later ring.
 - Dates are Vienna's, and a deadline includes its own day.
-- One bad row, or a household or home that's listed twice, makes the whole sheet unreadable.
+- One bad row, or a household or home that's listed twice, makes the whole sheet unreadable. The
+  same goes for the list of empty homes, which only `check`, `find`, `propose` and a chain's last look read.
+- If several complete rings gave a listed home a tenant, the latest is the one with the latest moving day.
 - Where no ring is on record, every command needs a readable sheet and rules, and otherwise exits with 2.
   So a run in the wrong folder isn't taken for an office with nothing to do.
 - Before a decision, the ring is checked against today's sheet and rules. It dissolves if a household
   is gone or barred, its home's details have changed, or its new home no longer fits. So an export with
   only some of the rows loses the consents of every ready ring that it leaves out.
-- A sheet or rules that can't be read hold up each undecided ring, with exit code 4.
-- A decided ring is finished whatever the sheet, the rules or the deadline say. It dissolves only if
-  nothing is confirmed yet, and a register refuses or the moving day has passed.
+- That last look also dissolves a chain whose empty home is unlisted, has any of its six columns changed,
+  or would be left out on the chain's own moving day for a reason other than this chain.
+- A sheet or rules that can't be read hold up each undecided ring, with exit code 4, even an overdue one.
+  A list that's missing or can't be read does the same to each undecided chain.
+- A decided ring is finished whatever the sheet, the list, the rules or the deadline say. It dissolves only
+  if nothing is confirmed yet, and a register refuses or the moving day has passed.
+- A chain's changes are confirmed from its empty home onward, and the one that ends the last household's
+  tenancy comes last. A chain that lacks only that one is still partly confirmed.
 - If a register refuses after another change was confirmed, the ring stays partly confirmed, with its
   households and homes kept out of other rings, until the register accepts.
 - A confirmation that this program never sent commits its ring, even one that a refusal had stopped. But a
@@ -44,14 +60,19 @@
   decides nothing for any undecided ring with a home in that register. Such a ring is printed as it stands
   and counts as unfinished, and standard error names the register and the ring that holds it up. It still
   dissolves if it's overdue or fails its last look, and `commit N` still tries it alone.
+- A stopped ring that turns out to have a late confirmation is reported and taken up as partly confirmed,
+  and isn't counted against rule 9.
 - When the record can't be saved, `commit` stops and gives the error. It first prints each ring that it took
   up or was to take up, and that's partly confirmed by the record or by this run's answers. It exits with 5
   if there's one, and otherwise with 2.
+- If a ring's last confirmation can't be saved, `commit` prints it as partly confirmed if the record has it
+  so, and otherwise not at all. The next run that can save completes it.
 - A ring that has asked for reservations is "stopped", and not dissolved, until the registers have
   released them all. Until then its households aren't in any new ring.
 - Reservations are asked for 15 minutes, and nothing is confirmed while one has under a minute left.
 - The pause applies to the move that was declined, unanswered or refused, and to every move of a ring
-  that the office canceled. A ring that dissolves for any other reason pauses nothing.
+  that the office canceled. A refusal of a chain's last change pauses its last household's move. A ring
+  that dissolves for any other reason pauses nothing.
 - After a completed ring, a household needs an application dated on or after its moving day.
 - Commands that change the record take turns. A `consent`, `decline` or `cancel` waits for the ring that
   `commit` has in hand, and goes before its next. A `propose` or another `commit` may wait for the whole run.
