@@ -2,6 +2,6 @@ stet 55 sha384:26ddffcae810c9e652173bd82c143449b901fbec22662ef3d37be99e9c436ea6b
 
 // All that this program may access. If its code needs more, stet check says what to add.
 limits src/main.stet
-  may read applications.csv, rules.json
+  may read applications.csv, empty_homes.csv, rules.json
   may edit records
   may connect to $COOPERATIVE_URL with COOPERATIVE_TOKEN, $MUNICIPAL_URL with MUNICIPAL_TOKEN

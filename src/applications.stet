@@ -33,13 +33,7 @@ Row is csv.Csv
 
 // Refuses the whole sheet for one bad row, since skipping it would quietly drop a household.
 pub fn parse(sheet: Str) -> List<Application> {
-  var rows = csv.named_reader(sheet, ',')
-  for column in csv.column_names<Row>() {
-    if not rows.names.has(column) {
-      fail BadRow { line: 1, problem: "there's no column {column}" }
-    }
-  }
-
+  var rows = reader_with_columns(sheet, csv.column_names<Row>())
   var applications = List<Application>(), households = Set<Id>(), addresses = Set<Address>()
   while rows.next() {
     if rows.row.all(cell => cell.is_blank()) { continue }
@@ -58,6 +52,17 @@ pub fn parse(sheet: Str) -> List<Application> {
   }
 
   applications
+}
+
+pub fn reader_with_columns(sheet: Str, columns: [Text]) -> csv.Reader {
+  rows = csv.named_reader(sheet, ',')
+  for column in columns {
+    if not rows.names.has(column) {
+      fail BadRow { line: 1, problem: "there's no column {column}" }
+    }
+  }
+
+  rows
 }
 
 fn Row.application(self, line: Int) -> Application {

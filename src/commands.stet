@@ -1,9 +1,11 @@
 // What each command does.
 import io
+import time { Date }
 import uuid
 import ./commit
+import ./empty_homes { EmptyHome }
 import ./history { History }
-import ./housing { Register }
+import ./housing { Address, Id, Register }
 import ./ledger { Ledger }
 import ./office
 import ./planning
@@ -29,6 +31,7 @@ pub Halted is Shown {
 pub fn check_applications() {
   files = office.load()
   schedule = files.schedule(office.today())
+  list = office.load_list_if_any()
   past = History(ledger.read_rings())
   var eligible = 0
   for application in files.applications {
@@ -40,6 +43,27 @@ pub fn check_applications() {
   }
 
   Console.print("{eligible} of {files.applications.size} could move on {schedule.moving_day}.")
+  if list is some(homes) {
+    check_empty_homes(homes, files.tenants(), past, schedule.moving_day)
+  }
+}
+
+fn check_empty_homes(
+  homes: [EmptyHome],
+  tenants: Map<Address, Id>,
+  past: History,
+  moving_day: Date,
+) {
+  var offered = 0
+  for listed in homes {
+    if planning.why_not_offered(listed, tenants, past, moving_day) is some(reason) {
+      Console.print("{listed.home.address} is left out: {reason}.")
+    } else {
+      offered += 1
+    }
+  }
+
+  Console.print("{offered} of {homes.size} empty homes could be offered.")
 }
 
 pub fn find() {

@@ -10,6 +10,7 @@ pub type History {
   open_by_household: Map<Id, Number> = Map(),
   open_by_home: Map<Address, Number> = Map(),
   last_moves: Map<Id, Date> = Map(),
+  last_lettings: Map<Address, Date> = Map(),
   setbacks: Map<Id, List<Setback>> = Map(),
 }
 
@@ -56,7 +57,12 @@ fn History.note(edit self, ring: Ring, at: Size) {
       @open_by_household[member.household] = ring.number
       @open_by_home[member.home.address] = ring.number
     }
-    :complete => @last_moves[member.household] = ring.schedule.moving_day
+    :complete => {
+      day = ring.schedule.moving_day
+      @last_moves[member.household] = day
+      edit latest = @last_lettings.get_or_insert(ring.swap.giver(at).home.address, day)
+      if day > latest { latest = day }
+    }
     :dissolved(obstacle) => if fell_through(obstacle, ring, at) {
       setback = Setback { home: ring.swap.giver(at).home.address, deadline: ring.schedule.deadline }
       @setbacks.get_or_insert(member.household, []).push(setback)
@@ -113,6 +119,12 @@ pub proof fn open_rings_are_barred(rings: [Ring], application: Application) {
     }
   }
 }
+
+// The open ring that has this home, if one does.
+pub fn History.ring_with(self, home: Address) -> Number? { @open_by_home.get(home) }
+
+// The latest moving day on which a complete ring gave this home a tenant.
+pub fn History.let_from(self, home: Address) -> Date? { @last_lettings.get(home) }
 
 // The homes that this household isn't offered today. Without the pause, the next search would
 // propose the ring that has just dissolved.

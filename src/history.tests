@@ -1,3 +1,4 @@
+import ./eligibility { Schedule }
 import ./samples { date, ring_of, schedule, tenant }
 
 const tenants: [(Str, Str)] = [("a", "A"), ("b", "B"), ("c", "C")]
@@ -69,5 +70,24 @@ test "a later ring that dissolves doesn't hide a household's move" {
   for (name, apartment) in tenants {
     stale = Application { ..tenant(name, apartment), applied: date("2027-05-31") }
     expect History([moved, declined]).bar(stale) == "it was granted a move on 2027-06-01"
+  }
+}
+
+test "a home was let on the latest moving day of the complete rings that have it" {
+  var later = reserving()
+  expect History([later]).let_from(municipal("A")) is none
+
+  var sooner =
+    Ring(2, "key2", later.swap, Schedule { ..schedule(), moving_day: date("2027-05-01") })
+  for (name, _) in tenants { sooner.consent(name, schedule().proposed) }
+  sooner.prepare()
+  for at in 0..3 {
+    later.note_confirmed(at)
+    sooner.note_confirmed(at)
+  }
+
+  for (_, apartment) in tenants {
+    expect History([later, sooner]).let_from(municipal(apartment)) == date("2027-06-01")
+    expect History([sooner, later]).let_from(municipal(apartment)) == date("2027-06-01")
   }
 }

@@ -1356,3 +1356,49 @@ test "a ring that's only partly confirmed, or only stopped, still says to run co
     expect late.exit_code == 1 and late.stdout == "" and late.stderr.contains("decided")
   })
 }
+
+// ## The list of empty homes
+
+fn write_list(rows: Str) { write_file("empty_homes.csv", samples.list_header + rows) }
+
+test "check counts the empty homes only if there's a list, even one with no rows" {
+  in_office(() => {
+    households = "3 of 3 could move on 2027-06-01.\n"
+    expect run_command("check").stdout == households
+    write_list("")
+    expect run_command("check").stdout == households + "0 of 0 empty homes could be offered.\n"
+  })
+}
+
+test "an empty home is left out for the first reason that applies" {
+  with_consents(() => {
+    write_list("cooperative,C1,22,4,no,820.50,2027-06-01\n")
+    none_offered = "0 of 1 empty homes could be offered.\n"
+    expect run_command("check").stdout
+      .ends_with("cooperative C1 is left out: it's in ring 1.\n{none_offered}")
+
+    expect run_command("commit").exit_code == 0
+    expect run_command("check").stdout
+      .ends_with("cooperative C1 is left out: it's berger's home.\n{none_offered}")
+
+    write_file("applications.csv", samples.header)
+    write_file("rules.json", samples.rules_file.replace("60", "30"))  // Moves are now on 1 May.
+    expect run_command("check").stdout
+      .ends_with("cooperative C1 is left out: it was let from 2027-06-01.\n{none_offered}")
+
+    write_list("cooperative,C1,22,4,no,820.50,2027-06-02\n")
+    expect run_command("check").stdout
+      .ends_with("cooperative C1 is left out: it isn't empty until 2027-06-02.\n{none_offered}")
+
+    wait(24h * 60)
+    expect run_command("check").stdout.ends_with("\n1 of 1 empty homes could be offered.\n")
+  })
+}
+
+test "a mistake in the list is reported with its place" {
+  in_office(() => {
+    write_list("municipal,E1,10,4,no,800,2026-12-01\n".repeat(2))
+    expect run_command("check")
+      == refusal(2, "empty_homes.csv: line 3: municipal E1 is listed twice")
+  })
+}

@@ -5,7 +5,8 @@ import time { Date }
 import tzdata
 import ./applications
 import ./eligibility { Rules, Schedule }
-import ./housing { Application }
+import ./empty_homes { EmptyHome }
+import ./housing { Address, Application, Id }
 
 pub data Office { rules: Rules, applications: List<Application> }
 
@@ -27,6 +28,22 @@ pub fn load() -> Office {
   }
 
   Office { rules, applications: listed }
+}
+
+// This isn't part of `load`, so that a mistake in the list holds up only what needs the list.
+pub fn load_list() -> List<EmptyHome> {
+  list = io.read_text("empty_homes.csv")
+  empty_homes.parse(list) catch e { fail BadFile { name: "empty_homes.csv", problem: "{e}" } }
+}
+
+// Returns none if the office keeps no list.
+pub fn load_list_if_any() -> List<EmptyHome>? {
+  load_list() catch io.Error { reason: :missing, .. } { none }
+}
+
+// Who lives in each home of the sheet, whether or not they may move.
+pub fn Office.tenants(self) -> Map<Address, Id> {
+  Map.of(@applications, each => (each.home.address, each.household))
 }
 
 // The dates of a ring that's proposed on this day.

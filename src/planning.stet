@@ -1,8 +1,10 @@
 // Chooses the rings to propose.
 import bitset { BitSet }
+import time { Date }
 import ./eligibility { Rules, Schedule }
+import ./empty_homes { EmptyHome }
 import ./history { History }
-import ./housing { Address, Application }
+import ./housing { Address, Application, Id }
 import ./office { Office }
 import ./search
 import ./swap { Member, Swap }
@@ -17,6 +19,35 @@ pub fn why_left_out(
   if past.bar(application) is some(reason) { return reason }
   bar = try rules.bar(application, schedule)
   "{bar.reason}"
+}
+
+// Says why this home can't start a new chain, or returns none if it can.
+pub fn why_not_offered(
+  listed: EmptyHome,
+  tenants: Map<Address, Id>,
+  past: History,
+  moving_day: Date,
+) -> Text? {
+  if past.ring_with(listed.home.address) is some(number) { return "it's in ring {number}" }
+  why_not_empty(listed, tenants, past, moving_day)
+}
+
+// Says why this home can't be counted on to be empty on the moving day, though it's listed.
+pub fn why_not_empty(
+  listed: EmptyHome,
+  tenants: Map<Address, Id>,
+  past: History,
+  moving_day: Date,
+) -> Text? {
+  if tenants.get(listed.home.address) is some(household) { return "it's {household}'s home" }
+
+  // The list may still have a home that has been given away.
+  if past.let_from(listed.home.address) is some(day) and listed.empty_from <= day {
+    return "it was let from {day}"
+  }
+
+  if listed.empty_from > moving_day { return "it isn't empty until {listed.empty_from}" }
+  none
 }
 
 // Returns swaps that share no household. Those who have waited longest are served first.

@@ -17,6 +17,8 @@ pub const sheet = header
   + "berger,2026-02-10,2,1998-09-01,0,cooperative,C1,22,4,no,820.50,2,3,yes,700,2 20,\n"
   + "celik,2026-03-10,1,2015-01-01,0,municipal,M2,20,3,yes,610.00,1,2,no,500,10,2027-04-01\n"
 
+pub const list_header = "register,apartment,district,rooms,step_free,rent,empty_from\n"
+
 pub fn date(text: Str) -> Date { Date.parse(text) else panic("the test's date is valid") }
 
 pub fn households() -> List<Application> {
