@@ -1,7 +1,8 @@
 # What a register has to offer
 Both registers have the same three calls, each with `Authorization: Bearer TOKEN`. A reservation is
-for one tenancy change: on a given day, one apartment passes from one household to another. The
-program chooses its id, and may repeat any call. A call may also arrive late, after a newer one.
+for one tenancy change: on a given day, one apartment passes from one household to another, or is let
+after standing empty, or is left empty. The program chooses its id, and may repeat any call. A call may
+also arrive late, after a newer one.
 
 Every answer is a JSON object that names the register and the reservation, and gives its state:
 
@@ -24,6 +25,10 @@ The program takes anything else, such as a proxy's error page, as no answer at a
 Places the reservation, renews it, or places it again if it has expired or was refused. The register
 refuses if `outgoing` isn't the tenant or the apartment is held under another id, and may refuse for
 reasons of its own.
+
+Both households are always given, but in a chain of moves one of them may be `null`:
+- `"outgoing": null` lets an empty apartment. The register refuses if it has a tenant.
+- `"incoming": null` ends the tenancy of `outgoing`, and leaves the apartment empty.
 
 ## `POST /reservations/ID/confirm`
 Changes the tenancy if the reservation is held. Otherwise it changes nothing.

@@ -3,7 +3,7 @@
     python3 registers.py PORT
 
 serves /municipal and /cooperative on the loopback address for ten minutes, with the tenants in
-./applications.csv. It accepts any token.
+./applications.csv. Any other apartment is empty. It accepts any token.
 """
 import csv
 import http.server
@@ -15,7 +15,7 @@ import time
 
 class Register:
     def __init__(self):
-        self.tenants = {}  # by apartment
+        self.tenants = {}  # by apartment, with None for one that was left empty
         self.holds = {}  # by id: the terms, and when they lapse
         self.ended = {}  # by id: "confirmed" or "released"
 
@@ -40,8 +40,10 @@ class Register:
 
     def reserve(self, id, terms, now):
         apartment = terms["apartment"]
-        if self.tenants.get(apartment) != terms["outgoing"]:
-            return 409, {"state": "refused", "reason": f"{terms['outgoing']} isn't the tenant"}
+        outgoing = terms["outgoing"]
+        if self.tenants.get(apartment) != outgoing:
+            reason = "it has a tenant" if outgoing is None else f"{outgoing} isn't the tenant"
+            return 409, {"state": "refused", "reason": reason}
         if any(key != id and hold["apartment"] == apartment for key, hold in self.holds.items()):
             return 409, {"state": "refused", "reason": "it's reserved for someone else"}
 

@@ -8,8 +8,9 @@ const hold_seconds = 900
 
 pub type Registers { municipal: web.Client, cooperative: web.Client }
 
-// One apartment passing from one household to another. `id` names its reservation.
-pub data Change { id: Text, address: Address, outgoing: Id, incoming: Id, moving_day: Date }
+// One apartment passing from one household to another. `id` names its reservation. There's no
+// `outgoing` if the apartment is empty, and no `incoming` if it's to be left so.
+pub data Change { id: Text, address: Address, outgoing: Id?, incoming: Id?, moving_day: Date }
 
 pub type Answer =
   | held(until: MonotonicTime)
@@ -36,13 +37,9 @@ fn retrying(api: web.Client) -> web.Client {
   web.Client { ..api, timeout: 10s, retry: web.Retry { max_attempts: 3, keep_last_response: true } }
 }
 
-data Terms is Json {
-  apartment: Id,
-  outgoing: Id,
-  incoming: Id,
-  moving_day: Date,
-  hold_seconds: Int,
-}
+data Terms { apartment: Id, outgoing: Id?, incoming: Id?, moving_day: Date, hold_seconds: Int }
+
+Terms is Json { writes_null = true }
 
 // Places or renews the reservation.
 pub fn Registers.reserve(self, change: Change) -> Answer {

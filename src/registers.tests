@@ -87,6 +87,18 @@ test "a state only counts with its own status" {
   }
 }
 
+test "a change with nobody on one side says so with a null" {
+  (sent, households) = each(
+    (change(), `"outgoing":"berger","incoming":"aigner"`),
+    (Change { ..change(), outgoing: none }, `"outgoing":null,"incoming":"aigner"`),
+    (Change { ..change(), incoming: none }, `"outgoing":"berger","incoming":null`),
+  )
+  var http = web.FakeHttp { replies: [web.reply(200, body(`"state":"confirmed"`))] }
+  with Http = edit http { expect both().reserve(sent) == :confirmed }
+  expect http.sent[0].body
+    == `{"apartment":"C1",` + households + `,"moving_day":"2027-06-01","hold_seconds":900}`
+}
+
 test "a confirmation is sent again after a 503" {
   var http = web.FakeHttp { replies: [web.reply(503), web.reply(200, body(`"state":"confirmed"`))] }
   with Http = edit http { expect both().confirm(change()) == :confirmed }
