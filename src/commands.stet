@@ -170,7 +170,10 @@ pub fn commit_rings(number: Number?) -> Verdict {
     every commit.advance(_, left, _) returned holdup {
       if going.is_undecided() and left.stage is :decided and holdup is some(:no_answer(silences)) {
         every silence in silences {
-          every member in going.swap.members { member.home.address.register != silence.register }
+          going.swap.empty_home?.address.register != silence.register
+            and every member in going.swap.members {
+              member.home.address.register != silence.register
+            }
         }
       }
     }

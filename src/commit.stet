@@ -5,6 +5,7 @@ import ./office
 import ./registers { Answer, Change, NoAnswer, Registers }
 import ./report
 import ./ring { Obstacle, Ring }
+import ./swap { Member }
 
 // A hold with less than this left might lapse while a confirmation is still being retried.
 const safety_margin = 60s
@@ -18,18 +19,29 @@ pub type Silences = List<NoAnswer> where it.size > 0
 // Why a ring can't get any further for now.
 pub type Holdup = no_answer(Silences) | blocked(Obstacle) | not_held | not_released | no_consent
 
-// Whether this is the move that the member at this position was asked to consent to.
+// Whether this is the move that the member at this position was asked to consent to. After a
+// chain's last member comes the end of that one's tenancy.
 spec fn is_move(change: Change, ring: Ring, at: Int) -> Bool {
   members = ring.swap.members
-  next = members[if at + 1 == members.size { 0 } else { at + 1 }]
-  change.incoming == members[at].household
-    and change.outgoing == next.household
-    and change.address == next.home.address
-    and change.moving_day == ring.schedule.moving_day
+  change.moving_day == ring.schedule.moving_day
+    and (if at < members.size {
+      change.incoming == members[at].household
+    } else {
+      change.incoming is none
+    })
+    and match ring.swap.empty_home {
+      none => moves_out(change, members[if at + 1 == members.size { 0 } else { at + 1 }])
+      some(empty) if at == 0 => change.outgoing is none and change.address == empty.address
+      some(_) => moves_out(change, members[at - 1])
+    }
+}
+
+spec fn moves_out(change: Change, member: Member) -> Bool {
+  change.outgoing == member.household and change.address == member.home.address
 }
 
 spec fn is_agreed(change: Change, ring: Ring) -> Bool {
-  any at in 0..ring.swap.members.size { is_move(change, ring, at) }
+  any at in 0..ring.reservations.size { is_move(change, ring, at) }
 }
 
 // Whether this is that member's move, under the id that the ring has for it.
@@ -121,7 +133,7 @@ fn reserve_and_confirm(edit records: Ledger, edit ring: Ring, both: Registers) {
   // Nor until this pass has found every reservation in hand.
   claim before Registers.confirm(_, _) {
     last reserve_all returned found
-      and found.size == old ring.swap.members.size
+      and found.size == old ring.swap.change_count()
       and every answer in found { answer is :held(_) | :confirmed }
   }
 
@@ -263,7 +275,7 @@ fn reserve_all(edit ring: Ring, both: Registers) -> List<Answer> {
 
 fn refusal_in(answers: [Answer], ring: Ring) -> Obstacle? {
   for at, answer in answers {
-    if answer is :refused(reason) { return :refused(ring.swap.giver(at).home.address, reason) }
+    if answer is :refused(reason) { return :refused(ring.swap.home(at).address, reason) }
   }
 
   none
@@ -278,7 +290,8 @@ fn are_in_hand(answers: [Answer], now: MonotonicTime) -> Bool {
   )
 }
 
-// Stops at the first setback, since each further confirmation is one more that can't be undone.
+// Stops at the first setback, since each further confirmation is one more that can't be undone. In
+// a chain, that and the order give each household its new home before its old one is taken.
 fn confirm_all(edit ring: Ring, both: Registers, answers: [Answer]) {
   for at in 0..ring.reservations.size {
     invariant ring.swap == old ring.swap and ring.schedule == old ring.schedule
@@ -344,16 +357,15 @@ fn note(edit ring: Ring, at: Size, answer: Answer) {
   }
 }
 
-// The tenancy change that gives this member its new home.
+// The tenancy change that gives this member its new home, or that leaves a chain's last home empty.
 fn change(ring: Ring, at: Size) -> Change {
   claim is_move(result, ring, at)
 
-  giver = ring.swap.giver(at)
   Change {
     id: ring.reservation_id(at),
-    address: giver.home.address,
-    outgoing: giver.household,
-    incoming: ring.swap.members[at].household,
+    address: ring.swap.home(at).address,
+    outgoing: ring.swap.giver(at)?.household,
+    incoming: ring.swap.members.get(at)?.household,
     moving_day: ring.schedule.moving_day,
   }
 }

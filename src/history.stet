@@ -14,13 +14,14 @@ pub type History {
   setbacks: Map<Id, List<Setback>> = Map(),
 }
 
-// Whether the first `count` members of this ring, and their homes, are marked as taken if it's
-// open.
+// Whether any empty home of this ring, its first `count` members and their homes are marked as
+// taken if it's open.
 spec fn History.keeps_out(self, ring: Ring, count: Int) -> Bool {
   if ring.is_open() {
-    every member in ring.swap.members[..count] {
-      @open_by_household.has(member.household) and @open_by_home.has(member.home.address)
-    }
+    (ring.swap.empty_home is none or @open_by_home.has(ring.swap.home(0).address))
+      and every member in ring.swap.members[..count] {
+        @open_by_household.has(member.household) and @open_by_home.has(member.home.address)
+      }
   } else {
     true
   }
@@ -34,6 +35,10 @@ pub fn History.new(rings: [Ring]) -> History {
   for done, each in rings {
     invariant every earlier in rings[..done] {
       history.keeps_out(earlier, earlier.swap.members.size)
+    }
+
+    if each.is_open() and each.swap.empty_home is some(empty) {
+      history.open_by_home[empty.address] = each.number
     }
 
     for at in 0..each.swap.members.size {
@@ -60,11 +65,11 @@ fn History.note(edit self, ring: Ring, at: Size) {
     :complete => {
       day = ring.schedule.moving_day
       @last_moves[member.household] = day
-      edit latest = @last_lettings.get_or_insert(ring.swap.giver(at).home.address, day)
+      edit latest = @last_lettings.get_or_insert(ring.swap.home(at).address, day)
       if day > latest { latest = day }
     }
     :dissolved(obstacle) => if fell_through(obstacle, ring, at) {
-      setback = Setback { home: ring.swap.giver(at).home.address, deadline: ring.schedule.deadline }
+      setback = Setback { home: ring.swap.home(at).address, deadline: ring.schedule.deadline }
       @setbacks.get_or_insert(member.household, []).push(setback)
     }
   }
@@ -73,16 +78,26 @@ fn History.note(edit self, ring: Ring, at: Size) {
 // Whether the obstacle lay in this member's move. The other moves may be part of a new ring at
 // once.
 fn fell_through(obstacle: Obstacle, ring: Ring, at: Size) -> Bool {
-  // A register's refusal pauses the move into that home, and not the move out of it.
+  // A register's refusal pauses the move into that home, and not the move out of it, unless
+  // nobody moves in.
   claim if obstacle is :refused(home, _) {
     members = ring.swap.members
-    result == (home == members[(at + 1) % members.size].home.address)
+    result
+      == if ring.swap.empty_home is some(empty) {
+        home == (if at == 0 { empty.address } else { members[at - 1].home.address })
+          or (at == members.size - 1 and home == members[at].home.address)
+      } else {
+        home == members[(at + 1) % members.size].home.address
+      }
   }
 
   match obstacle {
     :declined(household) => household == ring.swap.members[at].household
     :canceled(_) => true
-    :refused(home, _) => home == ring.swap.giver(at).home.address
+    :refused(home, _) => {
+      ends_chain = ring.swap.is_chain() and at + 1 == ring.swap.members.size
+      home == ring.swap.home(at).address or (ends_chain and home == ring.swap.home(at + 1).address)
+    }
     :overdue(silent) => silent.has(ring.swap.members[at].household)
     :ineligible(_, _) | :moving_day_passed => false
   }
@@ -111,10 +126,8 @@ pub proof fn open_rings_are_barred(rings: [Ring], application: Application) {
   claim if History(rings).bar(application) is none {
     every each in rings {
       if each.is_open() {
-        every member in each.swap.members {
-          member.household != application.household
-            and member.home.address != application.home.address
-        }
+        not each.swap.has_home(application.home.address)
+          and every member in each.swap.members { member.household != application.household }
       }
     }
   }

@@ -1,5 +1,5 @@
 import ./eligibility { Schedule }
-import ./samples { date, ring_of, schedule, tenant }
+import ./samples { chain_of, date, ring_of, schedule, tenant }
 
 const tenants: [(Str, Str)] = [("a", "A"), ("b", "B"), ("c", "C")]
 
@@ -90,4 +90,39 @@ test "a home was let on the latest moving day of the complete rings that have it
     expect History([later, sooner]).let_from(municipal(apartment)) == date("2027-06-01")
     expect History([sooner, later]).let_from(municipal(apartment)) == date("2027-06-01")
   }
+}
+
+// a gets the empty E, b gets A and c gets B, and C is left empty.
+fn chain() -> Ring { chain_of(1, "E", tenants) }
+
+fn paused_in_chain(obstacle: Obstacle) -> Text {
+  var ring = chain()
+  ring.call_off(obstacle)
+  paused_moves([ring])
+}
+
+test "in a chain, a refusal of the last change pauses the last household's move" {
+  expect paused_in_chain(:refused(municipal("E"), "sealed")) == "a>E"
+  expect paused_in_chain(:refused(municipal("A"), "sealed")) == "b>A"
+  expect paused_in_chain(:refused(municipal("B"), "sealed")) == "c>B"
+  expect paused_in_chain(:refused(municipal("C"), "sealed")) == "c>B"
+  expect paused_in_chain(:declined("a")) == "a>E"
+  expect paused_in_chain(:canceled("damp")) == "a>E b>A c>B"
+}
+
+test "a chain holds all of its homes while it's open, and in the end has let all but the last" {
+  var ring = chain()
+  for (name, _) in tenants { ring.consent(name, schedule().proposed) }
+  ring.prepare()
+  homes = ["E", "A", "B", "C"].map(apartment => municipal(apartment))
+  for at in 0..4 {
+    expect homes.all(home => History([ring]).ring_with(home) == 1)
+    expect History([ring]).bar(tenant("z", "E")) == "its home is in ring 1"
+    ring.note_confirmed(at)
+  }
+
+  past = History([ring])
+  expect homes.all(home => past.ring_with(home) is none)
+  expect homes[..3].all(home => past.let_from(home) == date("2027-06-01"))
+  expect past.let_from(municipal("C")) is none
 }

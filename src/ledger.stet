@@ -176,24 +176,29 @@ spec fn are_apart(rings: [Ring]) -> Bool {
   every i in 0..rings.size {
     every j in 0..i {
       if rings[i].is_open() and rings[j].is_open() {
-        every one in rings[i].swap.members { is_outside(one, rings[j]) }
+        is_empty_home_outside(rings[i], rings[j])
+          and every one in rings[i].swap.members { is_outside(one, rings[j]) }
       }
     }
   }
 }
 
 spec fn is_outside(one: Member, ring: Ring) -> Bool {
-  every other in ring.swap.members {
-    one.household != other.household and one.home.address != other.home.address
-  }
+  not ring.swap.has_home(one.home.address)
+    and every other in ring.swap.members { one.household != other.household }
+}
+
+spec fn is_empty_home_outside(chain: Ring, ring: Ring) -> Bool {
+  if chain.swap.empty_home is some(empty) { not ring.swap.has_home(empty.address) }
 }
 
 spec fn are_noted(rings: [Ring], households: Set<Id>, addresses: Set<Address>) -> Bool {
   every each in rings {
     if each.is_open() {
-      every one in each.swap.members {
-        households.has(one.household) and addresses.has(one.home.address)
-      }
+      (if each.swap.empty_home is some(empty) { addresses.has(empty.address) })
+        and every one in each.swap.members {
+          households.has(one.household) and addresses.has(one.home.address)
+        }
     }
   }
 }
@@ -225,6 +230,8 @@ fn is_consistent(rings: [Ring]) -> Bool {
       if not households.add(member.household) { return false }
       if not addresses.add(member.home.address) { return false }
     }
+
+    if each.swap.empty_home is some(empty) and not addresses.add(empty.address) { return false }
   }
 
   true

@@ -1,4 +1,4 @@
-import ./samples { ring_of }
+import ./samples { chain_of, ring_of }
 
 fn first() -> Ring { ring_of(1, [("a", "A"), ("b", "B")]) }
 
@@ -6,6 +6,14 @@ test "two open rings may share neither a household nor a home" {
   expect is_consistent([first(), ring_of(2, [("c", "C"), ("d", "D")])])
   expect not is_consistent([first(), ring_of(2, [("c", "C"), ("b", "D")])])
   expect not is_consistent([first(), ring_of(2, [("c", "C"), ("d", "B")])])
+}
+
+test "an open chain's empty home is in no other open ring" {
+  chain = chain_of(1, "E", [("a", "A")])
+  expect is_consistent([chain, chain_of(2, "F", [("c", "C")])])
+  expect not is_consistent([chain, chain_of(2, "E", [("c", "C")])])
+  expect not is_consistent([chain, chain_of(2, "A", [("c", "C")])])
+  expect not is_consistent([chain, ring_of(2, [("c", "C"), ("d", "E")])])
 }
 
 test "a ring's households are free again once it has ended, and not while it's only stopped" {

@@ -5,8 +5,9 @@ import ./ring { Obstacle, Ring }
 import ./swap { Swap }
 
 pub fn possible_ring(swap: Swap, schedule: Schedule) -> Text {
-  var text = "A ring of {swap.members.size} could move on {schedule.moving_day}."
-  for at in 0..swap.members.size { text.add("\n  {move(swap, at)}") }
+  kind = if swap.is_chain() { "chain" } else { "ring" }
+  var text = "A {kind} of {swap.members.size} could move on {schedule.moving_day}."
+  for at in 0..swap.change_count() { text.add("\n  {move(swap, at)}") }
   text
 }
 
@@ -84,16 +85,18 @@ pub fn describe(ring: Ring) -> Text {
   var text = headline(ring)
   if ring.stage is :dissolved(_) { return text }
 
-  for at in 0..ring.swap.members.size {
-    text.add("\n  {move(ring.swap, at)}: {progress(ring, at)}")
+  for at in 0..ring.swap.change_count() {
+    text.add("\n  {move(ring.swap, at)}")
+    if progress(ring, at) is some(state) { text.add(": {state}") }
   }
 
   text
 }
 
-fn progress(ring: Ring, at: Size) -> Text {
+// A chain's last change has no consent of its own, so there's nothing to say until it's asked for.
+fn progress(ring: Ring, at: Size) -> Text? {
   match ring.reservations[at].standing {
-    :unasked => "consent {ring.consents[at].name}"
+    :unasked => ring.consents.get(at).map(consent => "consent {consent.name}")
     :asked | :released => "unconfirmed"
     :confirmed => "confirmed for {ring.schedule.moving_day}"
   }
@@ -116,8 +119,8 @@ pub fn explain(obstacle: Obstacle) -> Text {
 }
 
 fn move(swap: Swap, at: Size) -> Text {
-  member = swap.members[at]
-  home = swap.giver(at).home
+  home = swap.home(at)
+  member = swap.members.get(at) else return "{home.address} is left empty"
   rooms = home.rooms.with_noun("room", "rooms")
   access = if home.is_step_free { ", step-free" } else { "" }
   "{member.household}: {member.home.address} -> {home.address}"

@@ -1,6 +1,6 @@
 import json
 import ./ring { Refusal }
-import ./samples { ring_of, schedule }
+import ./samples { chain_of, ring_of, schedule }
 
 fn proposed() -> Ring { ring_of(1, [("a", "A"), ("b", "B"), ("c", "C")]) }
 
@@ -10,7 +10,10 @@ fn next_states(ring: Ring) -> List<Ring> {
   for at, member in ring.swap.members {
     states.push(after(ring, (edit next) => next.consent(member.household, schedule().proposed)))
     states.push(after(ring, (edit next) => next.decline(member.household)))
-    if ring.reservations[at].standing is :asked {
+  }
+
+  for at, reservation in ring.reservations {
+    if reservation.standing is :asked {
       states.push(after(ring, (edit next) => next.note_confirmed(at)))
       states.push(after(ring, (edit next) => next.note_released(at)))
     }
@@ -38,9 +41,11 @@ fn after(ring: Ring, step: fn(edit Ring) fails Refusal) -> Ring {
   next
 }
 
-// Every state that a ring of three can reach with up to two attempts at each reservation.
+// Every state that a ring of three or a chain of two can reach with up to two attempts at each
+// reservation. Both have three changes.
 fn all_states() -> List<Ring> {
-  var states: List<Ring> = [proposed()], seen = Set<Text>(), at = 0
+  var states: List<Ring> = [proposed(), chain_of(1, "E", [("a", "A"), ("b", "B")])]
+  var seen = Set<Text>(), at = 0
   while at < states.size {
     for next in next_states(states[at]) {
       if next.reservations.any(each => each.attempt > 2) { continue }
@@ -103,4 +108,18 @@ test "a reason can't fake a line of the report" {
   home = copy ring.swap.members[0].home.address
   ring.call_off(each(Obstacle.canceled(forged), Obstacle.refused(home, forged)))
   expect describe(ring).lines().size == 1
+}
+
+test "a chain's last line has an ending only once reservations are asked for" {
+  var chain = chain_of(1, "E", [("a", "A")])
+  chain.consent("a", schedule().proposed)
+  expect describe(chain).ends_with(": consent given\n  municipal A is left empty")
+
+  chain.prepare()
+  chain.note_confirmed(0)
+  expect describe(chain).starts_with("Ring 1 is PARTLY CONFIRMED, with 1 of 2 changes")
+  expect describe(chain).ends_with("for 2027-06-01\n  municipal A is left empty: unconfirmed")
+
+  chain.note_confirmed(1)
+  expect describe(chain).ends_with("\n  municipal A is left empty: confirmed for 2027-06-01")
 }

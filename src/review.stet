@@ -30,7 +30,7 @@ spec fn still_qualifies(ring: Ring, at: Size, files: Office, today: Date) -> Boo
     listed.household == member.household
       and listed.home == member.home
       and files.rules.admits(listed, today, ring.schedule.moving_day)
-      and files.rules.allows(listed, ring.swap.giver(at).home)
+      and files.rules.allows(listed, ring.swap.home(at))
   }
 }
 
@@ -55,7 +55,7 @@ fn objection(ring: Ring, at: Size, files: Office, today: Date) -> Text? {
     return "{bar.reason}"
   }
 
-  if not files.rules.allows(application, ring.swap.giver(at).home) {
+  if not files.rules.allows(application, ring.swap.home(at)) {
     return "the new home no longer fits its needs or the rules"
   }
 

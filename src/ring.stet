@@ -1,4 +1,4 @@
-// A proposed swap, and how far it has got.
+// A proposed swap, and how far it has got. Once a chain is proposed, it counts as a ring too.
 import json { Json }
 import time { Date }
 import ./eligibility { Schedule }
@@ -34,8 +34,8 @@ pub type Standing = unasked | asked | confirmed | released
 // A released id can't be used again, so each attempt has its own.
 pub data Reservation is Json { attempt: Number, standing: Standing }
 
-// `consents` and `reservations` have an entry for each of the swap's members, in the same order. A
-// member's reservation is on the home that it receives.
+// `consents` has an entry for each of the swap's members, and `reservations` for each of its
+// changes, in the same order. So a member's reservation is on the home that it receives.
 pub type Ring {
   pub readonly number: Number,
   key: Id,  // It's random, so that no two offices use the same reservation ids.
@@ -45,7 +45,7 @@ pub type Ring {
   pub readonly consents: List<Consent>,
   pub readonly reservations: List<Reservation>,
 }
-  claim @consents.size == @swap.members.size and @reservations.size == @swap.members.size
+  claim @consents.size == @swap.members.size and @reservations.size == @swap.change_count()
   claim if @stage is :reserving | :decided | :complete {
     every consent in @consents { consent is :given }
   }
@@ -125,7 +125,7 @@ pub fn Ring.new(number: Number, take key: Id, take swap: Swap, schedule: Schedul
   claim result.consents.all(consent => consent is :awaited)
 
   consents = List.filled(swap.members.size, Consent.awaited)
-  reservations = List.filled(swap.members.size, Reservation { attempt: 1, standing: :unasked })
+  reservations = List.filled(swap.change_count(), Reservation { attempt: 1, standing: :unasked })
   Ring { number, key, swap, schedule, stage: :consenting, consents, reservations }
 }
 

@@ -57,10 +57,18 @@ pub fn tenant(household: Str, apartment: Str) -> Application {
 
 // A ring that has just been proposed to these households, which live in these apartments.
 pub fn ring_of(number: Number, tenants: [(Str, Str)]) -> Ring {
-  members = tenants.map(((household, apartment)) => {
+  Ring(number, "key{number}", Swap.of(members(tenants)) else panic("they make a ring"), schedule())
+}
+
+// The same for a chain, whose first household is to get this municipal apartment.
+pub fn chain_of(number: Number, empty: Str, tenants: [(Str, Str)]) -> Ring {
+  chain = Swap.of(members(tenants), tenant("nobody", empty).home) else panic("they make a chain")
+  Ring(number, "key{number}", chain, schedule())
+}
+
+fn members(tenants: [(Str, Str)]) -> List<Member> {
+  tenants.map(((household, apartment)) => {
     each = tenant(household, apartment)
     Member { household: each.household, home: each.home, needs: each.needs }
   })
-
-  Ring(number, "key{number}", Swap.of(members) else panic("they make a ring"), schedule())
 }
