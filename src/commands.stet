@@ -69,7 +69,8 @@ fn check_empty_homes(
 pub fn find() {
   files = office.load()
   schedule = files.schedule(office.today())
-  swaps = planning.find_swaps(files, History(ledger.read_rings()), schedule)
+  list = office.load_list_if_any() else []
+  swaps = planning.find_swaps(files, History(ledger.read_rings()), schedule, list)
   if swaps.is_empty() { Console.print("No ring was found.") }
   for swap in swaps { Console.print(report.possible_ring(swap, schedule)) }
 }
@@ -81,7 +82,8 @@ pub fn propose() {
   var records = ledger.open()
   files = office.load()
   schedule = files.schedule(office.today())
-  swaps = planning.find_swaps(files, History(records.rings), schedule)
+  list = office.load_list_if_any() else []
+  swaps = planning.find_swaps(files, History(records.rings), schedule, list)
   if swaps.is_empty() { return Console.print("No ring was found.") }
 
   var proposed = List<Ring>()

@@ -3,7 +3,7 @@ import io
 import tasks
 import server/scenarios {
   CommandResult, Peers, peer_address, set_peer, checkpoint, check_all_or_nothing, check_concurrent,
-  main_host, read_file, remove_file, run_command, wait, write_file,
+  main_host, move_clock, read_file, remove_file, run_command, wait, write_file,
 }
 import ./fake_registers { FakeRegisters }
 import ./samples
@@ -1398,7 +1398,172 @@ test "an empty home is left out for the first reason that applies" {
 test "a mistake in the list is reported with its place" {
   in_office(() => {
     write_list("municipal,E1,10,4,no,800,2026-12-01\n".repeat(2))
-    expect run_command("check")
-      == refusal(2, "empty_homes.csv: line 3: municipal E1 is listed twice")
+    for line in ["check", "find", "propose"] {
+      expect run_command(line)
+        == refusal(2, "empty_homes.csv: line 3: municipal E1 is listed twice")
+    }
+
+    expect run_command("status") == CommandResult { stdout: "No ring has been proposed.\n" }
+    expect run_command("commit") == CommandResult { stdout: "No ring is ready to commit.\n" }
+  })
+}
+
+// ## Choosing chains
+
+// An office with these households and empty homes, on 2027-01-08 and with 70 days' notice.
+fn in_january(households: Str, homes: Str, scene: fn()) {
+  in_office(() => {
+    move_clock(24h * -52)
+    write_file("rules.json", samples.rules_file.replace("60", "70"))
+    write_file("applications.csv", samples.header + households)
+    write_list(homes)
+    scene()
+  })
+}
+
+test "rings are found first, and an empty home is then passed on up to the limit on size" {
+  households = "dvorak,2025-01-01,4,2015-01-01,0,municipal,M3,16,3,no,600,4,4,no,900,10 11,\n"
+    + "eder,2025-02-01,2,2015-01-01,0,cooperative,C2,11,4,no,850,3,3,no,650,16,\n"
+    + "fuchs,2025-03-01,4,2015-01-01,240,municipal,M4,21,2,no,505,4,4,no,900,10,\n"
+    + "aigner,2026-01-10,4,2015-01-01,0,municipal,M1,5,3,no,620,4,5,no,800,10,\n"
+    + "berger,2026-02-10,3,2015-01-01,0,cooperative,C1,22,2,no,430.50,3,3,no,700,5,\n"
+    + "celik,2026-03-10,2,2015-01-01,0,municipal,M2,20,1,no,300,2,2,no,500,22,\n"
+  ring = "A ring of 2 could move on 2027-05-01.\n"
+    + "  dvorak: municipal M3 -> cooperative C2 (district 11, 4 rooms, €850.00)\n"
+    + "  eder: cooperative C2 -> municipal M3 (district 16, 3 rooms, €600.00)\n"
+  first_moves = "  aigner: municipal M1 -> municipal E1 (district 10, 4 rooms, €800.00)\n"
+    + "  berger: cooperative C1 -> municipal M1 (district 5, 3 rooms, €620.00)\n"
+  in_january(households, "municipal,E1,10,4,no,800,2026-12-01\n", () => {
+    expect run_command("find") == CommandResult {
+      stdout: "{ring}A chain of 3 could move on 2027-05-01.\n{first_moves}"
+        + "  celik: municipal M2 -> cooperative C1 (district 22, 2 rooms, €430.50)\n"
+        + "  municipal M2 is left empty\n",
+    }
+
+    write_file("rules.json", samples.rules_file.replace("60", "70").replace(": 4", ": 2"))
+    expect run_command("find") == CommandResult {
+      stdout: "{ring}A chain of 2 could move on 2027-05-01.\n{first_moves}"
+        + "  cooperative C1 is left empty\n",
+    }
+  })
+}
+
+test "each step-free home of a chain goes first to those who need one" {
+  households = "gruber,2024-01-01,2,2015-01-01,0,municipal,M5,12,1,no,300,2,2,no,600,2 3,\n"
+    + "huber,2026-05-01,2,2015-01-01,0,municipal,M6,3,2,yes,450,2,2,yes,600,2,\n"
+    + "kral,2026-06-01,1,2015-01-01,0,cooperative,C4,14,2,no,400,1,2,yes,500,3,\n"
+    + "jovic,2026-06-01,1,2015-01-01,0,cooperative,C3,15,2,no,410,1,2,yes,500,3,\n"
+    + "lang,2023-01-01,5,2015-01-01,0,municipal,M7,17,1,no,280,2,3,no,600,2,\n"
+  homes = "municipal,E9,23,1,no,250,2027-01-01\n"
+    + "municipal,E2,2,2,yes,520,2027-01-01\n"
+    + "cooperative,E1,2,2,no,480,2027-01-01\n"
+  in_january(households, homes, () => {
+    stdout = "A chain of 2 could move on 2027-05-01.\n"
+      + "  huber: municipal M6 -> municipal E2 (district 2, 2 rooms, step-free, €520.00)\n"
+      + "  jovic: cooperative C3 -> municipal M6 (district 3, 2 rooms, step-free, €450.00)\n"
+      + "  cooperative C3 is left empty\n"
+      + "A chain of 1 could move on 2027-05-01.\n"
+      + "  gruber: municipal M5 -> cooperative E1 (district 2, 2 rooms, €480.00)\n"
+      + "  municipal M5 is left empty\n"
+    expect run_command("find") == CommandResult { stdout }
+  })
+}
+
+test "an empty home that's a cent too dear starts no chain" {
+  household = "aigner,2026-01-10,4,2015-01-01,0,municipal,M1,5,3,no,620,4,5,no,800,10,\n"
+  in_january(household, "municipal,E1,10,4,no,800.01,2026-12-01\n", () => {
+    expect run_command("propose") == CommandResult { stdout: "No ring was found.\n" }
+  })
+}
+
+// A mixed pair of homes with stairs, as the record had it before there were chains.
+fn earlier_ring(number: Int, dates: [Str; 3], stage: Str, consents: Str, standing: Str) -> Text {
+  saved_pair
+    .replace("#", "{number}")
+    .replace("true", "false")
+    .replace("2026-10-01", "PROPOSED")
+    .replace("2026-10-15", dates[1])
+    .replace("2027-01-01", dates[2])
+    .replace("PROPOSED", dates[0])
+    .replace("STAGE", stage)
+    .replace(`"given", "CONSENT"`, consents)
+    .replace("FIRST", standing)
+    .replace("SECOND", standing)
+}
+
+// Ring 1 is complete, ring 2 is open, and in ring 3, a3 declined C3.
+fn with_earlier_rings(homes: Str, scene: fn()) {
+  households = "a2,2026-01-01,2,2015-01-01,0,municipal,M2,1,2,no,500,2,2,no,600,2,\n"
+    + "b2,2026-01-01,2,2015-01-01,0,cooperative,C2,2,2,no,500,2,2,no,600,1,\n"
+    + "a3,2026-01-02,2,2015-01-01,0,municipal,M3,1,2,no,500,2,2,no,600,2,\n"
+    + "moser,2026-03-01,2,2015-01-01,0,municipal,M8,9,1,no,300,2,2,no,600,2,\n"
+    + "fuchs,2025-03-01,2,2015-01-01,240,municipal,M4,2,2,no,505,2,2,no,900,2,\n"
+  rings = [
+    earlier_ring(
+      1,
+      ["2026-07-01", "2026-07-15", "2026-10-01"],
+      `"complete"`,
+      `"given", "given"`,
+      "confirmed",
+    ),
+    earlier_ring(
+      2,
+      ["2027-01-05", "2027-01-19", "2027-04-01"],
+      `"consenting"`,
+      `"given", "awaited"`,
+      "unasked",
+    ),
+    earlier_ring(
+      3,
+      ["2026-12-01", "2026-12-15", "2027-03-01"],
+      `{"dissolved": {"declined": "a3"}}`,
+      `"refused", "awaited"`,
+      "unasked",
+    ),
+  ]
+  in_january(households, homes, () => {
+    write_file("records/rings.json", `{"rings": [` + rings.join(", ") + `]}`)
+    scene()
+  })
+}
+
+test "earlier rings decide which empty homes are offered, and to whom" {
+  homes = "cooperative,C2,2,2,no,500,2027-06-01\n"
+    + "municipal,M4,2,2,no,505,2027-06-01\n"
+    + "municipal,M1,1,2,no,500,2026-10-01\n"
+    + "municipal,E1,2,2,no,500,2027-05-02\n"
+    + "cooperative,C3,2,2,no,500,2027-05-01\n"
+    + "cooperative,C1,2,2,no,500,2026-10-02\n"
+  with_earlier_rings(homes, () => {
+    checked = "a2 is left out: it's in ring 2.\n"
+      + "b2 is left out: it's in ring 2.\n"
+      + "fuchs is left out: its arrears are over the limit.\n"
+      + "2 of 5 could move on 2027-05-01.\n"
+      + "cooperative C2 is left out: it's in ring 2.\n"
+      + "municipal M4 is left out: it's fuchs's home.\n"
+      + "municipal M1 is left out: it was let from 2026-10-01.\n"
+      + "municipal E1 is left out: it isn't empty until 2027-05-02.\n"
+      + "2 of 6 empty homes could be offered.\n"
+    expect run_command("check") == CommandResult { stdout: checked }
+
+    found = "A chain of 1 could move on 2027-05-01.\n"
+      + "  moser: municipal M8 -> cooperative C3 (district 2, 2 rooms, €500.00)\n"
+      + "  municipal M8 is left empty\n"
+      + "A chain of 1 could move on 2027-05-01.\n"
+      + "  a3: municipal M3 -> cooperative C1 (district 2, 2 rooms, €500.00)\n"
+      + "  municipal M3 is left empty\n"
+    expect run_command("find") == CommandResult { stdout: found }
+  })
+}
+
+test "a list with a repeated home stops a proposal, but not a withdrawal" {
+  homes = "municipal,E1,2,2,no,500,2027-01-01\n"
+    + "cooperative,E1,2,2,no,500,2027-01-01\n"
+    + "municipal,E1,3,1,no,300,2027-01-01\n"
+  with_earlier_rings(homes, () => {
+    expect run_command("propose")
+      == refusal(2, "empty_homes.csv: line 4: municipal E1 is listed twice")
+    expect run_command("decline 2 b2")
+      == CommandResult { stdout: "Ring 2 is dissolved: b2 declined.\n" }
   })
 }

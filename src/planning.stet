@@ -1,10 +1,10 @@
-// Chooses the rings to propose.
+// Chooses the rings and chains to propose.
 import bitset { BitSet }
 import time { Date }
 import ./eligibility { Rules, Schedule }
 import ./empty_homes { EmptyHome }
 import ./history { History }
-import ./housing { Address, Application, Id }
+import ./housing { Address, Application, Home, Id }
 import ./office { Office }
 import ./search
 import ./swap { Member, Swap }
@@ -50,8 +50,14 @@ pub fn why_not_empty(
   none
 }
 
-// Returns swaps that share no household. Those who have waited longest are served first.
-pub fn find_swaps(files: Office, past: History, schedule: Schedule) -> List<Swap> {
+// Returns rings and then chains, which share no household. Those who have waited longest are served
+// first.
+pub fn find_swaps(
+  files: Office,
+  past: History,
+  schedule: Schedule,
+  empty_homes: [EmptyHome] = [],
+) -> List<Swap> {
   // Each member has the home and the needs of its own row, and nothing keeps it out of a ring.
   claim every found in result {
     every each in found.members {
@@ -70,14 +76,71 @@ pub fn find_swaps(files: Office, past: History, schedule: Schedule) -> List<Swap
   )
   waiting.sort_by(application => (application.applied, application.household[..]))
 
-  wants = waiting.map(taker => {
-    paused = past.paused_homes(taker.household, schedule.proposed, files.rules.pause_days)
-    homes_for(taker, waiting, files.rules, paused)
-  })
+  paused = waiting.map(
+    taker => past.paused_homes(taker.household, schedule.proposed, files.rules.pause_days)
+  )
+  wants =
+    List.filled_by(waiting.size, at => homes_for(waiting[at], waiting, files.rules, paused[at]))
 
-  search.disjoint_cycles(wants, files.rules.max_ring_size).map(cycle => {
-    Swap.of(cycle.map(at => member(waiting[at]))) else panic("a cycle of allowed moves is a swap")
-  })
+  var swaps = List<Swap>(), free = BitSet.new().complement(waiting.size)
+  for cycle in search.disjoint_cycles(wants, files.rules.max_ring_size) {
+    for at in cycle { free.remove(at) }
+    members = cycle.map(at => member(waiting[at]))
+    swaps.push(Swap.of(members) else panic("a cycle of allowed moves is a swap"))
+  }
+
+  tenants = files.tenants()
+  for listed in empty_homes {
+    if why_not_offered(listed, tenants, past, schedule.moving_day) is not none { continue }
+
+    members = chain_from(listed.home, edit free, waiting, files.rules, paused)
+      .map(at => member(waiting[at]))
+    if members.is_empty() { continue }
+    swaps.push(Swap.of(members, listed.home) else panic("a chain of allowed moves is a swap"))
+  }
+
+  swaps
+}
+
+// The positions in `waiting` of the households that move, in order. They're no longer free.
+fn chain_from(
+  empty: Home,
+  edit free: BitSet,
+  waiting: [Application],
+  rules: Rules,
+  paused: [List<Address>],
+) -> List<Size> {
+  var chain = List<Size>()
+  while chain.size < rules.max_ring_size {
+    home = if chain.last() is some(leaver) { waiting[leaver].home } else { empty }
+    taker = first_in_line(home, free, waiting, rules, paused) else break
+    free.remove(taker)
+    chain.push(taker)
+  }
+
+  chain
+}
+
+// A step-free home goes to a household that needs one, however long the others have waited.
+fn first_in_line(
+  home: Home,
+  free: BitSet,
+  waiting: [Application],
+  rules: Rules,
+  paused: [List<Address>],
+) -> Size? {
+  var longest_waiting: Size? = none
+  for at in free.iter() {
+    if not may_have(waiting[at], home, rules, paused[at]) { continue }
+    if waiting[at].needs.step_free or not home.is_step_free { return at }
+    if longest_waiting is none { longest_waiting = at }
+  }
+
+  longest_waiting
+}
+
+fn may_have(taker: Application, home: Home, rules: Rules, paused: [Address]) -> Bool {
+  rules.allows(taker, home) and not paused.has(home.address)
 }
 
 // The positions in `waiting` of the homes that this household may be offered.
@@ -89,7 +152,7 @@ fn homes_for(
 ) -> BitSet {
   var homes = BitSet.new()
   for at, giver in waiting {
-    if rules.allows(taker, giver.home) and not paused.has(giver.home.address) { homes.add(at) }
+    if may_have(taker, giver.home, rules, paused) { homes.add(at) }
   }
 
   homes

@@ -1,4 +1,4 @@
-import ./housing { Home }
+import ./housing { Needs }
 import ./ring { Ring }
 import ./samples { date, households, rules, schedule }
 
@@ -61,4 +61,79 @@ test "a declined home is offered again only after the pause, and the others need
 
   files.applications.push(rival("2026-01-11"))
   expect names(find_swaps(files, past, schedule())) == ["adler berger celik"]
+}
+
+// ## Chains
+
+type Small = Int where 1 <= it <= 3
+
+data Flat { district: Small, is_step_free: Bool }
+data Wish { waited: Small, has: Flat, districts: [Small; 2], needs_step_free: Bool, owes: Small }
+
+fn home_at(apartment: Str, flat: Flat) -> Home {
+  Home {
+    ..samples.tenant("nobody", apartment).home,
+    district: flat.district,
+    is_step_free: flat.is_step_free,
+  }
+}
+
+fn applicant(number: Int, wish: Wish) -> Application {
+  plain = samples.tenant("h{number}", "A{number}")
+  Application {
+    ..plain,
+    applied: date("2026-01-0{wish.waited}"),
+    arrears: if wish.owes == 3 { 1 } else { 0 },
+    home: home_at("A{number}", wish.has),
+    needs: Needs {
+      ..plain.needs,
+      step_free: wish.needs_step_free,
+      districts: [wish.districts[0], wish.districts[1]],
+    },
+  }
+}
+
+// The ticket's rule for chains, done slowly. Every home here has the right size and rent.
+fn plain_chains(take free: List<Application>, empty: [Home], limit: Int) -> List<Text> {
+  var chains = List<Text>()
+  for first in empty {
+    var home = copy first, movers = List<Text>()
+    while movers.size < limit {
+      var fitting = free.filter(
+        each => each.needs.districts.has(home.district)
+          and (home.is_step_free or not each.needs.step_free)
+      )
+      if fitting.any(each => each.needs.step_free) { fitting.retain(each => each.needs.step_free) }
+      taker = copy fitting.min_by(each => (each.applied, each.household[..])) else break
+      free.retain(each => each.household != taker.household)
+      movers.push(taker.household)
+      home = taker.home
+    }
+
+    if not movers.is_empty() { chains.push("{first.address.apartment}: {movers.join(" ")}") }
+  }
+
+  chains
+}
+
+test "the rings are as without a list, and the chains are those of the plain rule" (
+  wishes: [Wish; 9],
+  flats: [Flat; 3],
+) {
+  limit = each(2, 3, 9)
+  applications = List.filled_by(9, at => applicant(9 - at, wishes[at]))
+  homes = List.filled_by(3, at => home_at("E{3 - at}", flats[at]))
+  list = homes.map(home => EmptyHome { home, empty_from: schedule().moving_day })
+  files = Office { rules: Rules { ..rules(), max_ring_size: limit }, applications }
+
+  rings = find_swaps(files, History([]), schedule())
+  found = find_swaps(files, History([]), schedule(), list)
+  expect found[..rings.size] == rings
+
+  free = applications.filter(
+    each => each.arrears == 0
+      and not rings.any(ring => ring.members.any(member => member.household == each.household))
+  )
+  expect found[rings.size..].map(chain => "{chain.home(0).address.apartment}: {names([chain])[0]}")
+    == plain_chains(free, homes, limit)
 }
