@@ -2,7 +2,9 @@
 import json
 import server/scenarios { FakeResponse, PeerRequest, Peers }
 
-pub data Hold { apartment: Text, incoming: Text, moving_day: Text, until: Moment }
+pub const nobody = ""  // stands for a null household
+
+pub data Hold { apartment: Text, outgoing: Text, incoming: Text, moving_day: Text, until: Moment }
 
 pub shared type FakeRegisters {
   pub tenants: Map<Text, Text> =
@@ -52,29 +54,37 @@ fn FakeRegisters.reserve(edit self, id: Text, request: PeerRequest) -> FakeRespo
   expect apartment.starts_with("M") == (request.peer == "municipal")
   if not @first_asked.has(apartment) { @first_asked[apartment] = request.at }
 
+  outgoing = household_at(request, "outgoing")
+  incoming = household_at(request, "incoming")
   is_taken = @holds.any(
     (other, hold) => other != id and hold.apartment == apartment and hold.until > request.at
   )
-  if is_taken or @refuses.has(apartment) or @tenants[apartment] != request.text_at("outgoing") {
+  if is_taken or @refuses.has(apartment) or @tenants[apartment] != outgoing {
     return reply(request, 409, "refused")
   }
 
   length = min(Duration.from_seconds(request.int_at("hold_seconds")), @max_hold)
   @holds[id] = Hold {
     apartment,
-    incoming: request.text_at("incoming"),
+    outgoing,
+    incoming,
     moving_day: request.text_at("moving_day"),
     until: request.at + length,
   }
 
   @ever_held.add(apartment)
-  @successors[request.text_at("outgoing")] = request.text_at("incoming")
+  if outgoing != nobody { @successors[outgoing] = incoming }
   FakeResponse { ..reply(request, 201, "held", length), delay_ms: @reserve_time.ms() }
+}
+
+// The field has to be there, even if it's null.
+fn household_at(request: PeerRequest, field: Str) -> Text {
+  if request.body.contains("\"{field}\":null") { nobody } else { request.text_at(field) }
 }
 
 fn FakeRegisters.confirm(edit self, id: Text, request: PeerRequest) -> FakeResponse {
   hold = copy @holds.get(id) else panic("only what was reserved is confirmed")
-  expect @is_whole_ring_reserved(hold.incoming)
+  expect @is_whole_ring_reserved(hold.incoming) or @is_next_in_reserved_chain(hold)
 
   if @stalls.has(hold.apartment) { return FakeResponse { status: 500 } }
   if @hangs.has(hold.apartment) { return FakeResponse { status: 500, delay_ms: 3_600_000 } }
@@ -92,6 +102,22 @@ fn FakeRegisters.is_whole_ring_reserved(self, first: Text) -> Bool {
   for _ in 0..@successors.size {
     household = @successors.get(household) else return false
     if household == first { return true }
+  }
+
+  false
+}
+
+// Whether any household that leaves by this change already has its new home, and the reservations
+// lead on from it to a home that's left empty.
+fn FakeRegisters.is_next_in_reserved_chain(self, hold: Hold) -> Bool {
+  if hold.outgoing != nobody and @tenants.count((_, tenant) => tenant == hold.outgoing) != 2 {
+    return false
+  }
+
+  var household = copy hold.incoming
+  for _ in 0..=@successors.size {
+    if household == nobody { return true }
+    household = @successors.get(household) else return false
   }
 
   false

@@ -5,7 +5,7 @@ import server/scenarios {
   CommandResult, Peers, peer_address, set_peer, checkpoint, check_all_or_nothing, check_concurrent,
   main_host, move_clock, read_file, remove_file, run_command, wait, write_file,
 }
-import ./fake_registers { FakeRegisters }
+import ./fake_registers { FakeRegisters, nobody }
 import ./samples
 
 with scenarios
@@ -672,13 +672,12 @@ type Event =
   | holds_lapse
   | withdraw
 
-fn act_out(event: Event) {
-  apartments = ["C1", "M2", "M1"]
+fn act_out(event: Event, apartments: [Str], check: fn(CommandResult)) {
   match event {
-    :commit => expect_truthful_commit(run_command("commit"))
+    :commit => check(run_command("commit"))
     :flaky_commit => {
       for name in ["municipal", "cooperative"] { set_peer(name, :flaky(50), optional: true) }
-      expect_truthful_commit(run_command("commit"))
+      check(run_command("commit"))
       for name in ["municipal", "cooperative"] { set_peer(name, :ok, optional: true) }
     }
     :refuse(at) => Peers.refuses.add(apartments[at])
@@ -688,15 +687,17 @@ fn act_out(event: Event) {
       Peers.stalls.clear()
     }
     :holds_lapse => wait(20m)
-    :withdraw => expect_truthful(run_command("decline 1 berger"))
+    :withdraw => check(run_command("decline 1 berger"))
   }
 }
 
 test "after any run of bad luck, everyone moves or nobody does" (events: [Event; 8]) {
   set_time_limit(120s)
   with_consents(() => {
-    for event in events { act_out(event) }
-    act_out(:repair)
+    for event in events[..] + [Event.repair] {
+      act_out(event, ["C1", "M2", "M1"], expect_truthful_commit)
+    }
+
     wait(1m)  // Late calls arrive.
 
     last = run_command("commit 1")
@@ -1565,5 +1566,169 @@ test "a list with a repeated home stops a proposal, but not a withdrawal" {
       == refusal(2, "empty_homes.csv: line 4: municipal E1 is listed twice")
     expect run_command("decline 2 b2")
       == CommandResult { stdout: "Ring 2 is dissolved: b2 declined.\n" }
+  })
+}
+
+// ## Committing a chain
+
+const chain_sheet = samples.header
+  + "aigner,2026-01-10,4,2015-01-01,0,municipal,M1,5,3,no,620,4,5,no,800,10,\n"
+  + "berger,2026-02-10,3,2015-01-01,0,municipal,M2,22,2,no,430.50,3,3,no,700,5,\n"
+
+const listed_c9 = "cooperative,C9,10,4,no,800,2026-12-01\n"
+
+// In the order that they're confirmed.
+const chain_homes: [Str] = ["C9", "M1", "M2"]
+
+const chain_lines: [Str] = [
+  "  aigner: municipal M1 -> cooperative C9 (district 10, 4 rooms, €800.00)",
+  "  berger: municipal M2 -> municipal M1 (district 5, 3 rooms, €620.00)",
+  "  municipal M2 is left empty",
+]
+
+// Aigner can take the empty C9, which is the only home in its register, and Berger then Aigner's
+// M1.
+fn with_empty_home(scene: fn()) {
+  in_office(() => {
+    Peers.tenants = Map.of_pairs([("C9", nobody), ("M1", "aigner"), ("M2", "berger")])
+    write_file("applications.csv", chain_sheet)
+    write_list(listed_c9)
+    scene()
+  })
+}
+
+// Ring 1 is that chain, with every consent.
+fn with_chain(scene: fn()) {
+  with_empty_home(() => {
+    _ = run_command("propose")
+    for name in ["aigner", "berger"] { expect run_command("consent 1 {name}").exit_code == 0 }
+    scene()
+  })
+}
+
+fn chain_tenants() -> List<Text> { chain_homes.map(home => copy Peers.tenants[home]) }
+fn chain_has_moved() -> Bool { chain_tenants() == ["aigner", "berger", nobody] }
+fn chain_is_unchanged() -> Bool { chain_tenants() == [nobody, "aigner", "berger"] }
+
+test "a proposed chain is headed as a ring, and its empty home isn't offered again" {
+  with_empty_home(() => {
+    stdout = "Ring 1 awaits consent by 2027-03-15, to move on 2027-06-01.\n"
+      + "{chain_lines[0]}: consent awaited\n{chain_lines[1]}: consent awaited\n{chain_lines[2]}\n"
+    expect run_command("propose") == CommandResult { stdout }
+    expect run_command("status 1") == CommandResult { stdout }
+
+    write_file("applications.csv", chain_sheet.replace("aigner", "adler").replace("M1", "M3"))
+    expect run_command("check").stdout.contains("cooperative C9 is left out: it's in ring 1.")
+    expect run_command("propose").stdout == "No ring was found.\n"
+  })
+}
+
+test "two clerks who propose at once promise an empty home once" {
+  with_empty_home(() => check_concurrent("propose", "propose", reads: ["status"]))
+}
+
+test "a complete chain has let its empty home, and its last is offered only once it's listed" {
+  with_chain(() => {
+    stdout =
+      "{complete(1)}\n" + chain_lines.map(line => "{line}: confirmed for 2027-06-01\n").join("")
+    expect run_command("commit") == CommandResult { stdout }
+    expect chain_has_moved() and Peers.moving_days.keys() == chain_homes.map(home => "{home}")
+
+    // Adler would take C9, and Celik M2.
+    write_file(
+      "applications.csv",
+      samples.header
+        + "adler,2026-01-10,4,2015-01-01,0,municipal,M3,5,3,no,620,4,5,no,800,10,\n"
+        + "celik,2026-03-10,2,2015-01-01,0,municipal,M4,20,1,no,300,2,2,no,500,22,\n",
+    )
+    expect run_command("propose").stdout == "No ring was found.\n"
+
+    write_list(listed_c9 + "municipal,M2,22,2,no,430.50,2027-06-01\n")
+    expect run_command("check").stdout.ends_with(
+      "cooperative C9 is left out: it was let from 2027-06-01.\n1 of 2 empty homes could be offered.\n"
+    )
+    expect run_command("find").stdout.contains("celik: municipal M4 -> municipal M2")
+  })
+}
+
+test "a chain that lacks only its last change is partly confirmed" {
+  with_chain(() => {
+    Peers.stalls.add("M2")
+    run = run_command("commit")
+    expect run.exit_code == 5
+      and run.stdout.starts_with("Ring 1 is PARTLY CONFIRMED, with 2 of 3 changes")
+      and run.stdout.ends_with("{chain_lines[2]}: unconfirmed\n")
+
+    Peers.stalls.clear()
+    expect run_command("commit").exit_code == 0 and chain_has_moved()
+  })
+}
+
+test "a refusal of any change dissolves a chain, and pauses one move" {
+  (home, next_find) = each(("C9", "No ring"), ("M1", "A chain of 1"), ("M2", "A chain of 1"))
+  with_chain(() => {
+    Peers.refuses.add(home)
+    stdout =
+      "Ring 1 is dissolved: the {register_of(home)} register refused {home} (sealed for repairs).\n"
+    expect run_command("commit") == CommandResult { exit_code: 3, stdout }
+    expect chain_is_unchanged() and Peers.holds.is_empty() and Peers.released.size == 3
+    expect run_command("find").stdout.starts_with(next_find)
+  })
+}
+
+test "a listed home that has a tenant in its register isn't let" {
+  with_chain(() => {
+    Peers.tenants["C9"] = "gruber"
+    expect run_command("commit").exit_code == 3
+    expect chain_tenants() == ["gruber", "aigner", "berger"]
+  })
+}
+
+test "an outage in the register of its empty home holds a chain up" {
+  with_chain(() => {
+    list_pair(:cooperative, 2)
+    _ = run_command("propose")
+    for name in ["a2", "b2"] { _ = run_command("consent 2 {name}") }
+    start_as(:decided, :cooperative, 2)
+
+    set_service("cooperative", :no_confirmations)
+    run = run_command("commit")
+    expect headlines(run)[1] == ready(1) and run.stderr.contains(held_up(1, "cooperative", 2))
+    expect not Peers.first_asked.has("M1")
+  })
+}
+
+// Checks a commit against the registers, where nobody may ever be without a home.
+fn expect_truthful_chain(run: CommandResult) {
+  expect chain_tenants().has("aigner") and chain_tenants().has("berger")
+  if run.stdout.contains("is complete") { expect chain_has_moved() }
+  if run.exit_code == 0 { expect chain_has_moved() or chain_is_unchanged() }
+  if run.exit_code == 3 or run.stdout.contains("is dissolved") {
+    expect chain_is_unchanged() and Peers.holds.is_empty()
+  }
+
+  if run.exit_code == 5 { expect not chain_is_unchanged() }
+}
+
+test "whatever fails during a chain's commit, everyone has a home and the next run finishes it" {
+  set_time_limit(120s)
+  with_chain(() => {
+    expect_truthful_chain(simulate(() => run_command("commit")))
+    wait(1h)
+    expect run_command("commit 1").exit_code == 0 and chain_has_moved()
+  })
+}
+
+test "after any run of bad luck, a chain has moved everyone or changed nothing" (
+  events: [Event; 8],
+) {
+  set_time_limit(120s)
+  with_chain(() => {
+    for event in events[..] + [Event.repair] { act_out(event, chain_homes, expect_truthful_chain) }
+    wait(1m)  // Late calls arrive.
+
+    last = run_command("commit 1")
+    expect last.exit_code == if chain_has_moved() { 0 } else { 3 }
+    expect_truthful_chain(last)
   })
 }
