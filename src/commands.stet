@@ -316,7 +316,7 @@ fn review_and_advance(
   // A ring that isn't decided yet goes on only if it has just passed its review.
   claim before commit.advance(_, going, _) {
     if going.stage is :consenting | :reserving {
-      last review.obstacle(reviewed, _, day) returned none
+      last review.obstacle(reviewed, _, day, _, _) returned none
         and reviewed == going
         and last office.today returned day
     }
@@ -328,18 +328,18 @@ fn review_and_advance(
   }
 
   // The files are read for this ring, since the ones before it may have taken a long time.
-  claim before review.obstacle(_, against, _) { last office.load returned against }
+  claim before review.obstacle(_, against, _, _, _) { last office.load returned against }
 
   // A decided ring doesn't need them, so a mistake in one can't keep it from being finished.
   if ring.is_undecided() {
     outage =
       outages.first_where(each => ring.swap.has_home_in(each.register)).map(each => each.explain())
-    files = office.load() catch e {
+    (files, list) = (office.load(), list_for(ring)) catch e {
       unchecked = "it can't be checked against the office's files ({e})"
       return if outage is some(why) { "{why}, and {unchecked}" } else { unchecked }
     }
 
-    if review.obstacle(ring, files, office.today()) is some(obstacle) {
+    if review.obstacle(ring, files, office.today(), list, records.rings) is some(obstacle) {
       ring.call_off(obstacle) catch _ { panic("an undecided ring can be called off") }
     } else if outage is not none {
       return outage
@@ -355,6 +355,11 @@ fn review_and_advance(
   }
 
   commit.explain(holdup)
+}
+
+// Only a chain needs the list, so a missing or unreadable one holds up no other ring.
+fn list_for(ring: Ring) -> List<EmptyHome> {
+  if ring.swap.is_chain() { office.load_list() } else { [] }
 }
 
 fn numbered(rings: [Ring], number: Number) -> Ring {

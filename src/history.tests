@@ -108,6 +108,7 @@ test "in a chain, a refusal of the last change pauses the last household's move"
   expect paused_in_chain(:refused(municipal("C"), "sealed")) == "c>B"
   expect paused_in_chain(:declined("a")) == "a>E"
   expect paused_in_chain(:canceled("damp")) == "a>E b>A c>B"
+  expect paused_in_chain(:not_on_offer(municipal("E"))) == ""
 }
 
 test "a chain holds all of its homes while it's open, and in the end has let all but the last" {

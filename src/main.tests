@@ -1732,3 +1732,94 @@ test "after any run of bad luck, a chain has moved everyone or changed nothing" 
     expect_truthful_chain(last)
   })
 }
+
+// ## A chain's last look
+
+const c9_is_withdrawn = "Ring 1 is dissolved: cooperative C9 is no longer on offer.\n"
+
+test "a chain dissolves if its empty home is unlisted, changed or empty too late" {
+  (from, to) = each(
+    ("cooperative,C9,10,4,no,800,2026-12-01", ""),
+    ("cooperative", "municipal"),
+    ("C9", "C8"),
+    (",10,", ",11,"),
+    (",4,", ",5,"),
+    ("no", "yes"),
+    ("800", "799.99"),
+    ("2026-12-01", "2027-06-02"),
+  )
+  with_chain(() => {
+    write_list(listed_c9.replace(from, to))
+    expect run_command("commit") == CommandResult { exit_code: 3, stdout: c9_is_withdrawn }
+    expect Peers.first_asked.is_empty()
+
+    // Nothing is paused.
+    write_list(listed_c9)
+    expect run_command("find").stdout.starts_with("A chain of 2")
+  })
+}
+
+test "so does one with reservations whose empty home turns up on the sheet, and it's released" {
+  with_chain(() => {
+    Peers.max_hold = 59s
+    expect run_command("commit").exit_code == 4
+
+    barred = "fuchs,2025-03-01,2,2015-01-01,240,cooperative,C9,10,4,no,800,2,2,no,900,2,\n"
+    write_file("applications.csv", chain_sheet + barred)
+    expect run_command("commit") == CommandResult { exit_code: 3, stdout: c9_is_withdrawn }
+    expect chain_is_unchanged() and Peers.holds.is_empty()
+  })
+}
+
+test "so does one whose empty home is listed again from before it was last let" {
+  with_earlier_rings("municipal,M1,2,2,no,500,2026-10-02\n", () => {
+    expect run_command("propose").stdout.contains("a3: municipal M3 -> municipal M1")
+    write_list("municipal,M1,2,2,no,500,2026-10-01\n")
+    expect run_command("commit 4").stdout
+      == "Ring 4 is dissolved: municipal M1 is no longer on offer.\n"
+  })
+}
+
+test "the day that a home is empty from is compared with the chain's own moving day" {
+  (empty_from, notice_days, exit_code) = each(("2027-06-01", "0", 0), ("2027-06-02", "200", 3))
+  with_chain(() => {
+    write_list(listed_c9.replace("2026-12-01", empty_from))
+    write_file("rules.json", samples.rules_file.replace("60", notice_days))
+    expect run_command("commit").exit_code == exit_code
+  })
+}
+
+test "a chain's households get their last look too" {
+  with_chain(() => {
+    write_file("applications.csv", chain_sheet.replace("no,800", "no,799"))
+    expect run_command("commit").stdout.starts_with("Ring 1 is dissolved: aigner can't take part")
+  })
+}
+
+fn spoil_list(is_missing: Bool) {
+  if is_missing { remove_file("empty_homes.csv") } else { write_list("cooperative,C9\n") }
+}
+
+test "a missing or unreadable list holds up an undecided chain, but no ring or decided chain" {
+  is_missing = each(true, false)
+  with_chain(() => {
+    list_pair(:cooperative, 2)
+    _ = run_command("propose")
+    for name in ["a2", "b2"] { _ = run_command("consent 2 {name}") }
+
+    spoil_list(is_missing)
+    run = run_command("commit")
+    expect run.exit_code == 4 and headlines(run) == [ready(1), complete(2)]
+    expect run.stderr.starts_with("rings: ring 1 is held up: it can't be checked")
+      and run.stderr.contains("empty_homes.csv")
+    expect not Peers.first_asked.has("C9")
+
+    write_list(listed_c9)
+    Peers.stalls.add("C9")
+    expect run_command("commit").stdout.starts_with("Ring 1 is decided")
+
+    spoil_list(is_missing)
+    Peers.stalls.clear()
+    expect run_command("commit").exit_code == 0 and chain_has_moved()
+  })
+}

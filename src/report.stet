@@ -112,6 +112,7 @@ pub fn explain(obstacle: Obstacle) -> Text {
     :refused(home, reason) =>
       "the {home.register.name} register refused {home.apartment} ({reason})"
     :moving_day_passed => "its moving day passed before anything was confirmed"
+    :not_on_offer(home) => "{home} is no longer on offer"
   }
 
   // Staff and registers word their own reasons, which mustn't be able to fake a line of output.

@@ -1,12 +1,22 @@
 // The last look at a ring before it's decided. Weeks may have passed since it was proposed.
 import time { Date }
 import ./eligibility { Schedule }
-import ./housing { Id }
+import ./empty_homes { EmptyHome }
+import ./history { History }
+import ./housing { Home, Id }
 import ./office { Office }
+import ./planning
 import ./ring { Obstacle, Ring }
 
-// Compares the ring with the calendar, the applications and the rules as they stand today.
-pub fn obstacle(ring: Ring, files: Office, today: Date) -> Obstacle? {
+// Compares the ring with the calendar, the applications and the rules as they stand today, and a
+// chain's empty home with the list and the recorded rings.
+pub fn obstacle(
+  ring: Ring,
+  files: Office,
+  today: Date,
+  list: [EmptyHome],
+  rings: [Ring],
+) -> Obstacle? {
   claim if result is none {
     today <= ring.schedule.deadline
       and every at in 0..ring.swap.members.size { still_qualifies(ring, at, files, today) }
@@ -20,7 +30,24 @@ pub fn obstacle(ring: Ring, files: Office, today: Date) -> Obstacle? {
     }
   }
 
+  if ring.swap.empty_home is some(empty)
+      and not is_on_offer(empty, ring.schedule.moving_day, files, list, rings) {
+    return :not_on_offer(empty.address)
+  }
+
   none
+}
+
+// The record keeps a chain's empty home out of other open rings, so this needn't look for one.
+fn is_on_offer(
+  home: Home,
+  moving_day: Date,
+  files: Office,
+  list: [EmptyHome],
+  rings: [Ring],
+) -> Bool {
+  listed = list.first_where(each => each.home == home) else return false
+  planning.why_not_empty(listed, files.tenants(), History(rings), moving_day) is none
 }
 
 // Whether the member is listed with the home that it offered, and the rules allow its move today.

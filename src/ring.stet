@@ -15,6 +15,7 @@ pub type Obstacle =
   | ineligible(household: Id, reason: Text)
   | refused(home: Address, reason: Text)  // by the home's register
   | moving_day_passed
+  | not_on_offer(home: Address)  // a chain's empty home
 
 // Only these can stop a ring whose confirmations may already be on their way.
 fn Obstacle.can_follow_decision(self) -> Bool { self is :refused(_, _) | :moving_day_passed }
