@@ -1,5 +1,6 @@
 #!/usr/bin/env python3
-# Proposes rings among 10,000 households, checks each move against the sheet, and commits some.
+# Proposes rings among 10,000 households and then chains from 2,000 empty homes, checks each move
+# against the sheet, and commits some.
 import csv
 import random
 import re
@@ -45,6 +46,10 @@ def suits(home, taker):
     )
 
 
+def propose():
+    return [re.findall(r"(h\d+): \w+ (A\d+) -> \w+ (A\d+)", text) for text in rings("propose").split("Ring ")[1:]]
+
+
 rows = {f"A{number}": application(number) for number in range(10_000)}
 shutil.copy(EXAMPLE / "rules.json", "rules.json")
 with open("applications.csv", "w", newline="") as sheet:
@@ -52,7 +57,7 @@ with open("applications.csv", "w", newline="") as sheet:
     writer.writeheader()
     writer.writerows(rows.values())
 
-proposed = [re.findall(r"(h\d+): \w+ (A\d+) -> \w+ (A\d+)", text) for text in rings("propose").split("Ring ")[1:]]
+proposed = propose()
 assert len(proposed) > 1000
 for ring in proposed:
     assert 2 <= len(ring) <= 4
@@ -68,5 +73,31 @@ for number, ring in enumerate(proposed[:10], 1):
     for who, _, new in ring:
         rings("consent", str(number), who)
         expected[new] = who
+assert rings("commit").count("is complete") == 10
+assert tenants(server) == expected
+
+empty = {f"A{number}": application(number) for number in range(10_000, 12_000)}
+with open("empty_homes.csv", "w", newline="") as sheet:
+    columns = ["register", "apartment", "district", "rooms", "step_free", "rent", "empty_from"]
+    writer = csv.DictWriter(sheet, columns, restval="2025-01-01", extrasaction="ignore")
+    writer.writeheader()
+    writer.writerows(empty.values())
+assert rings("check").endswith("2000 of 2000 empty homes could be offered.\n")
+
+homes = rows | empty
+chains = propose()
+assert len(chains) > 100
+for chain in chains:
+    assert 1 <= len(chain) <= 4 and chain[0][2] in empty
+    assert [new for _, _, new in chain[1:]] == [old for _, old, _ in chain[:-1]]
+    assert all(rows[old]["household"] == who and suits(homes[new], rows[old]) for who, old, new in chain)
+moves = [move for each in proposed + chains for move in each]
+assert len(moves) == len({who for who, _, _ in moves}) == len({new for _, _, new in moves})
+assert rings("propose") == "No ring was found.\n"
+
+for number, chain in enumerate(chains[:10], len(proposed) + 1):
+    for who, old, new in chain:
+        rings("consent", str(number), who)
+        expected[new], expected[old] = who, None
 assert rings("commit").count("is complete") == 10
 assert tenants(server) == expected
