@@ -235,6 +235,9 @@ pub fn commit_rings(number: Number?) -> Verdict {
 }
 
 fn print_outcome(ring: Ring, edit warned: Set<Number>) {
+  claim warned.is_empty()
+    == ((old warned).is_empty() and report.verdict(ring) is not :partly_confirmed)
+
   Console.print(report.describe(ring))
   if report.verdict(ring) is :partly_confirmed { warned.add(ring.number) }
 }
@@ -329,6 +332,10 @@ fn review_and_advance(
 
   // The files are read for this ring, since the ones before it may have taken a long time.
   claim before review.obstacle(_, against, _, _, _) { last office.load returned against }
+  claim before review.obstacle(reviewed, _, _, list, recorded) {
+    recorded == old records.rings
+      and if reviewed.swap.is_chain() { last office.load_list returned found and found == list }
+  }
 
   // A decided ring doesn't need them, so a mistake in one can't keep it from being finished.
   if ring.is_undecided() {

@@ -153,6 +153,16 @@ fn reserve_and_confirm(edit records: Ledger, edit ring: Ring, both: Registers) {
     any Registers.reserve(_, asked) returned :held(_) { asked == sent }
   }
 
+  // In a chain, nobody's old home is taken until a register has said that their new one is
+  // confirmed.
+  claim before Registers.confirm(_, sent) {
+    last reserve_all returned found and every i, member in (old ring).swap.members {
+      if (old ring).swap.is_chain() and sent.outgoing == member.household {
+        is_made(old ring, i, found[i])
+      }
+    }
+  }
+
   // The first setback ends the pass.
   claim before Registers.confirm(_, _) {
     Registers.confirm never failed
@@ -198,10 +208,13 @@ fn reserve_and_confirm(edit records: Ledger, edit ring: Ring, both: Registers) {
   confirm_all(edit ring, both, answers)
 }
 
-spec fn is_made_or_held(ring: Ring, at: Int, answer: Answer, now: MonotonicTime) -> Bool {
+spec fn is_made(ring: Ring, at: Int, answer: Answer) -> Bool {
   answer is :confirmed
-    or (answer is :held(until) and until - now >= 60s)
     or any Registers.confirm(_, made) returned :confirmed { is_move(made, ring, at) }
+}
+
+spec fn is_made_or_held(ring: Ring, at: Int, answer: Answer, now: MonotonicTime) -> Bool {
+  is_made(ring, at, answer) or (answer is :held(until) and until - now >= 60s)
 }
 
 // Returns each reservation's state. If one register is down, the other's holds are still renewed.
@@ -274,6 +287,8 @@ fn reserve_all(edit ring: Ring, both: Registers) -> List<Answer> {
 }
 
 fn refusal_in(answers: [Answer], ring: Ring) -> Obstacle? {
+  claim (result is not none) == any answer in answers { answer is :refused(_) }
+
   for at, answer in answers {
     if answer is :refused(reason) { return :refused(ring.swap.home(at).address, reason) }
   }

@@ -27,12 +27,27 @@ spec fn History.keeps_out(self, ring: Ring, count: Int) -> Bool {
   }
 }
 
+// Whether the new homes of the first `count` members are marked as let, from this ring's moving day
+// or later, if it's complete.
+spec fn History.has_lettings(self, ring: Ring, count: Int) -> Bool {
+  ring.stage is not :complete or every at in 0..count {
+    @last_lettings.get(ring.swap.home(at).address) is some(day) and day >= ring.schedule.moving_day
+  }
+}
+
 pub fn History.new(rings: [Ring]) -> History {
   // A ring keeps its households and homes out of new rings until it's complete or dissolved.
   claim every each in rings { result.keeps_out(each, each.swap.members.size) }
 
+  // No letting is forgotten.
+  claim every each in rings { result.has_lettings(each, each.swap.members.size) }
+
   var history = History {}
   for done, each in rings {
+    invariant every earlier in rings[..done] {
+      history.has_lettings(earlier, earlier.swap.members.size)
+    }
+
     invariant every earlier in rings[..done] {
       history.keeps_out(earlier, earlier.swap.members.size)
     }
@@ -46,7 +61,11 @@ pub fn History.new(rings: [Ring]) -> History {
         history.keeps_out(earlier, earlier.swap.members.size)
       }
 
-      invariant history.keeps_out(each, at)
+      invariant every earlier in rings[..done] {
+        history.has_lettings(earlier, earlier.swap.members.size)
+      }
+
+      invariant history.keeps_out(each, at) and history.has_lettings(each, at)
 
       history.note(each, at)
     }
@@ -146,4 +165,21 @@ pub fn History.paused_homes(self, household: Id, today: Date, pause_days: Int) -
   setbacks
     .filter(setback => time.days_between(setback.deadline, today) <= pause_days)
     .map(setback => setback.home)
+}
+
+// No open ring's home gets past `ring_with`, and none that a complete ring has let gets past
+// `let_from`.
+pub proof fn promised_homes_are_known(rings: [Ring], home: Address) {
+  spec past = History(rings)
+  claim if past.ring_with(home) is none {
+    every each in rings { not each.is_open() or not each.swap.has_home(home) }
+  }
+
+  claim every each in rings {
+    every at in 0..each.swap.members.size {
+      if each.stage is :complete and each.swap.home(at).address == home {
+        past.let_from(home) is some(day) and day >= each.schedule.moving_day
+      }
+    }
+  }
 }

@@ -43,6 +43,8 @@ pub fn load_list_if_any() -> List<EmptyHome>? {
 
 // Who lives in each home of the sheet, whether or not they may move.
 pub fn Office.tenants(self) -> Map<Address, Id> {
+  claim every each in @applications { result.has(each.home.address) }
+
   Map.of(@applications, each => (each.home.address, each.household))
 }
 

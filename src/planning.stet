@@ -50,6 +50,14 @@ pub fn why_not_empty(
   none
 }
 
+// Whether nobody on the sheet lives in this home, and it's empty by the moving day and since it was
+// last let.
+pub spec fn is_empty_by(listed: EmptyHome, files: Office, past: History, moving_day: Date) -> Bool {
+  listed.empty_from <= moving_day
+    and (if past.let_from(listed.home.address) is some(day) { day < listed.empty_from })
+    and every each in files.applications { each.home.address != listed.home.address }
+}
+
 // Returns rings and then chains, which share no household. Those who have waited longest are served
 // first.
 pub fn find_swaps(
@@ -71,6 +79,15 @@ pub fn find_swaps(
     }
   }
 
+  // Each chain starts from a listed home that no ring has a claim on.
+  claim every found in result {
+    if found.empty_home is some(empty) {
+      past.ring_with(empty.address) is none and any listed in empty_homes {
+        listed.home == empty and is_empty_by(listed, files, past, schedule.moving_day)
+      }
+    }
+  }
+
   var waiting = files.applications.filter(
     application => why_left_out(application, files.rules, past, schedule) is none
   )
@@ -84,19 +101,20 @@ pub fn find_swaps(
 
   var swaps = List<Swap>(), free = BitSet.new().complement(waiting.size)
   for cycle in search.disjoint_cycles(wants, files.rules.max_ring_size) {
+    invariant every found in swaps { is_drawn_from(found, waiting) }
+
     for at in cycle { free.remove(at) }
-    members = cycle.map(at => member(waiting[at]))
-    swaps.push(Swap.of(members) else panic("a cycle of allowed moves is a swap"))
+    swaps.push(swap_of(cycle, waiting, none))
   }
 
   tenants = files.tenants()
   for listed in empty_homes {
+    invariant every found in swaps { is_drawn_from(found, waiting) }
+
     if why_not_offered(listed, tenants, past, schedule.moving_day) is not none { continue }
 
-    members = chain_from(listed.home, edit free, waiting, files.rules, paused)
-      .map(at => member(waiting[at]))
-    if members.is_empty() { continue }
-    swaps.push(Swap.of(members, listed.home) else panic("a chain of allowed moves is a swap"))
+    chain = chain_from(listed.home, edit free, waiting, files.rules, paused)
+    if not chain.is_empty() { swaps.push(swap_of(chain, waiting, listed.home)) }
   }
 
   swaps
@@ -156,6 +174,20 @@ fn homes_for(
   }
 
   homes
+}
+
+fn swap_of(movers: [Size], waiting: [Application], empty_home: Home?) -> Swap {
+  claim result.empty_home == empty_home and is_drawn_from(result, waiting)
+
+  Swap.of(movers.map(at => member(waiting[at])), empty_home) else panic("allowed moves make a swap")
+}
+
+spec fn is_drawn_from(swap: Swap, waiting: [Application]) -> Bool {
+  every each in swap.members {
+    any listed in waiting {
+      each.household == listed.household and each.home == listed.home and each.needs == listed.needs
+    }
+  }
 }
 
 fn member(application: Application) -> Member {

@@ -22,6 +22,13 @@ pub fn obstacle(
       and every at in 0..ring.swap.members.size { still_qualifies(ring, at, files, today) }
   }
 
+  claim if result is none and ring.swap.empty_home is some(empty) {
+    any listed in list {
+      listed.home == empty
+        and planning.is_empty_by(listed, files, History(rings), ring.schedule.moving_day)
+    }
+  }
+
   if today > ring.schedule.deadline { return :overdue(silent_households(ring)) }
 
   for at, member in ring.swap.members {

@@ -110,3 +110,22 @@ pub proof fn each_home_is_received_once(swap: Swap, leaver: Size) {
   spec taker = if leaver == 0 { swap.members.size - 1 } else { leaver - 1 }
   claim every at in 0..swap.members.size { (swap.home(at).address == home) == (at == taker) }
 }
+
+// No two changes are about the same home.
+pub proof fn each_home_changes_once(swap: Swap, one: Size, other: Size) {
+  require one < other < swap.change_count()
+  claim swap.home(one).address != swap.home(other).address
+}
+
+// In a chain, each household leaves one home, its own, by the change after the one that gives it
+// its new home. Only the first change has nobody leaving.
+pub proof fn each_household_leaves_once(swap: Swap, leaver: Size) {
+  require swap.is_chain() and leaver < swap.members.size
+
+  spec member = swap.members[leaver]
+  claim swap.home(leaver + 1) == member.home
+  claim every at in 0..swap.change_count() {
+    (swap.giver(at) is none) == (at == 0)
+      and (swap.giver(at)?.household == member.household) == (at == leaver + 1)
+  }
+}
