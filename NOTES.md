@@ -1,11 +1,15 @@
 # Notes
 
 ## Open questions
-- **May a home that a chain left empty be let before its household has moved out?** Staff's `empty_from`
-  is believed, since the ticket's four reasons don't compare it with that chain's moving day. It matters
-  only if staff list too early a day, and the rules have since been changed to give an earlier moving day.
-- **Which obstacle is named if a chain's last look finds several?** The deadline, then the first household
-  that can't take part, and then the empty home.
+- **May a ring be postponed once a confirmation may have been sent?** The ticket doesn't list it among the
+  refusals, but it's refused. A confirmation is final, so the ring's changes would fall on two days, and a
+  household would have no home between them (rules 1, 11 and 13). That's a decided or partly confirmed
+  ring, and one that a register's refusal or its moving day has stopped, since a late confirmation revives it.
+- **Should a postponement ask for the consents again?** They're kept, since the ticket doesn't say to. A
+  household that can't move on the new day has to decline before the decision.
+- **What if the sheet puts another household in a home that a chain is yet to leave empty?** The sheet is
+  believed, as before, so rule 16 covers only offers from the list. The register refuses such a move if
+  that household isn't the tenant.
 
 ## Rules that must always hold
 Here and below, a chain counts as a ring, and its empty home as one of its homes.
@@ -26,6 +30,10 @@ Here and below, a chain counts as a ring, and its empty home as one of its homes
 11. A complete chain leaves each of its households with exactly one home, and exactly one home empty. A
     dissolved one has changed nothing.
 12. No empty home is promised twice.
+13. Every change that this program confirms for a ring is for the same day.
+14. Postponing never changes who gets which home, and never makes a move earlier.
+15. A refused request changes nothing.
+16. A home that a chain left empty is never offered for a day before that chain's moving day.
 
 ## Other rules
 - Each household in turn, by date of application and then by id, gets the shortest ring left for it. The
@@ -39,6 +47,15 @@ Here and below, a chain counts as a ring, and its empty home as one of its homes
 - One bad row, or a household or home that's listed twice, makes the whole sheet unreadable. The
   same goes for the list of empty homes, which only `check`, `find`, `propose` and a chain's last look read.
 - If several complete rings gave a listed home a tenant, the latest is the one with the latest moving day.
+- A home that complete chains left empty is empty from the latest of their moving days, or from its
+  `empty_from` if that's later. Whether it has been let since still goes by `empty_from` alone.
+- `postpone` refuses a complete ring as "already decided" and a dissolved one as "given up", as `cancel`
+  does. It has the same words for a ring that may have a confirmation, but only after the ticket's other
+  reasons, and not if the day is the one that the ring has. Any other stopped ring takes the new day, and
+  stays stopped.
+- A ring that's postponed while it's being reserved has its reservations released by the next `commit`,
+  and only then asked for again, under new ids. If a register has confirmed an old one by itself, the ring
+  is stopped, and stays partly confirmed with that change shown for the old day.
 - Where no ring is on record, every command needs a readable sheet and rules, and otherwise exits with 2.
   So a run in the wrong folder isn't taken for an office with nothing to do.
 - Before a decision, the ring is checked against today's sheet and rules. It dissolves if a household
@@ -46,6 +63,8 @@ Here and below, a chain counts as a ring, and its empty home as one of its homes
   only some of the rows loses the consents of every ready ring that it leaves out.
 - That last look also dissolves a chain whose empty home is unlisted, has any of its six columns changed,
   or would be left out on the chain's own moving day for a reason other than this chain.
+- If a last look finds several obstacles, it names the deadline, then the first household that can't take
+  part, and then the empty home.
 - A sheet or rules that can't be read hold up each undecided ring, with exit code 4, even an overdue one.
   A list that's missing or can't be read does the same to each undecided chain.
 - A decided ring is finished whatever the sheet, the list, the rules or the deadline say. It dissolves only
@@ -55,7 +74,8 @@ Here and below, a chain counts as a ring, and its empty home as one of its homes
 - If a register refuses after another change was confirmed, the ring stays partly confirmed, with its
   households and homes kept out of other rings, until the register accepts.
 - A confirmation that this program never sent commits its ring, even one that a refusal had stopped. But a
-  ring that was declined, canceled or overdue, or failed its last look, stays open and partly confirmed.
+  ring that was declined, canceled or overdue, or failed its last look, stays open and partly confirmed,
+  as does one that has been postponed from that confirmation's day.
 - Once a run leaves a ring decided or partly confirmed because a register gave no answer, it reserves and
   decides nothing for any undecided ring with a home in that register. Such a ring is printed as it stands
   and counts as unfinished, and standard error names the register and the ring that holds it up. It still
@@ -74,7 +94,8 @@ Here and below, a chain counts as a ring, and its empty home as one of its homes
   that the office canceled. A refusal of a chain's last change pauses its last household's move. A ring
   that dissolves for any other reason pauses nothing.
 - After a completed ring, a household needs an application dated on or after its moving day.
-- Commands that change the record take turns. A `consent`, `decline` or `cancel` waits for the ring that
-  `commit` has in hand, and goes before its next. A `propose` or another `commit` may wait for the whole run.
+- Commands that change the record take turns. A `consent`, `decline`, `cancel` or `postpone` waits for the
+  ring that `commit` has in hand, and goes before its next. A `propose` or another `commit` may wait for the
+  whole run.
 - `commit` chooses its rings as it starts. One that ends meanwhile is reported as it then stands, and
   counts toward the exit code. One that becomes ready meanwhile is left for the next run.
