@@ -11,6 +11,7 @@ pub type History {
   open_by_home: Map<Address, Number> = Map(),
   last_moves: Map<Id, Date> = Map(),
   last_lettings: Map<Address, Date> = Map(),
+  last_emptied: Map<Address, Date> = Map(),
   setbacks: Map<Id, List<Setback>> = Map(),
 }
 
@@ -86,6 +87,11 @@ fn History.note(edit self, ring: Ring, at: Size) {
       @last_moves[member.household] = day
       edit latest = @last_lettings.get_or_insert(ring.swap.home(at).address, day)
       if day > latest { latest = day }
+
+      if ring.swap.is_chain() and at + 1 == ring.swap.members.size {
+        edit emptied = @last_emptied.get_or_insert(member.home.address, day)
+        if day > emptied { emptied = day }
+      }
     }
     :dissolved(obstacle) => if fell_through(obstacle, ring, at) {
       setback = Setback { home: ring.swap.home(at).address, deadline: ring.schedule.deadline }
@@ -157,6 +163,9 @@ pub fn History.ring_with(self, home: Address) -> Number? { @open_by_home.get(hom
 
 // The latest moving day on which a complete ring gave this home a tenant.
 pub fn History.let_from(self, home: Address) -> Date? { @last_lettings.get(home) }
+
+// The latest moving day on which a complete chain left this home empty.
+pub fn History.emptied_on(self, home: Address) -> Date? { @last_emptied.get(home) }
 
 // The homes that this household isn't offered today. Without the pause, the next search would
 // propose the ring that has just dissolved.

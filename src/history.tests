@@ -1,5 +1,5 @@
 import ./eligibility { Schedule }
-import ./samples { chain_of, date, ring_of, schedule, tenant }
+import ./samples { chain_of, completed_for, date, ring_of, schedule, tenant }
 
 const tenants: [(Str, Str)] = [("a", "A"), ("b", "B"), ("c", "C")]
 
@@ -126,4 +126,19 @@ test "a chain holds all of its homes while it's open, and in the end has let all
   expect homes.all(home => past.ring_with(home) is none)
   expect homes[..3].all(home => past.let_from(home) == date("2027-06-01"))
   expect past.let_from(municipal("C")) is none
+}
+
+test "a home was emptied on the latest moving day of the complete chains that end with it" {
+  sooner = completed_for("2027-05-01", chain())
+  later = completed_for("2027-09-01", chain_of(2, "F", [("z", "C")]))
+  for rings in [[sooner, later], [later, sooner]] {
+    expect History(rings).emptied_on(municipal("C")) == date("2027-09-01")
+    expect ["E", "F", "A", "B"].all(home => History(rings).emptied_on(municipal(home)) is none)
+  }
+
+  var declined = chain()
+  declined.decline("a")
+  for ring in [chain(), declined, completed_for("2027-05-01", ring_of(1, tenants))] {
+    expect History([ring]).emptied_on(municipal("C")) is none
+  }
 }

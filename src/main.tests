@@ -1,11 +1,13 @@
 // These tests run the real main on a simulated machine. Each begins on 2027-03-01 at 09:00 UTC.
 import io
+import json
 import tasks
 import server/scenarios {
   CommandResult, Peers, peer_address, set_peer, checkpoint, check_all_or_nothing, check_concurrent,
   main_host, move_clock, read_file, remove_file, run_command, wait, write_file,
 }
 import ./fake_registers { FakeRegisters, nobody }
+import ./ring { Ring }
 import ./samples
 
 with scenarios
@@ -1821,5 +1823,62 @@ test "a missing or unreadable list holds up an undecided chain, but no ring or d
     spoil_list(is_missing)
     Peers.stalls.clear()
     expect run_command("commit").exit_code == 0 and chain_has_moved()
+  })
+}
+
+// ## A home that a chain left empty
+
+fn write_record(rings: [Ring]) {
+  write_file("records/rings.json", `{"rings": ` + json.encode(rings.map(each => copy each)) + `}`)
+}
+
+// A complete chain of one household, which leaves this home empty on this day.
+fn leaving(number: Int, home: Str, moving_day: Str) -> Ring {
+  samples.completed_for(moving_day, samples.chain_of(number, "E{number}", [("h{number}", home)]))
+}
+
+const gruber = "gruber,2025-01-01,2,2015-01-01,0,municipal,M9,9,2,no,500,2,2,no,600,1 2 3,\n"
+
+test "a home isn't empty until the later of its chain's moving day and the list's day" {
+  homes = "municipal,M1,1,2,no,500,2027-03-01\n"
+    + "municipal,M3,2,2,no,500,2027-03-01\n"
+    + "municipal,M2,3,2,no,500,2027-06-15\n"
+  in_january(gruber, homes, () => {
+    write_record([
+      leaving(1, "M1", "2027-09-01"),
+      leaving(2, "M3", "2027-05-01"),
+      leaving(3, "M2", "2027-06-01"),
+    ])
+    stdout = "1 of 1 could move on 2027-05-01.\n"
+      + "municipal M1 is left out: it isn't empty until 2027-09-01.\n"
+      + "municipal M2 is left out: it isn't empty until 2027-06-15.\n"
+      + "1 of 3 empty homes could be offered.\n"
+    expect run_command("check") == CommandResult { stdout }
+    for line in ["find", "propose"] {
+      expect run_command(line).stdout.contains("gruber: municipal M9 -> municipal M3")
+    }
+  })
+}
+
+test "whether such a home has been let still goes by the list's day" {
+  in_january(gruber, "municipal,E1,1,2,no,500,2026-09-01\n", () => {
+    write_record([leaving(1, "M1", "2026-10-01"), leaving(2, "E1", "2027-04-01")])
+    expect run_command("check").stdout.contains("E1 is left out: it was let from 2026-10-01.")
+  })
+}
+
+test "the last look dissolves a chain that would take such a home too soon" {
+  (emptied, exit_code) = each(("2027-06-01", 0), ("2027-07-01", 3))
+  in_office(() => {
+    Peers.tenants = Map.of_pairs([("M1", nobody), ("M9", "z")])
+    row = "z,2025-01-01,2,2015-01-01,0,municipal,M9,10,2,no,480,2,5,no,900,,\n"
+    write_file("applications.csv", samples.header + row)
+    write_list("municipal,M1,10,2,no,480,2027-03-01\n")
+    write_record([leaving(1, "M1", emptied), samples.chain_of(2, "M1", [("z", "M9")])])
+    _ = run_command("consent 2 z")
+
+    run = run_command("commit")
+    expect run.exit_code == exit_code
+    expect run.stdout.contains("municipal M1 is no longer on offer") == (exit_code == 3)
   })
 }

@@ -46,14 +46,18 @@ pub fn why_not_empty(
     return "it was let from {day}"
   }
 
-  if listed.empty_from > moving_day { return "it isn't empty until {listed.empty_from}" }
+  // The chain that left it empty may have been postponed since it was listed.
+  var empty_from = listed.empty_from
+  if past.emptied_on(listed.home.address) is some(day) and day > empty_from { empty_from = day }
+  if empty_from > moving_day { return "it isn't empty until {empty_from}" }
   none
 }
 
-// Whether nobody on the sheet lives in this home, and it's empty by the moving day and since it was
-// last let.
+// Whether nobody on the sheet lives in this home, and it's empty by the moving day, according to
+// both the list and the record, and since it was last let.
 pub spec fn is_empty_by(listed: EmptyHome, files: Office, past: History, moving_day: Date) -> Bool {
   listed.empty_from <= moving_day
+    and (if past.emptied_on(listed.home.address) is some(day) { day <= moving_day })
     and (if past.let_from(listed.home.address) is some(day) { day < listed.empty_from })
     and every each in files.applications { each.home.address != listed.home.address }
 }

@@ -66,6 +66,19 @@ pub fn chain_of(number: Number, empty: Str, tenants: [(Str, Str)]) -> Ring {
   Ring(number, "key{number}", chain, schedule())
 }
 
+// The same ring, proposed for this moving day and then carried out.
+pub fn completed_for(moving_day: Str, proposal: Ring) -> Ring {
+  dates = Schedule { ..schedule(), moving_day: date(moving_day) }
+  var ring = Ring(proposal.number, "key{proposal.number}", proposal.swap, dates)
+  for member in proposal.swap.members {
+    ring.consent(member.household, dates.proposed) catch _ { panic("a member may consent") }
+  }
+
+  ring.prepare()
+  for at in 0..ring.reservations.size { ring.note_confirmed(at) }
+  ring
+}
+
 fn members(tenants: [(Str, Str)]) -> List<Member> {
   tenants.map(((household, apartment)) => {
     each = tenant(household, apartment)
