@@ -122,14 +122,23 @@ pub fn cancel(number: Number, reason: Str) {
   change_ring(number, (edit chosen) => chosen.call_off(:canceled(reason)))
 }
 
+pub fn postpone(number: Number, day: Date) {
+  claim before Ring.postpone(_, to, today) { to == day and last office.today returned today }
+
+  change_ring(number, (edit chosen) => chosen.postpone(day, office.today()))
+}
+
 fn change_ring(number: Number, change: fn(edit Ring) fails Refusal) {
-  // A consent or a withdrawal is on disk before staff are told of it.
+  // A consent, a withdrawal or a new day is on disk before staff are told of it.
   claim before report.describe(shown) { last Ledger.update(_, saved) returned _ and saved == shown }
+
+  // A refused request changes nothing in the record.
+  claim if fails Refused(_) { Ledger.update never called }
 
   var records = ledger.open_promptly()
   var chosen = numbered(records.rings, number)
   change(edit chosen) catch refusal {
-    fail Refused { reason: "ring {number} wasn't changed: {refusal.reason}" }
+    fail Refused { reason: "ring {number} wasn't changed: {refusal.reason()}" }
   }
 
   records.update(chosen)

@@ -3,6 +3,7 @@ import cli
 import client
 import io
 import system
+import time { Date }
 import ./commands
 import ./commit
 import ./ledger
@@ -18,6 +19,7 @@ claim never uses Registers.release except [commit.release_all]
 claim never uses Registers.ask except [commit.advance]
 claim never uses Registers.ask except [Registers.reserve, Registers.confirm, Registers.release]
 claim never uses Ring.consent except [commands.consent]
+claim never uses Ring.postpone except [commands.postpone]
 claim never uses Ring.decide except [commit.reserve_and_confirm]
 claim never uses Ring.give_up except [commit.reserve_and_confirm]
 claim never uses Ring.note_confirmed except [commit.advance]
@@ -46,6 +48,7 @@ type Command =
   | consent(ring: Number, household: Text)  // record a household's consent
   | decline(ring: Number, household: Text)  // record its refusal, which dissolves the ring
   | cancel(ring: Number, reason: Text)  // dissolve a ring on the office's behalf
+  | postpone(ring: Number, day: Date)  // give a ring a later moving day, such as 2027-06-01
   | commit(ring: Number?)  // reserve and confirm every ring that is ready or was interrupted
   | status(ring: Number?)  // show one ring in full, or a line for each
 
@@ -63,6 +66,7 @@ fn run(command: Command) -> u8 {
     :consent(number, household) => commands.consent(number, household)
     :decline(number, household) => commands.decline(number, household)
     :cancel(number, reason) => commands.cancel(number, reason)
+    :postpone(number, day) => commands.postpone(number, day)
     :commit(number) => return commands.commit_rings(number).exit_code
     :status(number) => commands.status(number)
   }

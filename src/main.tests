@@ -232,10 +232,10 @@ fn with_consents(scene: fn()) {
   })
 }
 
-fn everyone_has_moved() -> Bool {
+fn everyone_has_moved(day: Str = "2027-06-01") -> Bool {
   Peers.tenants == Map.of_pairs([("C1", "aigner"), ("M2", "berger"), ("M1", "celik")])
     and Peers.confirmed.size == 3
-    and Peers.moving_days.values() == ["2027-06-01", "2027-06-01", "2027-06-01"]
+    and Peers.moving_days.values() == List.filled(3, "{day}")
 }
 
 test "a ring with every consent is committed once, and its moving dates are printed" {
@@ -1880,5 +1880,167 @@ test "the last look dissolves a chain that would take such a home too soon" {
     run = run_command("commit")
     expect run.exit_code == exit_code
     expect run.stdout.contains("municipal M1 is no longer on offer") == (exit_code == 3)
+  })
+}
+
+// ## Postponing
+
+// Expects this request about this ring to be refused, and the record to stay as it is.
+fn expect_unpostponed(ring: Int, day: Str, reason: Str) {
+  before = read_file("records/rings.json")
+  expect run_command("postpone {ring} {day}") == refusal(1, "ring {ring} wasn't changed: {reason}")
+  expect read_file("records/rings.json") == before
+}
+
+test "a ring and a chain are postponed, and printed as status prints them" {
+  households = "celik,2025-01-01,2,2015-01-01,0,municipal,M2,3,2,no,500,2,2,no,600,4,\n"
+    + "dorn,2025-01-01,2,2015-01-01,0,cooperative,C2,5,2,no,500,2,2,no,600,3,\n"
+    + "aigner,2025-01-01,2,2015-01-01,0,municipal,M1,1,2,no,500,2,2,no,600,2,\n"
+    + "berger,2025-01-01,2,2015-01-01,0,cooperative,C1,2,2,no,500,2,2,no,600,1,\n"
+  ring = "Ring 1 awaits consent by 2027-01-22, to move on 2030-06-01.\n"
+    + "  aigner: municipal M1 -> cooperative C1 (district 2, 2 rooms, €500.00): consent awaited\n"
+    + "  berger: cooperative C1 -> municipal M1 (district 1, 2 rooms, €500.00): consent awaited\n"
+  chain = "Ring 2 awaits consent by 2027-01-22, to move on 2030-05-01.\n"
+    + "  celik: municipal M2 -> municipal E1 (district 4, 2 rooms, €500.00): consent awaited\n"
+    + "  dorn: cooperative C2 -> municipal M2 (district 3, 2 rooms, €500.00): consent awaited\n"
+    + "  cooperative C2 is left empty\n"
+  in_january(households, "municipal,E1,4,2,no,500,2027-04-20\n", () => {
+    _ = run_command("propose")
+    expect run_command("postpone 1 2030-06-01") == CommandResult { stdout: ring }
+    expect run_command("postpone 2 2030-05-01") == CommandResult { stdout: chain }
+    expect run_command("postpone 1 2030-06-01") == CommandResult { stdout: ring }
+    expect_unpostponed(1, "2030-05-01", "the day is earlier than 2030-06-01")
+    expect_unpostponed(2, "2030-04-15", "the day isn't the first of a month")
+    expect run_command("status 1").stdout == ring and run_command("status 2").stdout == chain
+    expect run_command("status").stdout == "{ring.lines()[0]}\n{chain.lines()[0]}\n"
+  })
+}
+
+test "a ring can be postponed on its deadline, but not after it, even to the day that it has" {
+  with_consents(() => {
+    wait(24h * 14)
+    expect run_command("postpone 1 2027-07-01").exit_code == 0
+    wait(24h)
+    for day in ["2027-08-01", "2027-07-01", "2027-04-15"] {
+      expect_unpostponed(1, day, "its deadline has passed")
+    }
+  })
+}
+
+test "a ring that has ended is refused for that, before any other reason" {
+  (line, reason) =
+    each(("commit", "it has already been decided"), ("cancel 1 damp", "it has been given up"))
+  days_later = each(0, 15)
+  with_consents(() => {
+    expect run_command(line).exit_code == 0
+    wait(24h * days_later)
+    for day in ["2027-07-01", "2027-06-01", "2027-04-15"] { expect_unpostponed(1, day, reason) }
+  })
+}
+
+test "postpone needs a ring and a date" {
+  with_consents(() => {
+    expect run_command("postpone 2 2027-07-01") == refusal(1, "there's no ring 2")
+    for day in ["", "July", "1.7.2027", "2027-7-1", "2027-13-01", "2028-02-30", "10000-01-01"] {
+      expect run_command("postpone 1 {day}") is CommandResult { exit_code: 2, stdout: "", .. }
+    }
+
+    expect run_command("postpone 1 9999-12-01").exit_code == 0
+    expect run_command("commit").exit_code == 0 and everyone_has_moved("9999-12-01")
+  })
+}
+
+test "a postponed ring keeps its consents, and the last look and the registers go by its new day" {
+  with_consents(() => {
+    write_file("applications.csv", samples.sheet.replace("2027-04-01", "2027-07-01"))
+    expect headlines(run_command("postpone 1 2027-07-01")) == [ready(1)]
+
+    run = run_command("commit")
+    expect headlines(run) == ["Ring 1 is complete. Everyone moves on 2027-07-01."]
+    expect run.stdout.count("confirmed for 2027-07-01") == 3 and everyone_has_moved("2027-07-01")
+    expect run_command("check").stdout.contains("it was granted a move on 2027-07-01")
+  })
+}
+
+test "a chain can wait for its empty home, and the home that it leaves empty then waits too" {
+  with_chain(() => {
+    write_list("cooperative,C9,10,4,no,800,2027-06-20\nmunicipal,M2,22,2,no,430.50,2027-06-01\n")
+    expect run_command("postpone 1 2027-07-01").exit_code == 0
+    expect run_command("commit").exit_code == 0 and chain_has_moved()
+    expect Peers.moving_days.all((_, day) => day == "2027-07-01")
+
+    write_file("applications.csv", samples.header)
+    expect run_command("check").stdout.ends_with(
+      "cooperative C9 is left out: it was let from 2027-07-01.\n"
+        + "municipal M2 is left out: it isn't empty until 2027-07-01.\n"
+        + "0 of 2 empty homes could be offered.\n"
+    )
+  })
+}
+
+test "a ring that may have a confirmation keeps its day, so that all of it moves on one" {
+  stalled = each("C1", "M2")
+  with_consents(() => {
+    Peers.stalls.add(stalled)
+    expect run_command("commit").exit_code >= 4
+    expect_unpostponed(1, "2027-07-01", "it has already been decided")
+    expect_unpostponed(1, "2027-07-02", "the day isn't the first of a month")
+    expect_unpostponed(1, "2027-05-01", "the day is earlier than 2027-06-01")
+    expect run_command("postpone 1 2027-06-01") == run_command("status 1")
+
+    Peers.stalls.clear()
+    expect run_command("commit").exit_code == 0 and everyone_has_moved()
+  })
+}
+
+test "so does a stopped ring that a late confirmation would revive" {
+  with_consents(() => {
+    stall_first_confirmation()
+    Peers.refuses.add("M2")
+    Peers.keeps_holds = true
+    expect run_command("commit").stdout.starts_with("Ring 1 is stopped")
+    expect_unpostponed(1, "2027-07-01", "it has been given up")
+
+    Peers.late = held_id("C1")
+    Peers.refuses.clear()
+    expect run_command("commit").exit_code == 0 and everyone_has_moved()
+  })
+}
+
+test "a postponement waits for the ring that commit has in hand, and goes before its next" {
+  with_mixed_pairs(3, () => {
+    Peers.confirm_time = 5s
+    (requests, run) = tasks.all(
+      () => tasks.map([1, 2], ring => run_after(3s, "postpone {ring} 2027-07-01")),
+      () => run_command("commit"),
+    )
+
+    expect requests[0] == refusal(1, "ring 1 wasn't changed: it has already been decided")
+    expect headlines(requests[1]) == [ready(2)]
+    expect headlines(run) == [complete(1), complete(2).replace("06-01", "07-01"), complete(3)]
+    expect Peers.moving_days["C2"] == "2027-07-01" and Peers.moving_days["M2"] == "2027-07-01"
+  })
+}
+
+test "whatever fails, a postponement is recorded whole or not at all" {
+  in_office(() => {
+    _ = run_command("propose")
+    check_all_or_nothing("postpone 1 2027-07-01", reads: ["status"])
+  })
+}
+
+test "two postponements at once take turns" {
+  in_office(() => {
+    _ = run_command("propose")
+    check_concurrent("postpone 1 2027-07-01", "postpone 1 2027-08-01", reads: ["status"])
+  })
+}
+
+test "however they're scheduled, the later day stands" {
+  in_office(() => {
+    _ = run_command("propose")
+    days = ["2027-07-01", "2027-08-01"]
+    _ = simulate(only: [], () => tasks.map_index(2, at => run_command("postpone 1 {days[at]}")))
+    expect run_command("status").stdout.contains("to move on 2027-08-01")
   })
 }

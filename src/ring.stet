@@ -59,13 +59,16 @@ pub type Ring {
   claim if @stage is :dissolved(_) {
     every each in @reservations { each.standing is :unasked | :released }
   }
-  // The terms that a household consents to never change.
+  // The terms that a household consents to never change, but for a later moving day.
   claim every method {
     @swap == old @swap
-      and @schedule == old @schedule
+      and @schedule.proposed == old @schedule.proposed
+      and @schedule.deadline == old @schedule.deadline
+      and @schedule.moving_day >= old @schedule.moving_day
       and @number == old @number
       and @key == old @key
   }
+  claim every method except [postpone] { @schedule == old @schedule }
   // A ring that has ended stays as it ended.
   claim every method {
     if not (old self).is_open() { @stage == old @stage }
@@ -115,11 +118,23 @@ spec fn may_become(was: Reservation, now: Reservation) -> Bool {
 
 pub Ring is Json
 
-pub table Refusal | reason: Str {
-  not_a_member    | "the household isn't in it"
-  past_deadline   | "its deadline has passed"
-  given_up        | "it has been given up"
-  already_decided | "it has already been decided"
+pub type Refusal =
+  | not_a_member
+  | past_deadline
+  | given_up
+  | already_decided
+  | not_first_of_month
+  | earlier_than(moving_day: Date)
+
+pub fn Refusal.reason(self) -> Text {
+  match self {
+    :not_a_member => "the household isn't in it"
+    :past_deadline => "its deadline has passed"
+    :given_up => "it has been given up"
+    :already_decided => "it has already been decided"
+    :not_first_of_month => "the day isn't the first of a month"
+    :earlier_than(moving_day) => "the day is earlier than {moving_day}"
+  }
 }
 
 pub fn Ring.new(number: Number, take key: Id, take swap: Swap, schedule: Schedule) -> Ring {
@@ -145,12 +160,21 @@ pub fn Ring.has_confirmation(self) -> Bool {
   @reservations.any(each => each.standing is :confirmed)
 }
 
-// Whether this could be a later state of that ring: the same terms and ids, the same ending if it
-// had one, and no confirmation or request forgotten.
+// Whether a register has confirmed a change, or may yet do so for a call that has been sent.
+fn Ring.may_have_confirmation(self) -> Bool {
+  @has_confirmation()
+    or @stage is :decided
+    or (@stage is :releasing(obstacle) and obstacle.can_follow_decision())
+}
+
+// Whether this could be a later state of that ring: the same terms and ids but for a postponement,
+// the same ending if it had one, and no confirmation or request forgotten.
 pub fn Ring.follows(self, earlier: Ring) -> Bool {
   @key == earlier.key
     and @swap == earlier.swap
-    and @schedule == earlier.schedule
+    and @schedule == Schedule { ..earlier.schedule, moving_day: @schedule.moving_day }
+    and @schedule.moving_day >= earlier.schedule.moving_day
+    and (@schedule == earlier.schedule or earlier.stage is :consenting)
     and (earlier.is_open() or @stage == earlier.stage)
     and every i in 0..@reservations.size {
       was = earlier.reservations[i]
@@ -222,6 +246,34 @@ pub fn Ring.call_off(edit self, take obstacle: Obstacle) {
     :decided | :complete => fail Refusal.already_decided
     :releasing(_) | :dissolved(_) => fail Refusal.given_up
   }
+}
+
+// Naming the day that it already has changes nothing.
+pub fn Ring.postpone(edit self, day: Date, today: Date) {
+  claim if fails or day == old @schedule.moving_day { self == old self }
+  claim if succeeds {
+    @schedule.moving_day == day and day.day == 1 and today <= @schedule.deadline and @is_open()
+  }
+
+  claim @stage == old @stage and @consents == old @consents
+
+  if @stage is :complete { fail Refusal.already_decided }
+  if @stage is :dissolved(_) { fail Refusal.given_up }
+  if today > @schedule.deadline { fail Refusal.past_deadline }
+  if day.day != 1 { fail Refusal.not_first_of_month }
+  if day < @schedule.moving_day { fail Refusal.earlier_than(@schedule.moving_day) }
+  if day == @schedule.moving_day { return }
+
+  // A confirmation is final, so the ring would be split between two days, and a household would
+  // have no home from one to the other.
+  if @may_have_confirmation() {
+    fail if @stage is :releasing(_) { Refusal.given_up } else { Refusal.already_decided }
+  }
+
+  // Reservations can't be moved to another day yet.
+  if @stage is not :consenting { fail Refusal.already_decided }
+
+  @schedule.moving_day = day
 }
 
 fn Ring.position(self, household: Str) -> Size {

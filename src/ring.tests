@@ -108,5 +108,10 @@ test "a ring follows its earlier states, but not its later ones or another ring"
   }.follows(consented())
 
   later_move = Schedule { ..schedule(), moving_day: samples.date("2027-07-01") }
-  expect not Ring { ..consented(), schedule: later_move }.follows(consented())
+  expect Ring { ..consented(), schedule: later_move }.follows(consented())
+  expect not consented().follows(Ring { ..consented(), schedule: later_move })
+  expect not Ring { ..decided(), schedule: later_move }.follows(decided())
+
+  later_deadline = Schedule { ..schedule(), deadline: samples.date("2027-03-16") }
+  expect not Ring { ..consented(), schedule: later_deadline }.follows(consented())
 }
