@@ -10,7 +10,8 @@ import ./swap { Member }
 // A hold with less than this left might lapse while a confirmation is still being retried.
 const safety_margin = 60s
 
-// Enough to be refused, release, find a late confirmation, and reserve and confirm after all.
+// Enough to release what a postponement has outdated, be refused, find a late confirmation while
+// releasing, and reserve and confirm after all.
 const max_passes = 4
 
 // Each call that got no answer, since both registers may be silent at once.
@@ -97,6 +98,7 @@ fn run_passes(edit records: Ledger, edit ring: Ring, both: Registers) -> Holdup?
     invariant Registers.ask never failed
 
     match ring.stage {
+      :reserving if ring.has_outdated_reservation() => release_all(edit records, edit ring, both)
       :consenting | :reserving | :decided => reserve_and_confirm(edit records, edit ring, both)
       :releasing(_) => release_all(edit records, edit ring, both)
       :complete | :dissolved(_) => return none
@@ -121,6 +123,7 @@ pub fn explain(holdup: Holdup) -> Text {
 // Returns with the ring still open if another pass could help, as when a hold has lapsed.
 fn reserve_and_confirm(edit records: Ledger, edit ring: Ring, both: Registers) {
   require ring.stage is :consenting | :reserving | :decided
+  proved require not ring.has_outdated_reservation()
 
   // Nothing is confirmed until the decision has been saved, with every consent.
   claim before Registers.confirm(_, _) {
@@ -175,11 +178,12 @@ fn reserve_and_confirm(edit records: Ledger, edit ring: Ring, both: Registers) {
       or (last office.today returned today and today > (old ring).schedule.moving_day)
   }
 
-  // A crash never leaves a reservation that the record doesn't know of.
+  // A crash never leaves a reservation that the record doesn't know of, or has for another day.
   claim before Registers.reserve(_, sent) {
     last Ledger.update(_, saved) returned _
       and saved.number == old ring.number
       and saved.has_all_consents()
+      and saved.reserved_day() == sent.moving_day
       and any at in 0..saved.reservations.size {
         is_reservation(sent, saved, at) and saved.reservations[at].standing is :asked
       }
@@ -332,11 +336,13 @@ fn confirm_all(edit ring: Ring, both: Registers, answers: [Answer]) {
 
 // Stops at any reservation that is or may be confirmed, since the ring would then need the rest.
 fn release_all(edit records: Ledger, edit ring: Ring, both: Registers) {
-  // Nothing is released until the ring has been saved as stopped, with nothing confirmed.
+  // Nothing is released until the ring has been saved as stopped or as postponed, with nothing
+  // confirmed.
   claim before Registers.release(_, _) {
     last Ledger.update(_, saved) returned _
       and saved == old ring
-      and saved.stage is :releasing(_)
+      and (saved.stage is :releasing(_)
+        or (saved.stage is :reserving and saved.former_day is not none))
       and not saved.has_confirmation()
   }
 
@@ -346,6 +352,7 @@ fn release_all(edit records: Ledger, edit ring: Ring, both: Registers) {
   }
 
   proved require ring.stage is :releasing(_)
+    or (ring.stage is :reserving and ring.former_day is not none)
 
   if ring.stage is :releasing(obstacle) and ring.has_confirmation() {
     fail Holdup.blocked(obstacle)

@@ -25,6 +25,7 @@ pub shared type FakeRegisters {
   pub first_asked: Map<Text, Moment> = Map(),  // when each apartment's first reservation came
   pub successors: Map<Text, Text> = Map(),     // who each household's home was ever held for
   pub holds: Map<Text, Hold> = Map(),
+  pub days_asked: Map<Text, Text> = Map(),  // by reservation
 }
 
 pub FakeRegisters is Peers {
@@ -54,6 +55,10 @@ fn FakeRegisters.reserve(edit self, id: Text, request: PeerRequest) -> FakeRespo
   expect apartment.starts_with("M") == (request.peer == "municipal")
   if not @first_asked.has(apartment) { @first_asked[apartment] = request.at }
 
+  // Calls may arrive in any order, so a reservation's day mustn't depend on which came last.
+  moving_day = request.text_at("moving_day")
+  expect @days_asked.get_or_insert(id, moving_day) == moving_day
+
   outgoing = household_at(request, "outgoing")
   incoming = household_at(request, "incoming")
   is_taken = @holds.any(
@@ -64,13 +69,7 @@ fn FakeRegisters.reserve(edit self, id: Text, request: PeerRequest) -> FakeRespo
   }
 
   length = min(Duration.from_seconds(request.int_at("hold_seconds")), @max_hold)
-  @holds[id] = Hold {
-    apartment,
-    outgoing,
-    incoming,
-    moving_day: request.text_at("moving_day"),
-    until: request.at + length,
-  }
+  @holds[id] = Hold { apartment, outgoing, incoming, moving_day, until: request.at + length }
 
   @ever_held.add(apartment)
   if outgoing != nobody { @successors[outgoing] = incoming }

@@ -124,7 +124,7 @@ fn fell_through(obstacle: Obstacle, ring: Ring, at: Size) -> Bool {
       home == ring.swap.home(at).address or (ends_chain and home == ring.swap.home(at + 1).address)
     }
     :overdue(silent) => silent.has(ring.swap.members[at].household)
-    :ineligible(_, _) | :moving_day_passed | :not_on_offer(_) => false
+    :ineligible(_, _) | :moving_day_passed | :not_on_offer(_) | :confirmed_for_former_day => false
   }
 }
 

@@ -2044,3 +2044,131 @@ test "however they're scheduled, the later day stands" {
     expect run_command("status").stdout.contains("to move on 2027-08-01")
   })
 }
+
+// ## Postponing a ring that has reservations
+
+// Leaves ring 1 undecided, with its municipal homes held for 15 minutes.
+fn reserve_in_part() {
+  set_peer("cooperative", :down)
+  expect run_command("commit").stdout.starts_with("Ring 1 is being reserved")
+  set_peer("cooperative", :ok)
+}
+
+test "reservations for the old day are released, and placed again under new ids" {
+  days = each(["2027-08-01"][..], ["2027-07-01", "2027-08-01"][..])
+  with_consents(() => {
+    reserve_in_part()
+    since = checkpoint()
+    for day in days {
+      expect run_command("postpone 1 {day}") == run_command("status 1")
+    }
+
+    expect since.outgoing_calls("").is_empty()
+
+    expect run_command("commit").exit_code == 0 and everyone_has_moved("2027-08-01")
+    expect Peers.released.size == 3 and Peers.holds.is_empty()
+  })
+}
+
+test "naming the day that it has leaves a ring's reservations alone" {
+  with_consents(() => {
+    reserve_in_part()
+    before = read_file("records/rings.json")
+    expect run_command("postpone 1 2027-06-01").exit_code == 0
+    expect read_file("records/rings.json") == before
+    expect run_command("commit").exit_code == 0 and Peers.released.is_empty()
+  })
+}
+
+test "nothing is asked for the new day until the old reservations are released" {
+  with_chain(() => {
+    reserve_in_part()
+    expect run_command("postpone 1 2027-07-01").exit_code == 0
+
+    Peers.keeps_holds = true
+    since = checkpoint()
+    run = run_command("commit")
+    expect run.exit_code == 4 and run.stdout.starts_with("Ring 1 is being reserved")
+    expect since.outgoing_calls("PUT").is_empty()
+
+    Peers.keeps_holds = false
+    expect run_command("commit").exit_code == 0 and chain_has_moved()
+    expect Peers.moving_days.all((_, day) => day == "2027-07-01")
+  })
+}
+
+test "a ring that's withdrawn from before or after a postponement is released and dissolves" {
+  lines = ["postpone 1 2027-07-01", "decline 1 celik"]
+  first = each(0, 1)
+  with_consents(() => {
+    reserve_in_part()
+    for at in [first, 1 - first] { expect run_command(lines[at]).exit_code == 0 }
+    expect run_command("commit").stdout == "Ring 1 is dissolved: celik declined.\n"
+    expect Peers.holds.is_empty() and Peers.confirmed.is_empty()
+  })
+}
+
+test "a change that a register makes by itself for the old day stops the ring, and is shown so" {
+  with_consents(() => {
+    reserve_in_part()
+    for day in ["2027-07-01", "2027-08-01"] {
+      expect run_command("postpone 1 {day}").exit_code == 0
+    }
+
+    Peers.late = held_id("M2")
+    for _ in 0..2 {
+      run = run_command("commit")
+      expect run.exit_code == 5 and Peers.confirmed.size == 1
+      expect run.stdout.contains("confirmed a change for the day that it was postponed from")
+      expect run.stdout.contains("{berger_move}: confirmed for 2027-06-01\n")
+    }
+
+    expect_unpostponed(1, "2027-09-01", "it has been given up")
+  })
+}
+
+test "whatever fails while the reservations are replaced, everyone moves on the new day" {
+  set_time_limit(120s)
+  with_consents(() => {
+    reserve_in_part()
+    expect run_command("postpone 1 2027-07-01").exit_code == 0
+    _ = simulate(() => run_command("commit"))
+    expect run_command("commit 1").exit_code == 0 and everyone_has_moved("2027-07-01")
+  })
+}
+
+test "however a commit is cut short, a ring moves on the new day just if staff were told so" {
+  set_time_limit(120s)
+  with_consents(() => {
+    _ = simulate(() => run_command("commit"))
+    day = if run_command("postpone 1 2027-07-01").exit_code == 0 {
+      "2027-07-01"
+    } else {
+      "2027-06-01"
+    }
+
+    expect run_command("commit 1").exit_code == 0 and everyone_has_moved(day)
+  })
+}
+
+test "after any run of bad luck and postponements, everyone moves on the last day granted, or nobody does" (
+  steps: [(Event, Bool); 6],
+) {
+  set_time_limit(120s)
+  with_consents(() => {
+    reserve_in_part()
+    var granted = "2027-06-01"
+    for at, (event, postpones) in steps {
+      day = "2028-0{at + 1}-01"
+      if postpones and run_command("postpone 1 {day}").exit_code == 0 { granted = day }
+      act_out(event, ["C1", "M2", "M1"], _ => {})
+    }
+
+    act_out(:repair, [], _ => {})
+    wait(1m)  // Late calls arrive.
+
+    last = run_command("commit 1")
+    expect last.exit_code == if everyone_has_moved(granted) { 0 } else { 3 }
+    if last.exit_code == 3 { expect Peers.confirmed.is_empty() and Peers.holds.is_empty() }
+  })
+}

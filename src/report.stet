@@ -98,7 +98,7 @@ fn progress(ring: Ring, at: Size) -> Text? {
   match ring.reservations[at].standing {
     :unasked => ring.consents.get(at).map(consent => "consent {consent.name}")
     :asked | :released => "unconfirmed"
-    :confirmed => "confirmed for {ring.schedule.moving_day}"
+    :confirmed => "confirmed for {ring.reserved_day()}"
   }
 }
 
@@ -113,6 +113,8 @@ pub fn explain(obstacle: Obstacle) -> Text {
       "the {home.register.name} register refused {home.apartment} ({reason})"
     :moving_day_passed => "its moving day passed before anything was confirmed"
     :not_on_offer(home) => "{home} is no longer on offer"
+    :confirmed_for_former_day =>
+      "a register confirmed a change for the day that it was postponed from"
   }
 
   // Staff and registers word their own reasons, which mustn't be able to fake a line of output.

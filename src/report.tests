@@ -1,6 +1,6 @@
 import json
 import ./ring { Refusal }
-import ./samples { chain_of, ring_of, schedule }
+import ./samples { chain_of, date, ring_of, schedule }
 
 fn proposed() -> Ring { ring_of(1, [("a", "A"), ("b", "B"), ("c", "C")]) }
 
@@ -20,11 +20,10 @@ fn next_states(ring: Ring) -> List<Ring> {
   }
 
   states.push(after(ring, (edit next) => next.call_off(:canceled("damp"))))
-  if ring.has_all_consents() and ring.stage is :consenting | :reserving | :decided {
-    states.push(after(ring, (edit next) => next.prepare()))
-  }
+  states.push(after(ring, (edit next) => next.postpone(date("2027-07-01"), schedule().proposed)))
+  if can_prepare(ring) { states.push(after(ring, (edit next) => next.prepare())) }
 
-  if ring.stage is :reserving | :decided {
+  if ring.stage is :reserving | :decided and ring.former_day is none {
     states.push(after(ring, (edit next) => next.decide()))
     if not ring.has_confirmation() {
       states.push(after(ring, (edit next) => next.give_up(:moving_day_passed)))
@@ -32,6 +31,12 @@ fn next_states(ring: Ring) -> List<Ring> {
   }
 
   states
+}
+
+fn can_prepare(ring: Ring) -> Bool {
+  ring.has_all_consents()
+    and ring.stage is :consenting | :reserving | :decided
+    and not ring.has_outdated_reservation()
 }
 
 fn after(ring: Ring, step: fn(edit Ring) fails Refusal) -> Ring {
@@ -42,7 +47,7 @@ fn after(ring: Ring, step: fn(edit Ring) fails Refusal) -> Ring {
 }
 
 // Every state that a ring of three or a chain of two can reach with up to two attempts at each
-// reservation. Both have three changes.
+// reservation, and one postponement. Both have three changes.
 fn all_states() -> List<Ring> {
   var states: List<Ring> = [proposed(), chain_of(1, "E", [("a", "A"), ("b", "B")])]
   var seen = Set<Text>(), at = 0
@@ -63,13 +68,17 @@ test "in every state, the words agree with the reservations, and the ring can be
     confirmed = ring.reservations.count(each => each.standing is :confirmed)
     text = describe(ring)
 
-    // Confirmations that registers make by themselves don't complete a ring that was called off.
-    is_called_off = ring.consents.has(:refused) or ring.stage is :releasing(:canceled(_))
+    // Confirmations that registers make by themselves don't complete a ring that was called off, or
+    // postponed from their day.
+    is_outdated = ring.former_day is not none
+    is_called_off =
+      ring.consents.has(:refused) or ring.stage is :releasing(:canceled(_)) or is_outdated
     is_complete = confirmed == 3 and not is_called_off
     expect text.contains("complete") == is_complete
     expect text.contains("PARTLY CONFIRMED, with {confirmed} of 3")
       == (confirmed > 0 and not is_complete)
-    expect text.count("confirmed for 2027-06-01") == confirmed
+    day = if is_outdated { schedule().moving_day } else { ring.schedule.moving_day }
+    expect text.count("confirmed for {day}") == confirmed
     if text.contains("dissolved") {
       expect ring.reservations.all(each => each.standing is :unasked | :released)
     }
@@ -81,9 +90,13 @@ test "in every state, the words agree with the reservations, and the ring can be
 // Whether commit would end this ring if the registers did all that it asked.
 fn can_be_ended(ring: Ring) -> Bool {
   var next = copy ring
-  if next.has_all_consents() and next.stage is :consenting | :reserving | :decided {
-    next.prepare()
+  for at in 0..next.reservations.size {
+    if next.former_day is not none and next.reservations[at].standing is :asked {
+      next.note_released(at)
+    }
   }
+
+  if can_prepare(next) { next.prepare() }
 
   for at in 0..next.reservations.size {
     if next.reservations[at].standing is not :asked { continue }

@@ -16,6 +16,7 @@ pub type Obstacle =
   | refused(home: Address, reason: Text)  // by the home's register
   | moving_day_passed
   | not_on_offer(home: Address)  // a chain's empty home
+  | confirmed_for_former_day     // by a register itself, in a ring that was postponed
 
 // Only these can stop a ring whose confirmations may already be on their way.
 fn Obstacle.can_follow_decision(self) -> Bool { self is :refused(_, _) | :moving_day_passed }
@@ -45,6 +46,8 @@ pub type Ring {
   pub readonly stage: Stage,
   pub readonly consents: List<Consent>,
   pub readonly reservations: List<Reservation>,
+  // The day that `reservations` were asked for, if the ring has been postponed since.
+  pub readonly former_day: Date? = none,
 }
   claim @consents.size == @swap.members.size and @reservations.size == @swap.change_count()
   claim if @stage is :reserving | :decided | :complete {
@@ -58,6 +61,20 @@ pub type Ring {
   }
   claim if @stage is :dissolved(_) {
     every each in @reservations { each.standing is :unasked | :released }
+  }
+  // A ring is never decided on reservations for another day.
+  claim if @former_day is not none {
+    @stage is :releasing(_) | :dissolved(_)
+      or (@stage is :reserving and every each in @reservations { each.standing is not :confirmed })
+  }
+  // An id that has been asked for stands for one day, for good.
+  claim every method {
+    every i in 0..@reservations.size {
+      if (old @reservations)[i].standing is not :unasked
+          and @reservations[i].attempt == (old @reservations)[i].attempt {
+        @reserved_day() == (old self).reserved_day()
+      }
+    }
   }
   // The terms that a household consents to never change, but for a later moving day.
   claim every method {
@@ -160,6 +177,15 @@ pub fn Ring.has_confirmation(self) -> Bool {
   @reservations.any(each => each.standing is :confirmed)
 }
 
+// The moving day that the registers have for its reservations.
+pub fn Ring.reserved_day(self) -> Date { @former_day else @schedule.moving_day }
+
+// Whether a register may still hold a reservation from before a postponement. It can't be renewed
+// for the new day, since a late call could put the old one back, so it has to be released.
+pub fn Ring.has_outdated_reservation(self) -> Bool {
+  @former_day is not none and @reservations.any(each => each.standing is not :released)
+}
+
 // Whether a register has confirmed a change, or may yet do so for a call that has been sent.
 fn Ring.may_have_confirmation(self) -> Bool {
   @has_confirmation()
@@ -174,7 +200,8 @@ pub fn Ring.follows(self, earlier: Ring) -> Bool {
     and @swap == earlier.swap
     and @schedule == Schedule { ..earlier.schedule, moving_day: @schedule.moving_day }
     and @schedule.moving_day >= earlier.schedule.moving_day
-    and (@schedule == earlier.schedule or earlier.stage is :consenting)
+    and (@schedule == earlier.schedule
+      or (earlier.is_open() and not earlier.may_have_confirmation()))
     and (earlier.is_open() or @stage == earlier.stage)
     and every i in 0..@reservations.size {
       was = earlier.reservations[i]
@@ -255,7 +282,21 @@ pub fn Ring.postpone(edit self, day: Date, today: Date) {
     @schedule.moving_day == day and day.day == 1 and today <= @schedule.deadline and @is_open()
   }
 
-  claim @stage == old @stage and @consents == old @consents
+  claim @stage == old @stage and @consents == old @consents and @reservations == old @reservations
+
+  // No ring is split between two days, and nothing else stands in the way of a good request.
+  claim if @has_confirmation()
+      or @stage is :decided | :releasing(:refused(_, _) | :moving_day_passed) {
+    self == old self
+  }
+
+  claim if @is_undecided()
+      and not @has_confirmation()
+      and today <= @schedule.deadline
+      and day.day == 1
+      and day >= old @schedule.moving_day {
+    succeeds
+  }
 
   if @stage is :complete { fail Refusal.already_decided }
   if @stage is :dissolved(_) { fail Refusal.given_up }
@@ -270,9 +311,7 @@ pub fn Ring.postpone(edit self, day: Date, today: Date) {
     fail if @stage is :releasing(_) { Refusal.given_up } else { Refusal.already_decided }
   }
 
-  // Reservations can't be moved to another day yet.
-  if @stage is not :consenting { fail Refusal.already_decided }
-
+  if @stage is not :consenting { @former_day = @reserved_day() }
   @schedule.moving_day = day
 }
 
@@ -286,8 +325,10 @@ fn Ring.position(self, household: Str) -> Size {
 // before you ask, or a crash would leave a reservation that nobody knows of.
 pub fn Ring.prepare(edit self) {
   proved require @has_all_consents() and @stage is :consenting | :reserving | :decided
+  proved require not @has_outdated_reservation()
   claim every each in @reservations { each.standing is :asked | :confirmed }
 
+  @former_day = none
   if @stage is :consenting { @stage = :reserving }
   @reservations = @reservations.map(each => match each.standing {
     :unasked => Reservation { ..each, standing: :asked }
@@ -297,7 +338,7 @@ pub fn Ring.prepare(edit self) {
 }
 
 pub fn Ring.decide(edit self) {
-  require @stage is :reserving | :decided
+  require @stage is :reserving | :decided and @former_day is none
 
   @stage = :decided
 }
@@ -311,12 +352,17 @@ pub fn Ring.give_up(edit self, take obstacle: Obstacle) {
 }
 
 // One confirmation commits the whole ring, even one that was being given up, but not one that was
-// called off.
+// called off or that has been postponed from that confirmation's day.
 pub fn Ring.note_confirmed(edit self, at: Size) {
   require at < @reservations.size and @reservations[at].standing is :asked
   claim settles(old self, self, at, :confirmed)
 
   @reservations[at].standing = :confirmed
+  if @former_day is not none {
+    if @stage is :reserving { @stage = :releasing(:confirmed_for_former_day) }
+    return
+  }
+
   if not @has_all_consents() { return }
   if @stage is :releasing(obstacle) and not obstacle.can_follow_decision() { return }
   @stage = if @reservations.all(each => each.standing is :confirmed) { :complete } else { :decided }
