@@ -95,6 +95,7 @@ pub fn advance(edit records: Ledger, edit ring: Ring, both: Registers) -> Holdup
 
 fn run_passes(edit records: Ledger, edit ring: Ring, both: Registers) -> Holdup? {
   for _ in 0..max_passes {
+    invariant ring.swap == old ring.swap and ring.schedule == old ring.schedule
     invariant Registers.ask never failed
 
     match ring.stage {
@@ -223,7 +224,7 @@ spec fn is_made_or_held(ring: Ring, at: Int, answer: Answer, now: MonotonicTime)
 
 // Returns each reservation's state. If one register is down, the other's holds are still renewed.
 fn reserve_all(edit ring: Ring, both: Registers) -> List<Answer> {
-  require ring.stage is :reserving | :decided
+  require ring.stage is :reserving | :decided and ring.former_day is none
   claim ring.stage is :reserving | :decided | :complete
 
   // Each answer is its register's own, unless the change was already known to be confirmed.
@@ -248,6 +249,7 @@ fn reserve_all(edit ring: Ring, both: Registers) -> List<Answer> {
   var answers = List<Answer>(), silences = List<NoAnswer>()
   for at in 0..ring.reservations.size {
     invariant ring.swap == old ring.swap and ring.schedule == old ring.schedule
+    invariant ring.stage is :reserving | :decided | :complete and ring.former_day is none
     invariant has_same_ids(ring, old ring)
     invariant names_all(silences)
     invariant if silences.is_empty() {
@@ -360,6 +362,7 @@ fn release_all(edit records: Ledger, edit ring: Ring, both: Registers) {
 
   records.update(ring)
   for at in 0..ring.reservations.size {
+    invariant ring.swap == old ring.swap and ring.schedule == old ring.schedule
     invariant Registers.ask never failed
 
     if ring.reservations[at].standing is :released { continue }

@@ -36,6 +36,17 @@ spec fn History.has_lettings(self, ring: Ring, count: Int) -> Bool {
   }
 }
 
+// Whether the last home of this chain is marked as emptied, on its moving day or later, if it's
+// complete.
+spec fn History.has_emptying(self, ring: Ring) -> Bool {
+  if ring.stage is :complete and ring.swap.is_chain() {
+    @last_emptied.get(ring.swap.members[ring.swap.members.size - 1].home.address) is some(day)
+      and day >= ring.schedule.moving_day
+  } else {
+    true
+  }
+}
+
 pub fn History.new(rings: [Ring]) -> History {
   // A ring keeps its households and homes out of new rings until it's complete or dissolved.
   claim every each in rings { result.keeps_out(each, each.swap.members.size) }
@@ -43,8 +54,12 @@ pub fn History.new(rings: [Ring]) -> History {
   // No letting is forgotten.
   claim every each in rings { result.has_lettings(each, each.swap.members.size) }
 
+  // Nor is a home that a chain left empty.
+  claim every each in rings { result.has_emptying(each) }
+
   var history = History {}
   for done, each in rings {
+    invariant every earlier in rings[..done] { history.has_emptying(earlier) }
     invariant every earlier in rings[..done] {
       history.has_lettings(earlier, earlier.swap.members.size)
     }
@@ -66,7 +81,9 @@ pub fn History.new(rings: [Ring]) -> History {
         history.has_lettings(earlier, earlier.swap.members.size)
       }
 
+      invariant every earlier in rings[..done] { history.has_emptying(earlier) }
       invariant history.keeps_out(each, at) and history.has_lettings(each, at)
+      invariant at < each.swap.members.size or history.has_emptying(each)
 
       history.note(each, at)
     }

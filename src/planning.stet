@@ -6,6 +6,7 @@ import ./empty_homes { EmptyHome }
 import ./history { History }
 import ./housing { Address, Application, Home, Id }
 import ./office { Office }
+import ./ring { Ring }
 import ./search
 import ./swap { Member, Swap }
 
@@ -60,6 +61,19 @@ pub spec fn is_empty_by(listed: EmptyHome, files: Office, past: History, moving_
     and (if past.emptied_on(listed.home.address) is some(day) { day <= moving_day })
     and (if past.let_from(listed.home.address) is some(day) { day < listed.empty_from })
     and every each in files.applications { each.home.address != listed.home.address }
+}
+
+// Whatever the list says, nobody is to move in before a complete chain's last household moves out.
+pub proof fn emptied_homes_wait(listed: EmptyHome, files: Office, rings: [Ring], moving_day: Date) {
+  claim if is_empty_by(listed, files, History(rings), moving_day) {
+    every each in rings {
+      if each.stage is :complete
+          and each.swap.is_chain()
+          and each.swap.home(each.swap.members.size).address == listed.home.address {
+        each.schedule.moving_day <= moving_day
+      }
+    }
+  }
 }
 
 // Returns rings and then chains, which share no household. Those who have waited longest are served
