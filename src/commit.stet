@@ -62,6 +62,10 @@ spec fn names_all(silences: [NoAnswer]) -> Bool {
   }
 }
 
+spec fn accounts_for_silence(holdup: Holdup) -> Bool {
+  if holdup is :no_answer(silences) { names_all(silences) } else { Registers.ask never failed }
+}
+
 // Takes the ring as far as it will go, and saves it. If it's left open, this says why.
 pub fn advance(edit records: Ledger, edit ring: Ring, both: Registers) -> Holdup? {
   // Every call to a register is about one of the ring's moves, on the terms that were consented to.
@@ -98,17 +102,25 @@ fn run_passes(edit records: Ledger, edit ring: Ring, both: Registers) -> Holdup?
     invariant ring.swap == old ring.swap and ring.schedule == old ring.schedule
     invariant Registers.ask never failed
 
-    match ring.stage {
-      :reserving if ring.has_outdated_reservation() => release_all(edit records, edit ring, both)
-      :consenting | :reserving | :decided => reserve_and_confirm(edit records, edit ring, both)
-      :releasing(_) => release_all(edit records, edit ring, both)
-      :complete | :dissolved(_) => return none
-    } catch Holdup(holdup) {
-      return holdup
-    }
+    if not ring.is_open() { return none }
+
+    run_pass(edit records, edit ring, both) catch Holdup(holdup) { return holdup }
   }
 
   if ring.is_open() { :not_held } else { none }
+}
+
+fn run_pass(edit records: Ledger, edit ring: Ring, both: Registers) {
+  require ring.is_open()
+  claim ring.swap == old ring.swap and ring.schedule == old ring.schedule
+  claim if succeeds { Registers.ask never failed }
+  claim if fails Holdup(holdup) { accounts_for_silence(holdup) }
+
+  if ring.stage is :releasing(_) or ring.has_outdated_reservation() {
+    release_all(edit records, edit ring, both)
+  } else {
+    reserve_and_confirm(edit records, edit ring, both)
+  }
 }
 
 pub fn explain(holdup: Holdup) -> Text {
@@ -190,6 +202,9 @@ fn reserve_and_confirm(edit records: Ledger, edit ring: Ring, both: Registers) {
       }
   }
 
+  claim if succeeds { Registers.ask never failed }
+  claim if fails Holdup(holdup) { accounts_for_silence(holdup) }
+
   if not ring.has_all_consents() { fail Holdup.no_consent }
 
   ring.prepare()
@@ -245,6 +260,8 @@ fn reserve_all(edit ring: Ring, both: Registers) -> List<Answer> {
   }
 
   claim has_same_ids(ring, old ring)
+  claim if succeeds { Registers.ask never failed }
+  claim if fails Holdup(holdup) { accounts_for_silence(holdup) }
 
   var answers = List<Answer>(), silences = List<NoAnswer>()
   for at in 0..ring.reservations.size {
@@ -352,6 +369,9 @@ fn release_all(edit records: Ledger, edit ring: Ring, both: Registers) {
     Registers.release never failed
       and every Registers.release(_, _) returned answer { answer is :released }
   }
+
+  claim if succeeds { Registers.ask never failed }
+  claim if fails Holdup(holdup) { accounts_for_silence(holdup) }
 
   proved require ring.stage is :releasing(_)
     or (ring.stage is :reserving and ring.former_day is not none)
