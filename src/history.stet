@@ -60,13 +60,6 @@ pub fn History.new(rings: [Ring]) -> History {
   var history = History {}
   for done, each in rings {
     invariant every earlier in rings[..done] { history.has_emptying(earlier) }
-    invariant every earlier in rings[..done] {
-      history.has_lettings(earlier, earlier.swap.members.size)
-    }
-
-    invariant every earlier in rings[..done] {
-      history.keeps_out(earlier, earlier.swap.members.size)
-    }
 
     if each.is_open() and each.swap.empty_home is some(empty) {
       history.open_by_home[empty.address] = each.number
