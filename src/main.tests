@@ -172,7 +172,7 @@ test "consents that are entered at the same time are all kept" {
     _ = run_command("propose")
     names = ["aigner", "berger", "celik"]
     _ = simulate(only: [], () => tasks.map_index(3, at => run_command("consent 1 {names[at]}")))
-    expect run_command("status").stdout == "Ring 1 has every consent. Commit it by 2027-03-15.\n"
+    expect run_command("status").stdout == "{ready(1)}\n"
   })
 }
 
@@ -294,7 +294,7 @@ test "a register that's down holds the ring up until it's back" {
     held_up = run_command("commit")
     expect held_up.exit_code == 4
       and held_up.stdout.starts_with(
-        "Ring 1 is being reserved. Run commit by 2027-03-15 to finish it."
+        "Ring 1 is being reserved, to move on 2027-06-01. Run commit by 2027-03-15 to finish it."
       )
     expect Peers.ever_held == Set.of(["M1", "M2"])
     expect held_up.stderr.contains("the cooperative register gave no answer")
@@ -990,7 +990,9 @@ fn partly_confirmed(ring: Int) -> Text {
   "Ring {ring} is PARTLY CONFIRMED, with 1 of 2 changes known to be made. Run commit to finish it."
 }
 
-fn ready(ring: Int) -> Text { "Ring {ring} has every consent. Commit it by 2027-03-15." }
+fn ready(ring: Int, day: Str = "2027-06-01") -> Text {
+  "Ring {ring} has every consent, to move on {day}. Commit it by 2027-03-15."
+}
 
 fn held_up(ring: Int, register: Str, half_done: Int) -> Text {
   "rings: ring {ring} is held up: the {register} register gave no answer for ring {half_done},"
@@ -1953,7 +1955,7 @@ test "postpone needs a ring and a date" {
 test "a postponed ring keeps its consents, and the last look and the registers go by its new day" {
   with_consents(() => {
     write_file("applications.csv", samples.sheet.replace("2027-04-01", "2027-07-01"))
-    expect headlines(run_command("postpone 1 2027-07-01")) == [ready(1)]
+    expect headlines(run_command("postpone 1 2027-07-01")) == [ready(1, "2027-07-01")]
 
     run = run_command("commit")
     expect headlines(run) == ["Ring 1 is complete. Everyone moves on 2027-07-01."]
@@ -2016,7 +2018,7 @@ test "a postponement waits for the ring that commit has in hand, and goes before
     )
 
     expect requests[0] == refusal(1, "ring 1 wasn't changed: it has already been decided")
-    expect headlines(requests[1]) == [ready(2)]
+    expect headlines(requests[1]) == [ready(2, "2027-07-01")]
     expect headlines(run) == [complete(1), complete(2).replace("06-01", "07-01"), complete(3)]
     expect Peers.moving_days["C2"] == "2027-07-01" and Peers.moving_days["M2"] == "2027-07-01"
   })

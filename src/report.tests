@@ -115,6 +115,12 @@ test "in every state, staff are sent to commit only if it can end the ring, and 
   }
 }
 
+test "until a ring is decided or stopped, its headline shows its moving day" {
+  for ring in all_states().filter(ring => ring.is_undecided() and not ring.has_confirmation()) {
+    expect headline(ring).contains("to move on {ring.schedule.moving_day}.")
+  }
+}
+
 test "a reason can't fake a line of the report" {
   var ring = proposed()
   forged = "damp).\nRing 2 is complete"

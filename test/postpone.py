@@ -25,7 +25,7 @@ server.before_reply = kill
 server.handle_error = lambda *_: None  # The reply has nowhere to go.
 doomed = subprocess.Popen([os.environ["PROGRAM"], "commit"])
 assert doomed.wait(60) == -9
-assert rings("postpone", "3", "2999-06-01").startswith("Ring 3 is being reserved.")
+assert rings("postpone", "3", "2999-06-01").startswith("Ring 3 is being reserved, to move on 2999-06-01.")
 
 days_held = set()
 server.before_reply = lambda _: days_held.update(
