@@ -1952,6 +1952,17 @@ test "postpone needs a ring and a date" {
   })
 }
 
+test "consents for one day move nobody on a mistyped one" {
+  with_consents(() => {
+    awaiting = "Ring 1 awaits consent by 2027-03-15, to move on 2072-06-01.\n"
+      + [aigner_move, berger_move, celik_move].map(move => "{move}: consent awaited\n").join("")
+    postponement = run_command("postpone 1 2072-06-01")
+    _ = run_command("commit")
+    expect Peers.ever_held.is_empty()
+    expect postponement == CommandResult { stdout: awaiting }
+  })
+}
+
 test "a postponed ring keeps its consents, and the last look and the registers go by its new day" {
   with_consents(() => {
     write_file("applications.csv", samples.sheet.replace("2027-04-01", "2027-07-01"))
