@@ -2185,3 +2185,39 @@ test "after any run of bad luck and postponements, everyone moves on the last da
     if last.exit_code == 3 { expect Peers.confirmed.is_empty() and Peers.holds.is_empty() }
   })
 }
+
+type Member = Int where 0 <= it < 3
+type Step = postpone | postpone_to_same_day | consent(Member) | all_consent | happen(Event)
+
+test "whatever staff enter, a home is reserved only for a day that everyone has consented to" (
+  steps: [Step; 8],
+) {
+  set_time_limit(120s)
+  is_reserving = each(false, true)
+  names = ["aigner", "berger", "celik"]
+  with_consents(() => {
+    if is_reserving { reserve_in_part() }
+
+    var day = "2027-06-01", agreed = Set.of(names.map(name => "{name} 2027-06-01"))
+    for at, step in steps[..] + [Step.happen(:commit)] {
+      var consenting = List<Str>()
+      match step {
+        :postpone => {
+          later = "2028-0{at + 1}-01"
+          if run_command("postpone 1 {later}").exit_code == 0 { day = later }
+        }
+        :postpone_to_same_day => _ = run_command("postpone 1 {day}")
+        :consent(member) => consenting.push(names[member])
+        :all_consent => consenting.extend(names)
+        :happen(event) => act_out(event, ["C1", "M2", "M1"], _ => {})
+      }
+
+      for name in consenting {
+        if run_command("consent 1 {name}").exit_code == 0 { agreed.add("{name} {day}") }
+      }
+
+      // The fake confirms only what was reserved, and for that day.
+      for _, asked in Peers.days_asked { expect names.all(name => agreed.has("{name} {asked}")) }
+    }
+  })
+}

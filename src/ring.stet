@@ -86,6 +86,12 @@ pub type Ring {
       and @key == old @key
   }
   claim every method except [postpone] { @schedule == old @schedule }
+  // A consent is to the terms that the ring had when it was given, and counts for no others.
+  claim every method {
+    if @schedule != old @schedule {
+      every consent in @consents { consent is not :given }
+    }
+  }
   // A ring that has ended stays as it ended.
   claim every method {
     if not (old self).is_open() { @stage == old @stage }
