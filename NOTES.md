@@ -1,15 +1,10 @@
 # Notes
 
 ## Open questions
-- **May a ring be postponed once a confirmation may have been sent?** The ticket doesn't list it among the
-  refusals, but it's refused. A confirmation is final, so the ring's changes would fall on two days, and a
-  household would have no home between them (rules 1, 11 and 13). That's a decided or partly confirmed
-  ring, and one that a register's refusal or its moving day has stopped, since a late confirmation revives it.
-- **Should a postponement ask for the consents again?** They're kept, since the ticket doesn't say to. A
-  household that can't move on the new day has to decline before the decision.
-- **What if the sheet puts another household in a home that a chain is yet to leave empty?** The sheet is
-  believed, as before, so rule 16 covers only offers from the list. The register refuses such a move if
-  that household isn't the tenant.
+- **What about a ring that an earlier version postponed?** If the record still shows that its reservations
+  are for a former day, its consents are cleared as it's read. Otherwise nothing in the record says that it
+  was postponed, so it keeps its consents, which may be for an earlier day (rule 17). Staff should look at
+  the days in `status` before the first `commit`.
 
 ## Rules that must always hold
 Here and below, a chain counts as a ring, and its empty home as one of its homes.
@@ -34,6 +29,7 @@ Here and below, a chain counts as a ring, and its empty home as one of its homes
 14. Postponing never changes who gets which home, and never makes a move earlier.
 15. A refused request changes nothing.
 16. A home that a chain left empty is never offered for a day before that chain's moving day.
+17. Nothing is confirmed for a day that a household hasn't consented to.
 
 ## Other rules
 - Each household in turn, by date of application and then by id, gets the shortest ring left for it. The
@@ -49,13 +45,19 @@ Here and below, a chain counts as a ring, and its empty home as one of its homes
 - If several complete rings gave a listed home a tenant, the latest is the one with the latest moving day.
 - A home that complete chains left empty is empty from the latest of their moving days, or from its
   `empty_from` if that's later. Whether it has been let since still goes by `empty_from` alone.
+- If the sheet puts another household in a home that a chain is yet to leave empty, the sheet is believed.
+  So rule 16 covers only offers from the list.
+- A ring "may have a confirmation" if it's decided or partly confirmed, or if a register's refusal or its
+  moving day has stopped it, since a late confirmation revives such a ring.
 - `postpone` refuses a complete ring as "already decided" and a dissolved one as "given up", as `cancel`
-  does. It has the same words for a ring that may have a confirmation, but only after the ticket's other
-  reasons, and not if the day is the one that the ring has. Any other stopped ring takes the new day, and
-  stays stopped.
+  does. It has the same words for a ring that may have a confirmation, but only after its other reasons,
+  and not if the day is the one that the ring has. Any other stopped ring takes the new day, and stays
+  stopped.
 - A ring that's postponed while it's being reserved has its reservations released by the next `commit`,
-  and only then asked for again, under new ids. If a register has confirmed an old one by itself, the ring
-  is stopped, and stays partly confirmed with that change shown for the old day.
+  and asked for again, under new ids, only after that and with every consent. Once they're released,
+  `commit` passes it over like any ring that awaits consent. If a register has confirmed an old one by
+  itself, the ring is stopped, and stays partly confirmed with that change shown for the old day.
+- A household that doesn't consent again by the deadline counts as not having answered, so its move is paused.
 - Where no ring is on record, every command needs a readable sheet and rules, and otherwise exits with 2.
   So a run in the wrong folder isn't taken for an office with nothing to do.
 - Before a decision, the ring is checked against today's sheet and rules. It dissolves if a household
@@ -97,5 +99,5 @@ Here and below, a chain counts as a ring, and its empty home as one of its homes
 - Commands that change the record take turns. A `consent`, `decline`, `cancel` or `postpone` waits for the
   ring that `commit` has in hand, and goes before its next. A `propose` or another `commit` may wait for the
   whole run.
-- `commit` chooses its rings as it starts. One that ends meanwhile is reported as it then stands, and
-  counts toward the exit code. One that becomes ready meanwhile is left for the next run.
+- `commit` chooses its rings as it starts. One that ends or is postponed meanwhile is reported as it then
+  stands, and counts toward the exit code. One that becomes ready meanwhile is left for the next run.

@@ -287,16 +287,20 @@ fn due_numbers(rings: [Ring], named: Number?) -> List<Number> {
 
 spec fn is_ready(ring: Ring) -> Bool {
   ring.stage is :reserving | :decided | :releasing(_)
-    or (ring.stage is :consenting and ring.has_all_consents())
+    or (ring.stage is :consenting and (ring.has_all_consents() or ring.has_outdated_reservation()))
 }
 
 fn is_due(ring: Ring) -> Bool {
-  // A ring that was interrupted, or has every consent, is always taken up.
+  // A ring that was interrupted, has every consent or has reservations to release is always taken
+  // up.
   claim if ring.stage is :reserving | :decided | :releasing(_) { result }
   claim if ring.stage is :consenting and ring.has_all_consents() { result }
+  claim if ring.stage is :consenting and ring.has_outdated_reservation() { result }
 
   if ring.stage is not :consenting { return ring.is_open() }
-  ring.has_all_consents() or office.today() > ring.schedule.deadline
+  ring.has_all_consents()
+    or ring.has_outdated_reservation()
+    or office.today() > ring.schedule.deadline
 }
 
 // A register whose silence has left this ring half done. For the rest of the run, no other ring

@@ -360,8 +360,7 @@ fn release_all(edit records: Ledger, edit ring: Ring, both: Registers) {
   claim before Registers.release(_, _) {
     last Ledger.update(_, saved) returned _
       and saved == old ring
-      and (saved.stage is :releasing(_)
-        or (saved.stage is :reserving and saved.former_day is not none))
+      and (saved.stage is :releasing(_) or (saved.is_undecided() and saved.former_day is not none))
       and not saved.has_confirmation()
   }
 
@@ -374,7 +373,7 @@ fn release_all(edit records: Ledger, edit ring: Ring, both: Registers) {
   claim if fails Holdup(holdup) { accounts_for_silence(holdup) }
 
   proved require ring.stage is :releasing(_)
-    or (ring.stage is :reserving and ring.former_day is not none)
+    or (ring.is_undecided() and ring.former_day is not none)
 
   if ring.stage is :releasing(obstacle) and ring.has_confirmation() {
     fail Holdup.blocked(obstacle)

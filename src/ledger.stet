@@ -115,10 +115,11 @@ pub fn read_rings() -> List<Ring> {
 
 fn read_saved() -> List<Ring> {
   contents = io.read("records/rings.json") catch io.Error { reason: :missing, .. } { return [] }
-  saved = json.decode_saved<Saved>(contents) catch e {
+  var saved = json.decode_saved<Saved>(contents) catch e {
     fail BadFile { name: "records/rings.json", problem: "{e}" }
   }
 
+  for edit each in saved.rings { each.drop_outdated_consents() }
   if not is_consistent(saved.rings) {
     fail BadFile { name: "records/rings.json", problem: "its rings overlap or are out of order" }
   }

@@ -1887,6 +1887,14 @@ test "the last look dissolves a chain that would take such a home too soon" {
 
 // ## Postponing
 
+fn consent_again(names: [Str] = ["aigner", "berger", "celik"]) {
+  for name in names { expect run_command("consent 1 {name}").exit_code == 0 }
+}
+
+fn awaiting(ring: Int, day: Str) -> Text {
+  "Ring {ring} awaits consent by 2027-03-15, to move on {day}."
+}
+
 // Expects this request about this ring to be refused, and the record to stay as it is.
 fn expect_unpostponed(ring: Int, day: Str, reason: Str) {
   before = read_file("records/rings.json")
@@ -1894,11 +1902,13 @@ fn expect_unpostponed(ring: Int, day: Str, reason: Str) {
   expect read_file("records/rings.json") == before
 }
 
+// Aigner and Berger can swap, and Celik and Dorn can make a chain from an empty home in district 4.
+const ring_and_chain = "celik,2025-01-01,2,2015-01-01,0,municipal,M2,3,2,no,500,2,2,no,600,4,\n"
+  + "dorn,2025-01-01,2,2015-01-01,0,cooperative,C2,5,2,no,500,2,2,no,600,3,\n"
+  + "aigner,2025-01-01,2,2015-01-01,0,municipal,M1,1,2,no,500,2,2,no,600,2,\n"
+  + "berger,2025-01-01,2,2015-01-01,0,cooperative,C1,2,2,no,500,2,2,no,600,1,\n"
+
 test "a ring and a chain are postponed, and printed as status prints them" {
-  households = "celik,2025-01-01,2,2015-01-01,0,municipal,M2,3,2,no,500,2,2,no,600,4,\n"
-    + "dorn,2025-01-01,2,2015-01-01,0,cooperative,C2,5,2,no,500,2,2,no,600,3,\n"
-    + "aigner,2025-01-01,2,2015-01-01,0,municipal,M1,1,2,no,500,2,2,no,600,2,\n"
-    + "berger,2025-01-01,2,2015-01-01,0,cooperative,C1,2,2,no,500,2,2,no,600,1,\n"
   ring = "Ring 1 awaits consent by 2027-01-22, to move on 2030-06-01.\n"
     + "  aigner: municipal M1 -> cooperative C1 (district 2, 2 rooms, €500.00): consent awaited\n"
     + "  berger: cooperative C1 -> municipal M1 (district 1, 2 rooms, €500.00): consent awaited\n"
@@ -1906,7 +1916,7 @@ test "a ring and a chain are postponed, and printed as status prints them" {
     + "  celik: municipal M2 -> municipal E1 (district 4, 2 rooms, €500.00): consent awaited\n"
     + "  dorn: cooperative C2 -> municipal M2 (district 3, 2 rooms, €500.00): consent awaited\n"
     + "  cooperative C2 is left empty\n"
-  in_january(households, "municipal,E1,4,2,no,500,2027-04-20\n", () => {
+  in_january(ring_and_chain, "municipal,E1,4,2,no,500,2027-04-20\n", () => {
     _ = run_command("propose")
     expect run_command("postpone 1 2030-06-01") == CommandResult { stdout: ring }
     expect run_command("postpone 2 2030-05-01") == CommandResult { stdout: chain }
@@ -1915,6 +1925,32 @@ test "a ring and a chain are postponed, and printed as status prints them" {
     expect_unpostponed(2, "2030-04-15", "the day isn't the first of a month")
     expect run_command("status 1").stdout == ring and run_command("status 2").stdout == chain
     expect run_command("status").stdout == "{ring.lines()[0]}\n{chain.lines()[0]}\n"
+  })
+}
+
+test "a later day clears the consents, even while a chain is being reserved, and the same day doesn't" {
+  aigner = "  aigner: municipal M1 -> cooperative C1 (district 2, 2 rooms, €500.00): consent"
+  berger = "  berger: cooperative C1 -> municipal M1 (district 1, 2 rooms, €500.00): consent"
+  celik = "  celik: municipal M2 -> municipal E1 (district 4, 2 rooms, €500.00): consent"
+  dorn = "  dorn: cooperative C2 -> municipal M2 (district 3, 2 rooms, €500.00): consent"
+  in_january(ring_and_chain, "municipal,E1,4,2,no,500,2027-03-01\n", () => {
+    _ = run_command("propose")
+    for who in ["1 aigner", "1 berger", "2 celik", "2 dorn"] { _ = run_command("consent {who}") }
+    for register in ["municipal", "cooperative"] { set_peer(register, :down) }
+    _ = run_command("commit 2")
+
+    ring = "Ring 1 has every consent, to move on 2027-05-01. Commit it by 2027-01-22.\n"
+    expect run_command("status").stdout
+      == "{ring}Ring 2 is being reserved, to move on 2027-05-01. Run commit by 2027-01-22 to finish it.\n"
+    expect run_command("postpone 1 2027-05-01")
+      == CommandResult { stdout: "{ring}{aigner} given\n{berger} given\n" }
+    expect run_command("postpone 1 2072-06-01").stdout
+      == "Ring 1 awaits consent by 2027-01-22, to move on 2072-06-01.\n{aigner} awaited\n{berger} awaited\n"
+
+    chain = "Ring 2 awaits consent by 2027-01-22, to move on 2030-06-01.\n"
+    rest = "{dorn} awaited\n  cooperative C2 is left empty\n"
+    expect run_command("postpone 2 2030-06-01").stdout == "{chain}{celik} awaited\n{rest}"
+    expect run_command("consent 2 celik").stdout == "{chain}{celik} given\n{rest}"
   })
 }
 
@@ -1948,24 +1984,27 @@ test "postpone needs a ring and a date" {
     }
 
     expect run_command("postpone 1 9999-12-01").exit_code == 0
+    consent_again()
     expect run_command("commit").exit_code == 0 and everyone_has_moved("9999-12-01")
   })
 }
 
 test "consents for one day move nobody on a mistyped one" {
   with_consents(() => {
-    awaiting = "Ring 1 awaits consent by 2027-03-15, to move on 2072-06-01.\n"
+    stdout = "{awaiting(1, "2072-06-01")}\n"
       + [aigner_move, berger_move, celik_move].map(move => "{move}: consent awaited\n").join("")
     postponement = run_command("postpone 1 2072-06-01")
     _ = run_command("commit")
     expect Peers.ever_held.is_empty()
-    expect postponement == CommandResult { stdout: awaiting }
+    expect postponement == CommandResult { stdout }
   })
 }
 
-test "a postponed ring keeps its consents, and the last look and the registers go by its new day" {
+test "with new consents, the last look and the registers go by a postponed ring's new day" {
   with_consents(() => {
     write_file("applications.csv", samples.sheet.replace("2027-04-01", "2027-07-01"))
+    expect headlines(run_command("postpone 1 2027-07-01")) == [awaiting(1, "2027-07-01")]
+    consent_again()
     expect headlines(run_command("postpone 1 2027-07-01")) == [ready(1, "2027-07-01")]
 
     run = run_command("commit")
@@ -1979,6 +2018,7 @@ test "a chain can wait for its empty home, and the home that it leaves empty the
   with_chain(() => {
     write_list("cooperative,C9,10,4,no,800,2027-06-20\nmunicipal,M2,22,2,no,430.50,2027-06-01\n")
     expect run_command("postpone 1 2027-07-01").exit_code == 0
+    consent_again(["aigner", "berger"])
     expect run_command("commit").exit_code == 0 and chain_has_moved()
     expect Peers.moving_days.all((_, day) => day == "2027-07-01")
 
@@ -2029,8 +2069,12 @@ test "a postponement waits for the ring that commit has in hand, and goes before
     )
 
     expect requests[0] == refusal(1, "ring 1 wasn't changed: it has already been decided")
-    expect headlines(requests[1]) == [ready(2, "2027-07-01")]
-    expect headlines(run) == [complete(1), complete(2).replace("06-01", "07-01"), complete(3)]
+    expect headlines(requests[1]) == [awaiting(2, "2027-07-01")]
+    expect run.exit_code == 4
+    expect headlines(run) == [complete(1), awaiting(2, "2027-07-01"), complete(3)]
+
+    for name in ["a2", "b2"] { _ = run_command("consent 2 {name}") }
+    expect headlines(run_command("commit")) == [complete(2).replace("06-01", "07-01")]
     expect Peers.moving_days["C2"] == "2027-07-01" and Peers.moving_days["M2"] == "2027-07-01"
   })
 }
@@ -2076,10 +2120,63 @@ test "reservations for the old day are released, and placed again under new ids"
       expect run_command("postpone 1 {day}") == run_command("status 1")
     }
 
+    consent_again()
     expect since.outgoing_calls("").is_empty()
 
     expect run_command("commit").exit_code == 0 and everyone_has_moved("2027-08-01")
     expect Peers.released.size == 3 and Peers.holds.is_empty()
+  })
+}
+
+test "while a consent is missing, the old reservations are released and no new one is asked for" {
+  with_consents(() => {
+    reserve_in_part()
+    _ = run_command("postpone 1 2027-07-01")
+    consent_again(["aigner", "celik"])
+
+    since = checkpoint()
+    expect run_command("commit") == CommandResult {
+      exit_code: 4,
+      stdout: "{awaiting(1, "2027-07-01")}\n"
+        + "{aigner_move}: consent given\n{berger_move}: consent awaited\n{celik_move}: consent given\n",
+      stderr: "rings: ring 1 is held up: not every household has consented\n",
+    }
+
+    expect Peers.released.size == 3 and Peers.holds.is_empty()
+    expect run_command("commit") == CommandResult { stdout: "No ring is ready to commit.\n" }
+    expect since.outgoing_calls("PUT").is_empty()
+
+    consent_again(["berger"])
+    expect run_command("commit").exit_code == 0 and everyone_has_moved("2027-07-01")
+  })
+}
+
+test "the new consents are due by the same deadline, and the old reservations don't outlast it" {
+  with_consents(() => {
+    reserve_in_part()
+    _ = run_command("postpone 1 2027-07-01")
+    consent_again(["berger"])
+    wait(24h * 15)
+    expect run_command("consent 1 aigner").exit_code == 1
+    expect run_command("commit").stdout
+      == "Ring 1 is dissolved: no consent came from aigner, celik by its deadline.\n"
+    expect Peers.released.size == 3
+  })
+}
+
+test "a ring that an earlier version postponed while it was being reserved needs new consents too" {
+  with_consents(() => {
+    reserve_in_part()
+    saved = read_file("records/rings.json") else panic("the ring was saved")
+    write_file(
+      "records/rings.json",
+      saved.replace(`"2027-06-01"}`, `"2027-07-01"},"former_day":"2027-06-01"`),
+    )
+    expect headlines(run_command("status")) == [awaiting(1, "2027-07-01")]
+    expect run_command("commit").exit_code == 4 and Peers.holds.is_empty()
+
+    consent_again()
+    expect run_command("commit").exit_code == 0 and everyone_has_moved("2027-07-01")
   })
 }
 
@@ -2097,11 +2194,12 @@ test "nothing is asked for the new day until the old reservations are released" 
   with_chain(() => {
     reserve_in_part()
     expect run_command("postpone 1 2027-07-01").exit_code == 0
+    consent_again(["aigner", "berger"])
 
     Peers.keeps_holds = true
     since = checkpoint()
     run = run_command("commit")
-    expect run.exit_code == 4 and run.stdout.starts_with("Ring 1 is being reserved")
+    expect run.exit_code == 4 and headlines(run) == [ready(1, "2027-07-01")]
     expect since.outgoing_calls("PUT").is_empty()
 
     Peers.keeps_holds = false
@@ -2145,6 +2243,7 @@ test "whatever fails while the reservations are replaced, everyone moves on the 
   with_consents(() => {
     reserve_in_part()
     expect run_command("postpone 1 2027-07-01").exit_code == 0
+    consent_again()
     _ = simulate(() => run_command("commit"))
     expect run_command("commit 1").exit_code == 0 and everyone_has_moved("2027-07-01")
   })
@@ -2155,6 +2254,7 @@ test "however a commit is cut short, a ring moves on the new day just if staff w
   with_consents(() => {
     _ = simulate(() => run_command("commit"))
     day = if run_command("postpone 1 2027-07-01").exit_code == 0 {
+      consent_again()
       "2027-07-01"
     } else {
       "2027-06-01"
@@ -2173,7 +2273,11 @@ test "after any run of bad luck and postponements, everyone moves on the last da
     var granted = "2027-06-01"
     for at, (event, postpones) in steps {
       day = "2028-0{at + 1}-01"
-      if postpones and run_command("postpone 1 {day}").exit_code == 0 { granted = day }
+      if postpones and run_command("postpone 1 {day}").exit_code == 0 {
+        granted = day
+        for name in ["aigner", "berger", "celik"] { _ = run_command("consent 1 {name}") }
+      }
+
       act_out(event, ["C1", "M2", "M1"], _ => {})
     }
 

@@ -96,11 +96,12 @@ pub fn describe(ring: Ring) -> Text {
 
 // A chain's last change has no consent of its own, so there's nothing to say until it's asked for.
 fn progress(ring: Ring, at: Size) -> Text? {
-  match ring.reservations[at].standing {
-    :unasked => ring.consents.get(at).map(consent => "consent {consent.name}")
-    :asked | :released => "unconfirmed"
-    :confirmed => "confirmed for {ring.reserved_day()}"
+  if ring.stage is :consenting {
+    return ring.consents.get(at).map(consent => "consent {consent.name}")
   }
+
+  if ring.reservations[at].standing is not :confirmed { return "unconfirmed" }
+  "confirmed for {ring.reserved_day()}"
 }
 
 pub fn explain(obstacle: Obstacle) -> Text {

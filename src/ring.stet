@@ -22,7 +22,7 @@ pub type Obstacle =
 fn Obstacle.can_follow_decision(self) -> Bool { self is :refused(_, _) | :moving_day_passed }
 
 pub type Stage =
-  | consenting
+  | consenting  // After a postponement, it may still have reservations for its former day.
   | reserving
   | decided  // Confirmations may have been sent, so people can no longer call it off.
   | complete
@@ -53,7 +53,7 @@ pub type Ring {
   claim if @stage is :reserving | :decided | :complete {
     every consent in @consents { consent is :given }
   }
-  claim if @stage is :consenting {
+  claim if @stage is :consenting and @former_day is none {
     every each in @reservations { each.standing is :unasked }
   }
   claim if @stage is :complete {
@@ -65,7 +65,8 @@ pub type Ring {
   // A ring is never decided on reservations for another day.
   claim if @former_day is not none {
     @stage is :releasing(_) | :dissolved(_)
-      or (@stage is :reserving and every each in @reservations { each.standing is not :confirmed })
+      or (@stage is :consenting | :reserving
+        and every each in @reservations { each.standing is not :confirmed })
   }
   // An id that has been asked for stands for one day, for good.
   claim every method {
@@ -76,7 +77,7 @@ pub type Ring {
       }
     }
   }
-  // The terms that a household consents to never change, but for a later moving day.
+  // A ring's terms never change, but for a later moving day.
   claim every method {
     @swap == old @swap
       and @schedule.proposed == old @schedule.proposed
@@ -108,9 +109,17 @@ pub type Ring {
   }
   claim every method {
     if old @stage is not :consenting {
-      @stage is not :consenting and every i in 0..@consents.size {
+      every i in 0..@consents.size {
         if @consents[i] is :given { (old @consents)[i] is :given }
       }
+    }
+  }
+  // It collects them again only if it was postponed while being reserved, and then from the start.
+  claim every method {
+    if old @stage is not :consenting and @stage is :consenting {
+      old @stage is :reserving
+        and @former_day is not none
+        and every consent in @consents { consent is :awaited }
     }
   }
   // A reservation is settled only by the two methods that take a register's word for it.
@@ -274,21 +283,29 @@ pub fn Ring.call_off(edit self, take obstacle: Obstacle) {
   }
 
   match @stage {
-    :consenting => @stage = :dissolved(obstacle)
-    :reserving => @stage = stopped(obstacle, @reservations)
+    :consenting | :reserving => @stage = stopped(obstacle, @reservations)
     :decided | :complete => fail Refusal.already_decided
     :releasing(_) | :dissolved(_) => fail Refusal.given_up
   }
 }
 
-// Naming the day that it already has changes nothing.
+// A later day needs new consents. Naming the day that it already has changes nothing.
 pub fn Ring.postpone(edit self, day: Date, today: Date) {
   claim if fails or day == old @schedule.moving_day { self == old self }
   claim if succeeds {
     @schedule.moving_day == day and day.day == 1 and today <= @schedule.deadline and @is_open()
   }
 
-  claim @stage == old @stage and @consents == old @consents and @reservations == old @reservations
+  claim @reservations == old @reservations
+  claim if @schedule != old @schedule and (old self).is_undecided() {
+    @stage is :consenting
+  } else {
+    @stage == old @stage
+  }
+
+  claim every i in 0..@consents.size {
+    (@consents[i] is :refused) == ((old @consents)[i] is :refused)
+  }
 
   // No ring is split between two days, and nothing else stands in the way of a good request.
   claim if @has_confirmation()
@@ -318,7 +335,24 @@ pub fn Ring.postpone(edit self, day: Date, today: Date) {
   }
 
   if @stage is not :consenting { @former_day = @reserved_day() }
+  if @stage is :reserving { @stage = :consenting }
+  @consents = @consents.map(consent => if consent is :given { Consent.awaited } else { consent })
   @schedule.moving_day = day
+}
+
+// An older record may have a ring that's still being reserved after a postponement. Its consents
+// were for its former day.
+pub fn Ring.drop_outdated_consents(edit self) {
+  claim if old @stage is :reserving and old @former_day is not none {
+    @stage is :consenting
+  } else {
+    self == old self
+  }
+
+  if @stage is :reserving and @former_day is not none {
+    @stage = :consenting
+    @consents = List.filled(@consents.size, Consent.awaited)
+  }
 }
 
 fn Ring.position(self, household: Str) -> Size {
@@ -365,7 +399,7 @@ pub fn Ring.note_confirmed(edit self, at: Size) {
 
   @reservations[at].standing = :confirmed
   if @former_day is not none {
-    if @stage is :reserving { @stage = :releasing(:confirmed_for_former_day) }
+    if @stage is :consenting | :reserving { @stage = :releasing(:confirmed_for_former_day) }
     return
   }
 
@@ -394,7 +428,7 @@ spec fn settles(was: Ring, now: Ring, at: Int, standing: Standing) -> Bool {
 }
 
 fn stopped(take obstacle: Obstacle, reservations: [Reservation]) -> Stage {
-  if reservations.all(each => each.standing is :released) {
+  if reservations.all(each => each.standing is :unasked | :released) {
     :dissolved(obstacle)
   } else {
     :releasing(obstacle)

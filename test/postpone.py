@@ -25,7 +25,11 @@ server.before_reply = kill
 server.handle_error = lambda *_: None  # The reply has nowhere to go.
 doomed = subprocess.Popen([os.environ["PROGRAM"], "commit"])
 assert doomed.wait(60) == -9
-assert rings("postpone", "3", "2999-06-01").startswith("Ring 3 is being reserved, to move on 2999-06-01.")
+assert rings("postpone", "3", "2999-06-01").startswith("Ring 3 awaits consent")
+assert rings("commit", exit_code=4).count("consent awaited") == 2
+assert not any(register.holds for register in server.registers.values())
+for household in ["gruber", "huber"]:
+    rings("consent", "3", household)
 
 days_held = set()
 server.before_reply = lambda _: days_held.update(
