@@ -1,4 +1,5 @@
 // These tests run the real main on a simulated machine. Each begins on 2027-03-01 at 09:00 UTC.
+import file_details
 import io
 import json
 import tasks
@@ -1411,6 +1412,37 @@ test "a mistake in the list is reported with its place" {
     expect run_command("status") == CommandResult { stdout: "No ring has been proposed.\n" }
     expect run_command("commit") == CommandResult { stdout: "No ring is ready to commit.\n" }
   })
+}
+
+// ## A file that's out of reach
+
+// Leaves a link whose target is away in the place of this file or folder, until the scene ends.
+fn out_of_reach(path: Path, scene: fn()) {
+  io.rename(path, "elsewhere")
+  file_details.make_symlink("unmounted", path)
+  scene()
+  io.remove(path)
+  io.rename("elsewhere", path)
+}
+
+test "a record that's out of reach isn't taken for none" {
+  with_consents(() => {
+    Peers.stalls.add("M2")
+    expect run_command("commit").exit_code == 5
+    out_of_reach("records", () => {
+      for line in ["status", "find"] {
+        expect run_command(line) == refusal(2, `"records": no such file or folder`)
+      }
+    })
+  })
+}
+
+test "nor is a list of empty homes" {
+  with_empty_home(() => out_of_reach("empty_homes.csv", () => {
+    for line in ["check", "find", "propose"] {
+      expect run_command(line) == refusal(2, `"empty_homes.csv": no such file or folder`)
+    }
+  }))
 }
 
 // ## Choosing chains
