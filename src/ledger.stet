@@ -102,8 +102,8 @@ fn let_waiters_pass(wait: Duration) { _nobody_waits = io.lock("records/waiting/"
 pub fn read_rings() -> List<Ring> {
   claim if succeeds { are_apart(result) }
 
-  // Only a missing file is taken for an empty record.
-  claim every io.read(_, _) failed problem { fails or problem.reason is :missing }
+  // A record that can't be read is never taken for an empty one.
+  claim if succeeds { io.read never failed }
 
   // Any other folder has no rings either, so that's believed only beside the office's files.
   claim if succeeds and result.is_empty() { office.load returned _ }

@@ -1445,6 +1445,41 @@ test "nor is a list of empty homes" {
   }))
 }
 
+test "whichever file is out of reach, a command that needs it names it, and any other is unaffected" {
+  planners = ["check", "find", "propose"]
+  others = [
+    "status",
+    "status 1",
+    "commit",
+    "commit 1",
+    "consent 1 aigner",
+    "decline 1 aigner",
+    "cancel 1 damp",
+    "postpone 1 2027-07-01",
+  ]
+  with_chain(() => {
+    Peers.stalls.add("M2")
+    expect run_command("commit").exit_code == 5
+    record = read_file("records/rings.json")
+
+    path: Path =
+      each("records", "records/rings.json", "applications.csv", "rules.json", "empty_homes.csv")
+    for line in planners[..] + others {
+      usual = run_command(line)
+      out_of_reach(path, () => {
+        run = run_command(line)
+        if "{path}".starts_with("records") or planners.has(line) {
+          expect run.exit_code == 2 and run.stdout == "" and run.stderr.contains("{path}")
+        } else {
+          expect run == usual
+        }
+      })
+    }
+
+    expect read_file("records/rings.json") == record
+  })
+}
+
 // ## Choosing chains
 
 // An office with these households and empty homes, on 2027-01-08 and with 70 days' notice.

@@ -38,6 +38,9 @@ pub fn load_list() -> List<EmptyHome> {
 
 // Returns none if the office keeps no list.
 pub fn load_list_if_any() -> List<EmptyHome>? {
+  // A list that can't be read is never taken for none.
+  claim if succeeds { load_list never failed }
+
   load_list() catch io.Error { reason: :missing, .. } { none }
 }
 
