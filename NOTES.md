@@ -30,6 +30,7 @@ Here and below, a chain counts as a ring, and its empty home as one of its homes
 15. A refused request changes nothing.
 16. A home that a chain left empty is never offered for a day before that chain's moving day.
 17. Nothing is confirmed for a day that a household hasn't consented to.
+18. A record or a list that's out of reach is never taken for none.
 
 ## Other rules
 - Each household in turn, by date of application and then by id, gets the shortest ring left for it. The

@@ -113,8 +113,15 @@ pub fn read_rings() -> List<Ring> {
   rings
 }
 
+// A link exists even if its target is away, so that fails here or when the record is read.
+fn has_record() -> Bool {
+  io.exists("records") and io.Folder.open_to_read("records").exists("rings.json")
+}
+
 fn read_saved() -> List<Ring> {
-  contents = io.read("records/rings.json") catch io.Error { reason: :missing, .. } { return [] }
+  if not has_record() { return [] }
+
+  contents = io.read("records/rings.json")
   var saved = json.decode_saved<Saved>(contents) catch e {
     fail BadFile { name: "records/rings.json", problem: "{e}" }
   }

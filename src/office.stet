@@ -36,12 +36,12 @@ pub fn load_list() -> List<EmptyHome> {
   empty_homes.parse(list) catch e { fail BadFile { name: "empty_homes.csv", problem: "{e}" } }
 }
 
-// Returns none if the office keeps no list.
+// Returns none if the office keeps no list. A link counts as one, even if its target is away.
 pub fn load_list_if_any() -> List<EmptyHome>? {
   // A list that can't be read is never taken for none.
   claim if succeeds { load_list never failed }
 
-  load_list() catch io.Error { reason: :missing, .. } { none }
+  if io.exists("empty_homes.csv") { load_list() } else { none }
 }
 
 // Who lives in each home of the sheet, whether or not they may move.
