@@ -1895,6 +1895,30 @@ test "a missing or unreadable list holds up an undecided chain, but no ring or d
   })
 }
 
+// ## Declining a ring that has been given up
+
+test "a household that declines after another isn't offered that home again" {
+  households = "aigner,2026-01-10,4,2019-05-01,0,municipal,M1,10,2,no,480,4,5,no,900,,\n"
+    + "berger,2026-02-10,2,1998-09-01,0,cooperative,C1,22,4,no,820,2,3,yes,700,2 20,\n"
+    + "celik,2026-03-10,1,2015-01-01,0,municipal,M2,20,3,yes,610,1,2,no,500,10,\n"
+  later = "jung,2026-09-01,4,2019-05-01,0,municipal,M9,10,2,no,480,4,5,no,900,,\n"
+    + "kern,2026-10-01,1,2015-01-01,0,municipal,M8,20,3,yes,610,1,2,no,500,10,\n"
+  in_january(households, "", () => {
+    _ = run_command("propose")
+    write_file("applications.csv", samples.header + households + later)
+    for name in ["aigner", "berger"] {
+      expect run_command("decline 1 {name}")
+        == CommandResult { stdout: "Ring 1 is dissolved: aigner declined.\n" }
+    }
+
+    expect run_command("find").stdout
+      == "A ring of 3 could move on 2027-05-01.\n"
+        + "  berger: cooperative C1 -> municipal M8 (district 20, 3 rooms, step-free, €610.00)\n"
+        + "  kern: municipal M8 -> municipal M9 (district 10, 2 rooms, €480.00)\n"
+        + "  jung: municipal M9 -> cooperative C1 (district 22, 4 rooms, €820.00)\n"
+  })
+}
+
 // ## A home that a chain left empty
 
 fn write_record(rings: [Ring]) {
