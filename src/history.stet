@@ -47,7 +47,23 @@ spec fn History.has_emptying(self, ring: Ring) -> Bool {
   }
 }
 
+// Whether each move that one of the first `count` members has refused is marked as a setback, if
+// this ring is dissolved.
+spec fn History.has_refusals(self, ring: Ring, count: Int) -> Bool {
+  ring.stage is not :dissolved(_) or every at in 0..count {
+    if ring.consents[at] is :refused {
+      @setbacks.get(ring.swap.members[at].household) is some(known) and known.has(Setback {
+        home: ring.swap.home(at).address,
+        deadline: ring.schedule.deadline,
+      })
+    }
+  }
+}
+
 pub fn History.new(rings: [Ring]) -> History {
+  // No household's refusal is forgotten, whatever dissolved its ring.
+  claim every each in rings { result.has_refusals(each, each.swap.members.size) }
+
   // A ring keeps its households and homes out of new rings until it's complete or dissolved.
   claim every each in rings { result.keeps_out(each, each.swap.members.size) }
 

@@ -1919,6 +1919,58 @@ test "a household that declines after another isn't offered that home again" {
   })
 }
 
+type Ending = none_yet | cancel | expire | fail_last_look | be_refused
+
+// Has the sample's ring given up. It stays stopped if the registers keep its holds.
+fn give_up(ending: Ending, keeps_holds: Bool) {
+  match ending {
+    :none_yet => return
+    :cancel => _ = run_command("cancel 1 damp")
+    :expire => wait(24h * 15)
+    :fail_last_look => write_file("applications.csv", samples.header)
+    :be_refused => Peers.refuses.add("M2")
+  }
+
+  Peers.keeps_holds = keeps_holds
+  _ = run_command("commit")
+  Peers.keeps_holds = false
+}
+
+// Whether this member of the sample's ring would be offered its move again, were that home empty.
+fn is_offered_again(member: Member) -> Bool {
+  rows = samples.sheet.lines()[1..]
+  home = rows[(member + 1) % 3].split(',').list()[5..11].join(",")
+  write_file("applications.csv", "{samples.header}{rows[member]}\n")
+  write_list("{home},2027-01-01\n")
+  run_command("find").stdout.starts_with("A chain of 1")
+}
+
+test "however a ring ends and whoever declines it, each such move waits out its pause" (
+  ending: Ending,
+  declining: [Member; 3],
+  is_reserving: Bool,
+  keeps_holds: Bool,
+) {
+  set_time_limit(120s)
+  names = ["aigner", "berger", "celik"]
+  with_consents(() => {
+    if is_reserving { reserve_in_part() }
+
+    // Until it's released, a ring that a register has refused may yet have a confirmation.
+    give_up(ending, keeps_holds and ending is not :be_refused)
+    for member in declining {
+      expect run_command("decline 1 {names[member]}") == run_command("status 1")
+    }
+
+    _ = run_command("commit")
+    wait(24h * if ending is :expire { 179 } else { 194 })  // This is the pause's last day.
+    for member in declining { expect not is_offered_again(member) }
+
+    wait(24h)
+    for member in declining { expect is_offered_again(member) }
+  })
+}
+
 // ## A home that a chain left empty
 
 fn write_record(rings: [Ring]) {

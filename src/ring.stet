@@ -271,6 +271,16 @@ pub fn Ring.decline(edit self, household: Str) {
     }
   }
 
+  // Whatever else has become of the ring, a member's refusal is recorded unless it's too late to
+  // keep the tenancies as they are.
+  claim every i in 0..@consents.size {
+    if @swap.members[i].household == household and not (old self).may_have_confirmation() {
+      succeeds and @consents[i] is :refused
+    } else {
+      @consents[i] == (old @consents)[i]
+    }
+  }
+
   at = @position(household)
   @call_off(:declined(@swap.members[at].household))
   @consents[at] = :refused
