@@ -31,6 +31,7 @@ Here and below, a chain counts as a ring, and its empty home as one of its homes
 16. A home that a chain left empty is never offered for a day before that chain's moving day.
 17. Nothing is confirmed for a day that a household hasn't consented to.
 18. A record or a list that's out of reach is never taken for none.
+19. A move that a household declined isn't proposed again during its pause.
 
 ## Other rules
 - Each household in turn, by date of application and then by id, gets the shortest ring left for it. The
@@ -38,7 +39,9 @@ Here and below, a chain counts as a ring, and its empty home as one of its homes
 - After the rings, each empty home in the list's order goes to the longest-waiting free household that may
   have it, and that one's home is passed on likewise, up to `max_ring_size` households. For a step-free
   home, those who need one come first.
-- A household may withdraw its consent until the decision is recorded, and not after.
+- A household may decline any ring that's undecided, stopped or dissolved, unless it may have a
+  confirmation. So one that was decided can be declined only once it has dissolved. A ring keeps its first
+  obstacle, and a later ring that already has the same move stays as it is until it's declined too.
 - All of a ring's households move on one day. One whose `earliest_move` is later waits for a later ring.
 - Dates are Vienna's, and a deadline includes its own day.
 - One bad row, or a household or home that's listed twice, makes the whole sheet unreadable. The
@@ -95,7 +98,8 @@ Here and below, a chain counts as a ring, and its empty home as one of its homes
 - Reservations are asked for 15 minutes, and nothing is confirmed while one has under a minute left.
 - The pause applies to the move that was declined, unanswered or refused, and to every move of a ring
   that the office canceled. A refusal of a chain's last change pauses its last household's move. A ring
-  that dissolves for any other reason pauses nothing.
+  that dissolves for any other reason pauses only the moves that are declined afterward. Every pause runs
+  from its ring's deadline.
 - After a completed ring, a household needs an application dated on or after its moving day.
 - Commands that change the record take turns. A `consent`, `decline`, `cancel` or `postpone` waits for the
   ring that `commit` has in hand, and goes before its next. A `propose` or another `commit` may wait for the

@@ -76,6 +76,9 @@ pub fn History.new(rings: [Ring]) -> History {
   var history = History {}
   for done, each in rings {
     invariant every earlier in rings[..done] { history.has_emptying(earlier) }
+    invariant every earlier in rings[..done] {
+      history.has_refusals(earlier, earlier.swap.members.size)
+    }
 
     if each.is_open() and each.swap.empty_home is some(empty) {
       history.open_by_home[empty.address] = each.number
@@ -91,6 +94,11 @@ pub fn History.new(rings: [Ring]) -> History {
       }
 
       invariant every earlier in rings[..done] { history.has_emptying(earlier) }
+      invariant every earlier in rings[..done] {
+        history.has_refusals(earlier, earlier.swap.members.size)
+      }
+
+      invariant history.has_refusals(each, at)
       invariant history.keeps_out(each, at) and history.has_lettings(each, at)
       invariant at < each.swap.members.size or history.has_emptying(each)
 
@@ -119,7 +127,7 @@ fn History.note(edit self, ring: Ring, at: Size) {
         if day > emptied { emptied = day }
       }
     }
-    :dissolved(obstacle) => if fell_through(obstacle, ring, at) {
+    :dissolved(obstacle) => if ring.consents[at] is :refused or fell_through(obstacle, ring, at) {
       setback = Setback { home: ring.swap.home(at).address, deadline: ring.schedule.deadline }
       @setbacks.get_or_insert(member.household, []).push(setback)
     }
@@ -200,6 +208,21 @@ pub fn History.paused_homes(self, household: Id, today: Date, pause_days: Int) -
   setbacks
     .filter(setback => time.days_between(setback.deadline, today) <= pause_days)
     .map(setback => setback.home)
+}
+
+// A move that a household declined stays paused, whatever dissolved its ring.
+pub proof fn declined_moves_are_paused(rings: [Ring], today: Date, pause_days: Int) {
+  claim every each in rings {
+    every at, member in each.swap.members {
+      if each.stage is :dissolved(_)
+          and each.consents[at] is :refused
+          and time.days_between(each.schedule.deadline, today) <= pause_days {
+        History(rings)
+          .paused_homes(member.household, today, pause_days)
+          .has(each.swap.home(at).address)
+      }
+    }
+  }
 }
 
 // No open ring's home gets past `ring_with`, and none that a complete ring has let gets past

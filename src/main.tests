@@ -1919,6 +1919,56 @@ test "a household that declines after another isn't offered that home again" {
   })
 }
 
+test "a stopped ring keeps its obstacle and each later refusal, even through a postponement" {
+  with_consents(() => {
+    reserve_in_part()
+    _ = run_command("decline 1 aigner")
+    stopped = run_command("status 1")
+    expect stopped.stdout.starts_with("Ring 1 is stopped: aigner declined.")
+    expect run_command("decline 1 berger") == stopped
+
+    record = read_file("records/rings.json")
+    for name in ["aigner", "berger"] { expect run_command("decline 1 {name}") == stopped }
+    expect run_command("decline 1 jung")
+      == refusal(1, "ring 1 wasn't changed: the household isn't in it")
+    expect read_file("records/rings.json") == record
+
+    expect run_command("postpone 1 2027-07-01").exit_code == 0
+    expect run_command("commit").stdout == "Ring 1 is dissolved: aigner declined.\n"
+    expect not is_offered_again(0) and not is_offered_again(1) and is_offered_again(2)
+  })
+}
+
+test "declining a dissolved ring leaves alone a later ring that has the same move" {
+  with_consents(() => {
+    wait(24h * 15)
+    _ = run_command("commit")
+    later = run_command("propose")
+    expect run_command("decline 1 berger")
+      == CommandResult { stdout: "Ring 1 is dissolved: it wasn't committed by its deadline.\n" }
+    expect later.stdout.contains(berger_move) and run_command("status 2") == later
+  })
+}
+
+test "a ring that has a confirmation, or may yet get one, can't be declined" {
+  (stage, first, second, reason) = each(
+    (`"decided"`, "asked", "asked", "it has already been decided"),
+    (`"complete"`, "confirmed", "confirmed", "it has already been decided"),
+    (stopped_by_office, "confirmed", "asked", "it has been given up"),
+    (`{"releasing": "moving_day_passed"}`, "released", "asked", "it has been given up"),
+    (
+      `{"releasing": {"refused": [{"register": "municipal", "apartment": "M1"}, "damp"]}}`,
+      "released",
+      "asked",
+      "it has been given up",
+    ),
+  )
+  with_record([SavedPair { stage, first, second }], () => {
+    expect run_command("decline 1 a1") == refusal(1, "ring 1 wasn't changed: {reason}")
+    expect read_file("records/rings.json") is some(record) and record.count(`"given"`) == 2
+  })
+}
+
 type Ending = none_yet | cancel | expire | fail_last_look | be_refused
 
 // Has the sample's ring given up. It stays stopped if the registers keep its holds.

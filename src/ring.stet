@@ -122,6 +122,14 @@ pub type Ring {
         and every consent in @consents { consent is :awaited }
     }
   }
+  // A ring that has been given up never forgets a refusal.
+  claim every method {
+    if old @stage is :releasing(_) | :dissolved(_) {
+      every i in 0..@consents.size {
+        if (old @consents)[i] is :refused { @consents[i] is :refused }
+      }
+    }
+  }
   // A reservation is settled only by the two methods that take a register's word for it.
   claim every method except [note_confirmed, note_released] {
     every i in 0..@reservations.size {
@@ -262,7 +270,7 @@ pub fn Ring.consent(edit self, household: Str, today: Date) {
   @consents[at] = :given
 }
 
-// Refuses consent, or withdraws it.
+// Refuses consent, or withdraws it. Declining again changes nothing.
 pub fn Ring.decline(edit self, household: Str) {
   // A member can always stop the ring before the decision.
   claim every i in 0..@consents.size {
@@ -274,15 +282,27 @@ pub fn Ring.decline(edit self, household: Str) {
   // Whatever else has become of the ring, a member's refusal is recorded unless it's too late to
   // keep the tenancies as they are.
   claim every i in 0..@consents.size {
-    if @swap.members[i].household == household and not (old self).may_have_confirmation() {
-      succeeds and @consents[i] is :refused
+    if @swap.members[i].household == household {
+      (old self).may_have_confirmation() or (succeeds and @consents[i] is :refused)
     } else {
       @consents[i] == (old @consents)[i]
     }
   }
 
+  // A ring that has been decided or given up keeps its stage, and so its first obstacle.
+  claim if not (old self).is_undecided() {
+    @stage == old @stage and (fails or not @may_have_confirmation())
+  }
+
+  claim if fails { self == old self }
+
   at = @position(household)
-  @call_off(:declined(@swap.members[at].household))
+  if @stage is :releasing(_) | :dissolved(_) {
+    if @may_have_confirmation() { fail Refusal.given_up }
+  } else {
+    @call_off(:declined(@swap.members[at].household))
+  }
+
   @consents[at] = :refused
 }
 
