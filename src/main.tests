@@ -2078,6 +2078,52 @@ test "the last look dissolves a chain that would take such a home too soon" {
   })
 }
 
+// ## A home that has been let
+
+// A complete chain of one household, which gets this empty home on this day.
+fn letting(number: Int, home: Str, moving_day: Str) -> Ring {
+  samples.completed_for(moving_day, samples.chain_of(number, home, [("h{number}", "M{number}")]))
+}
+
+test "a home isn't offered again before its tenant has moved in, whatever the list says" {
+  household = "ilic,2026-09-01,2,2015-01-01,0,municipal,M7,5,2,no,500,2,2,no,600,9,\n"
+  homes = "municipal,E1,9,2,no,500,2027-04-20\n"
+    + "municipal,E2,9,2,no,500,2026-12-20\n"
+    + "municipal,E3,9,2,no,500,2027-06-15\n"
+  in_january(household, homes, () => {
+    write_record([
+      letting(1, "E2", "2026-10-01"),
+      letting(2, "E3", "2027-03-01"),
+      letting(3, "E1", "2027-04-01"),
+    ])
+    stdout = "1 of 1 could move on 2027-05-01.\n"
+      + "municipal E1 is left out: it was let from 2027-04-01.\n"
+      + "municipal E3 is left out: it was let from 2027-03-01.\n"
+      + "1 of 3 empty homes could be offered.\n"
+    expect run_command("check") == CommandResult { stdout }
+    for line in ["find", "propose"] {
+      expect run_command(line).stdout.contains("ilic: municipal M7 -> municipal E2")
+    }
+  })
+}
+
+test "the last look dissolves a chain for such a home, up to and including the day it was let from" {
+  (days_later, exit_code) = each((0, 3), (1, 0))
+  in_office(() => {
+    Peers.tenants = Map.of_pairs([("E1", nobody), ("M9", "z")])
+    row = "z,2025-01-01,2,2015-01-01,0,municipal,M9,10,2,no,480,2,5,no,900,,\n"
+    write_file("applications.csv", samples.header + row)
+    write_list("municipal,E1,10,2,no,480,2027-03-20\n")
+    write_record([letting(1, "E1", "2027-03-01"), samples.chain_of(2, "E1", [("z", "M9")])])
+    _ = run_command("consent 2 z")
+
+    wait(24h * days_later)
+    run = run_command("commit")
+    expect run.exit_code == exit_code
+    expect run.stdout.contains("municipal E1 is no longer on offer") == (exit_code == 3)
+  })
+}
+
 // ## Postponing
 
 fn consent_again(names: [Str] = ["aigner", "berger", "celik"]) {
