@@ -2110,17 +2110,17 @@ test "a home isn't offered again before its tenant has moved in, whatever the li
 test "the last look dissolves a chain for such a home, up to and including the day it was let from" {
   (days_later, exit_code) = each((0, 3), (1, 0))
   in_office(() => {
-    Peers.tenants = Map.of_pairs([("E1", nobody), ("M9", "z")])
+    Peers.tenants = Map.of_pairs([("M5", nobody), ("M9", "z")])
     row = "z,2025-01-01,2,2015-01-01,0,municipal,M9,10,2,no,480,2,5,no,900,,\n"
     write_file("applications.csv", samples.header + row)
-    write_list("municipal,E1,10,2,no,480,2027-03-20\n")
-    write_record([letting(1, "E1", "2027-03-01"), samples.chain_of(2, "E1", [("z", "M9")])])
+    write_list("municipal,M5,10,2,no,480,2027-03-20\n")
+    write_record([letting(1, "M5", "2027-03-01"), samples.chain_of(2, "M5", [("z", "M9")])])
     _ = run_command("consent 2 z")
 
     wait(24h * days_later)
     run = run_command("commit")
     expect run.exit_code == exit_code
-    expect run.stdout.contains("municipal E1 is no longer on offer") == (exit_code == 3)
+    expect run.stdout.contains("municipal M5 is no longer on offer") == (exit_code == 3)
   })
 }
 

@@ -55,22 +55,55 @@ pub fn why_not_empty(
 }
 
 // Whether nobody on the sheet lives in this home, and it's empty by the moving day, according to
-// both the list and the record, and since it was last let.
-pub spec fn is_empty_by(listed: EmptyHome, files: Office, past: History, moving_day: Date) -> Bool {
+// both the list and the record, and since it was last let, which was before today.
+pub spec fn is_empty_by(
+  listed: EmptyHome,
+  files: Office,
+  past: History,
+  today: Date,
+  moving_day: Date,
+) -> Bool {
   listed.empty_from <= moving_day
     and (if past.emptied_on(listed.home.address) is some(day) { day <= moving_day })
-    and (if past.let_from(listed.home.address) is some(day) { day < listed.empty_from })
+    and (if past.let_from(listed.home.address) is some(day) {
+      day < listed.empty_from and day < today
+    })
     and every each in files.applications { each.home.address != listed.home.address }
 }
 
 // Whatever the list says, nobody is to move in before a complete chain's last household moves out.
-pub proof fn emptied_homes_wait(listed: EmptyHome, files: Office, rings: [Ring], moving_day: Date) {
-  claim if is_empty_by(listed, files, History(rings), moving_day) {
+pub proof fn emptied_homes_wait(
+  listed: EmptyHome,
+  files: Office,
+  rings: [Ring],
+  today: Date,
+  moving_day: Date,
+) {
+  claim if is_empty_by(listed, files, History(rings), today, moving_day) {
     every each in rings {
       if each.stage is :complete
           and each.swap.is_chain()
           and each.swap.home(each.swap.members.size).address == listed.home.address {
         each.schedule.moving_day <= moving_day
+      }
+    }
+  }
+}
+
+// Whatever the list says, no home is offered while a household is still to move into it.
+pub proof fn promised_homes_wait(
+  listed: EmptyHome,
+  files: Office,
+  rings: [Ring],
+  today: Date,
+  moving_day: Date,
+) {
+  claim if is_empty_by(listed, files, History(rings), today, moving_day) {
+    every each in rings {
+      every at in 0..each.swap.members.size {
+        if each.stage is :complete and each.swap.home(at).address == listed.home.address {
+          each.schedule.moving_day < today
+        }
       }
     }
   }
@@ -101,7 +134,8 @@ pub fn find_swaps(
   claim every found in result {
     if found.empty_home is some(empty) {
       past.ring_with(empty.address) is none and any listed in empty_homes {
-        listed.home == empty and is_empty_by(listed, files, past, schedule.moving_day)
+        listed.home == empty
+          and is_empty_by(listed, files, past, schedule.proposed, schedule.moving_day)
       }
     }
   }

@@ -25,7 +25,7 @@ pub fn obstacle(
   claim if result is none and ring.swap.empty_home is some(empty) {
     any listed in list {
       listed.home == empty
-        and planning.is_empty_by(listed, files, History(rings), ring.schedule.moving_day)
+        and planning.is_empty_by(listed, files, History(rings), today, ring.schedule.moving_day)
     }
   }
 
