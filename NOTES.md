@@ -24,7 +24,8 @@ Here and below, a chain counts as a ring, and its empty home as one of its homes
     is confirmed.
 11. A complete chain leaves each of its households with exactly one home, and exactly one home empty. A
     dissolved one has changed nothing.
-12. No empty home is promised twice.
+12. No empty home is promised twice. Only after the day that it was let from can the list say that it's
+    empty again.
 13. Every change that this program confirms for a ring is for the same day.
 14. Postponing never changes who gets which home, and never makes a move earlier.
 15. A refused request changes nothing.
@@ -48,7 +49,8 @@ Here and below, a chain counts as a ring, and its empty home as one of its homes
   same goes for the list of empty homes, which only `check`, `find`, `propose` and a chain's last look read.
 - If several complete rings gave a listed home a tenant, the latest is the one with the latest moving day.
 - A home that complete chains left empty is empty from the latest of their moving days, or from its
-  `empty_from` if that's later. Whether it has been let since still goes by `empty_from` alone.
+  `empty_from` if that's later. Whether it has been let since goes by today and the list's `empty_from`,
+  and not by that day.
 - If the sheet puts another household in a home that a chain is yet to leave empty, the sheet is believed.
   So rule 16 covers only offers from the list.
 - A ring "may have a confirmation" if it's decided or partly confirmed, or if a register's refusal or its

@@ -3,6 +3,7 @@ import io
 import time { Date }
 import uuid
 import ./commit
+import ./eligibility { Schedule }
 import ./empty_homes { EmptyHome }
 import ./history { History }
 import ./housing { Address, Id, Register }
@@ -43,20 +44,18 @@ pub fn check_applications() {
   }
 
   Console.print("{eligible} of {files.applications.size} could move on {schedule.moving_day}.")
-  if list is some(homes) {
-    check_empty_homes(homes, files.tenants(), past, schedule.moving_day)
-  }
+  if list is some(homes) { check_empty_homes(homes, files.tenants(), past, schedule) }
 }
 
 fn check_empty_homes(
   homes: [EmptyHome],
   tenants: Map<Address, Id>,
   past: History,
-  moving_day: Date,
+  schedule: Schedule,
 ) {
   var offered = 0
   for listed in homes {
-    if planning.why_not_offered(listed, tenants, past, moving_day) is some(reason) {
+    if planning.why_not_offered(listed, tenants, past, schedule) is some(reason) {
       Console.print("{listed.home.address} is left out: {reason}.")
     } else {
       offered += 1

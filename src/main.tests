@@ -1392,11 +1392,16 @@ test "an empty home is left out for the first reason that applies" {
     expect run_command("check").stdout
       .ends_with("cooperative C1 is left out: it was let from 2027-06-01.\n{none_offered}")
 
-    write_list("cooperative,C1,22,4,no,820.50,2027-06-02\n")
+    write_list("cooperative,C1,22,4,no,820.50,2027-08-02\n")
+    wait(24h * 92)  // It's now 1 June, and moves are on 1 August.
     expect run_command("check").stdout
-      .ends_with("cooperative C1 is left out: it isn't empty until 2027-06-02.\n{none_offered}")
+      .ends_with("cooperative C1 is left out: it was let from 2027-06-01.\n{none_offered}")
 
-    wait(24h * 60)
+    wait(24h)
+    expect run_command("check").stdout
+      .ends_with("cooperative C1 is left out: it isn't empty until 2027-08-02.\n{none_offered}")
+
+    wait(24h * 30)
     expect run_command("check").stdout.ends_with("\n1 of 1 empty homes could be offered.\n")
   })
 }

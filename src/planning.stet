@@ -27,10 +27,10 @@ pub fn why_not_offered(
   listed: EmptyHome,
   tenants: Map<Address, Id>,
   past: History,
-  moving_day: Date,
+  schedule: Schedule,
 ) -> Text? {
   if past.ring_with(listed.home.address) is some(number) { return "it's in ring {number}" }
-  why_not_empty(listed, tenants, past, moving_day)
+  why_not_empty(listed, tenants, past, schedule.proposed, schedule.moving_day)
 }
 
 // Says why this home can't be counted on to be empty on the moving day, though it's listed.
@@ -38,12 +38,15 @@ pub fn why_not_empty(
   listed: EmptyHome,
   tenants: Map<Address, Id>,
   past: History,
+  today: Date,
   moving_day: Date,
 ) -> Text? {
   if tenants.get(listed.home.address) is some(household) { return "it's {household}'s home" }
 
-  // The list may still have a home that has been given away.
-  if past.let_from(listed.home.address) is some(day) and listed.empty_from <= day {
+  // The list may still have a home that has been given away. Until its tenant has moved in, no
+  // `empty_from` can mean that they've left again.
+  if past.let_from(listed.home.address) is some(day)
+      and (today <= day or listed.empty_from <= day) {
     return "it was let from {day}"
   }
 
@@ -163,7 +166,7 @@ pub fn find_swaps(
   for listed in empty_homes {
     invariant every found in swaps { is_drawn_from(found, waiting) }
 
-    if why_not_offered(listed, tenants, past, schedule.moving_day) is not none { continue }
+    if why_not_offered(listed, tenants, past, schedule) is not none { continue }
 
     chain = chain_from(listed.home, edit free, waiting, files.rules, paused)
     if not chain.is_empty() { swaps.push(swap_of(chain, waiting, listed.home)) }

@@ -38,7 +38,7 @@ pub fn obstacle(
   }
 
   if ring.swap.empty_home is some(empty)
-      and not is_on_offer(empty, ring.schedule.moving_day, files, list, rings) {
+      and not is_on_offer(empty, today, ring.schedule.moving_day, files, list, rings) {
     return :not_on_offer(empty.address)
   }
 
@@ -48,13 +48,14 @@ pub fn obstacle(
 // The record keeps a chain's empty home out of other open rings, so this needn't look for one.
 fn is_on_offer(
   home: Home,
+  today: Date,
   moving_day: Date,
   files: Office,
   list: [EmptyHome],
   rings: [Ring],
 ) -> Bool {
   listed = list.first_where(each => each.home == home) else return false
-  planning.why_not_empty(listed, files.tenants(), History(rings), moving_day) is none
+  planning.why_not_empty(listed, files.tenants(), History(rings), today, moving_day) is none
 }
 
 // Whether the member is listed with the home that it offered, and the rules allow its move today.
