@@ -22,7 +22,7 @@ def tenants(server):
     return {home: tenant for each in server.registers.values() for home, tenant in each.tenants.items()}
 
 
-def rings(*arguments, exit_code=0):
-    run = subprocess.run([os.environ["PROGRAM"], *arguments], capture_output=True, text=True)
+def rings(*arguments, exit_code=0, timeout=None):
+    run = subprocess.run([os.environ["PROGRAM"], *arguments], capture_output=True, text=True, timeout=timeout)
     assert run.returncode == exit_code, run
     return run.stdout
