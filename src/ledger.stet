@@ -23,6 +23,11 @@ spec fn are_fresh(rings: [Ring]) -> Bool {
     and saved == rings
 }
 
+// Whether each turn that this run has had has ended.
+pub spec fn is_unlocked() -> Bool {
+  after Ledger.take_turn returned _ { Ledger.end_turn called }
+}
+
 pub fn open() -> Ledger {
   claim if succeeds { are_fresh(result.rings) }
 
@@ -66,6 +71,12 @@ fn Ledger.take_turn(edit self) {
   save(@rings)
 }
 
+pub fn Ledger.end_turn(edit self) {
+  claim @lock is none
+
+  @lock = none
+}
+
 // Lets each run that's waiting in `open_promptly` have its turn. Any other run may get in too, so a
 // ring that was copied before this call may be stale after it.
 pub fn Ledger.give_way(edit self) {
@@ -79,7 +90,7 @@ pub fn Ledger.give_way(edit self) {
   claim if succeeds { is_anyone_waiting never returned true or are_fresh(@rings) }
 
   while is_anyone_waiting() {
-    @lock = none
+    @end_turn()
     let_waiters_pass(forever)
     @take_turn()
   }

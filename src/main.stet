@@ -40,6 +40,15 @@ claim never uses files except [
   io.make_private_folders,
 ]
 
+// Printing waits for whoever reads it, so no command prints while it has the record. Nor does it
+// take the record with output still buffered, which would be written at its next wait.
+claim before Console.print(_) { ledger.is_unlocked() }
+claim before io.print_error(_) { ledger.is_unlocked() }
+
+claim before ledger.Ledger.take_turn(_) {
+  after Console.print(_) returned _ { Stdout.flush called }
+}
+
 // Arranges circular apartment swaps across two housing registers.
 type Command =
   | check  // list the households that can't be in a ring today, and why
