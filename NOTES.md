@@ -33,6 +33,7 @@ Here and below, a chain counts as a ring, and its empty home as one of its homes
 17. Nothing is confirmed for a day that a household hasn't consented to.
 18. A record or a list that's out of reach is never taken for none.
 19. A move that a household declined isn't proposed again during its pause.
+20. No command's unread output holds up a `consent`, `decline`, `cancel` or `postpone`.
 
 ## Other rules
 - Each household in turn, by date of application and then by id, gets the shortest ring left for it. The
@@ -104,7 +105,7 @@ Here and below, a chain counts as a ring, and its empty home as one of its homes
   from its ring's deadline.
 - After a completed ring, a household needs an application dated on or after its moving day.
 - Commands that change the record take turns. A `consent`, `decline`, `cancel` or `postpone` waits for the
-  ring that `commit` has in hand, and goes before its next. A `propose` or another `commit` may wait for the
-  whole run.
+  ring that `commit` has in hand, and goes before its next. A `propose` or another `commit` may get in
+  between two rings, or may wait for the whole run.
 - `commit` chooses its rings as it starts. One that ends or is postponed meanwhile is reported as it then
   stands, and counts toward the exit code. One that becomes ready meanwhile is left for the next run.

@@ -1,5 +1,6 @@
 // What each command does.
 import io
+import system { Stdout }
 import time { Date }
 import uuid
 import ./commit
@@ -83,15 +84,16 @@ pub fn propose() {
   schedule = files.schedule(office.today())
   list = office.load_list_if_any() else []
   swaps = planning.find_swaps(files, History(records.rings), schedule, list)
-  if swaps.is_empty() { return Console.print("No ring was found.") }
-
   var proposed = List<Ring>()
   for at, swap in swaps {
     key = "{uuid.v4(Random.bytes(16))}"
     proposed.push(Ring(records.rings.size + at + 1, key, swap, schedule))
   }
 
-  records.add(proposed)
+  if not proposed.is_empty() { records.add(proposed) }
+  records.end_turn()
+
+  if proposed.is_empty() { Console.print("No ring was found.") }
   for each in proposed { Console.print(report.describe(each)) }
 }
 
@@ -141,6 +143,7 @@ fn change_ring(number: Number, change: fn(edit Ring) fails Refusal) {
   }
 
   records.update(chosen)
+  records.end_turn()
   Console.print(report.describe(chosen))
 }
 
@@ -208,7 +211,11 @@ pub fn commit_rings(number: Number?) -> Verdict {
   }
 
   due = due_numbers(records.rings, number)
-  if due.is_empty() { Console.print("No ring is ready to commit.") }
+  if due.is_empty() {
+    records.end_turn()
+    Console.print("No ring is ready to commit.")
+    return :complete
+  }
 
   var worst = Verdict.complete, outages = List<Outage>()
   for at in 0..due.size {
@@ -221,15 +228,21 @@ pub fn commit_rings(number: Number?) -> Verdict {
       if report.verdict(ended) is :partly_confirmed { not warned.is_empty() }
     }
 
-    records.give_way() catch e { fail halt("{e}", records.rings, due, warned) }
+    records.give_way() catch e {
+      records.end_turn()
+      fail halt("{e}", records.rings, due, warned)
+    }
 
     var each = numbered(records.rings, due[at])
     holdup = review_and_advance(edit records, edit each, both, edit outages) catch e {
+      records.end_turn()
+
       // It may have confirmations that the record lacks.
       if report.verdict(each) is :partly_confirmed { print_outcome(each, edit warned) }
       fail halt("{e}", records.rings, due, warned)
     }
 
+    records.end_turn()
     if holdup is some(why) {
       io.print_error("rings: ring {each.number} is held up: {why}")
     }
@@ -247,6 +260,7 @@ fn print_outcome(ring: Ring, edit warned: Set<Number>) {
     == ((old warned).is_empty() and report.verdict(ring) is not :partly_confirmed)
 
   Console.print(report.describe(ring))
+  _ = Stdout.flush()  // If output was lost, the program says so as it exits.
   if report.verdict(ring) is :partly_confirmed { warned.add(ring.number) }
 }
 

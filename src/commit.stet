@@ -394,6 +394,10 @@ fn release_all(edit records: Ledger, edit ring: Ring, both: Registers) {
 }
 
 fn note(edit ring: Ring, at: Size, answer: Answer) {
+  claim every i in 0..ring.reservations.size {
+    i == at or ring.reservations[i] == (old ring).reservations[i]
+  }
+
   match answer {
     :confirmed => ring.note_confirmed(at)
     :released => ring.note_released(at)

@@ -11,9 +11,14 @@ data Saved { rings: List<Ring> }
 
 Saved is Json { is_saved = true }
 
-// The rings, with the right to change them. Other runs wait until it's dropped or gives way.
-pub type Ledger { lock: io.Lock?, pub readonly rings: List<Ring> }
+// The rings, with the right to change them during its turn. Other runs wait until that ends.
+pub type Ledger {
+  lock: io.Lock? = none,
+  pub readonly rings: List<Ring> = [],
+  last_saved: Text? = none,  // the file, as this run saved it with these rings
+}
   claim every at in 0..@rings.size { @rings[at].number == at + 1 }
+  claim if @last_saved is some(contents) { json.spells(contents, Saved { rings: @rings }) }
 
 // Whether these are the rings that were last read, and they've been saved again.
 spec fn are_fresh(rings: [Ring]) -> Bool {
@@ -21,6 +26,12 @@ spec fn are_fresh(rings: [Ring]) -> Bool {
     and found == rings
     and last save(saved) returned _
     and saved == rings
+}
+
+// The same, or else the file was last found to hold just these rings.
+spec fn Ledger.is_current(self) -> Bool {
+  are_fresh(@rings)
+    or (last io.read(_, _) returned contents and json.spells(contents, Saved { rings: @rings }))
 }
 
 // Whether each turn that this run has had has ended.
@@ -54,21 +65,36 @@ fn unopened() -> Ledger {
   if not io.exists("records") { _ = office.load() }
 
   io.make_private_folders("records")
-  Ledger { lock: none, rings: [] }
+  Ledger {}
 }
 
 fn Ledger.take_turn(edit self) {
   // The rings are those that were on disk once it was this run's turn, and they're there to stay.
   claim before read_rings { io.lock returned _ }
   claim before save(saved) { last read_rings returned found and saved == found }
-  claim if succeeds { last save(saved) returned _ and saved == @rings }
+  claim before Ledger.is_unchanged(_) { io.lock returned _ }
+  claim if succeeds { @is_current() }
 
-  @lock = io.lock("records/")
-  @rings = read_rings()
+  lock = io.lock("records/")
+  if not @is_unchanged() {
+    found = read_rings()
 
-  // An earlier run may have died before its save reached the disk, and this one is about to rely on
-  // it.
-  save(@rings)
+    // An earlier run may have died before its save reached the disk, and this one is about to rely
+    // on it.
+    self = Ledger { last_saved: save(found), rings: found }
+  }
+
+  @lock = lock
+}
+
+// Whether the file is as this run left it. That's much quicker to check than to load it, and
+// `commit` takes a turn for each ring.
+fn Ledger.is_unchanged(self) -> Bool {
+  claim if succeeds and result {
+    last io.read(_, _) returned contents and json.spells(contents, Saved { rings: @rings })
+  }
+
+  @last_saved is some(contents) and io.read("records/rings.json") == contents.bytes
 }
 
 pub fn Ledger.end_turn(edit self) {
@@ -77,8 +103,8 @@ pub fn Ledger.end_turn(edit self) {
   @lock = none
 }
 
-// Lets each run that's waiting in `open_promptly` have its turn. Any other run may get in too, so a
-// ring that was copied before this call may be stale after it.
+// Has the record again, once each run that's waiting in `open_promptly` has had its turn. Any other
+// run may get in too, so a ring that was copied before this call may be stale after it.
 pub fn Ledger.give_way(edit self) {
   // It ends with the record in hand and nobody waiting, even one who came while it was away.
   claim if succeeds {
@@ -86,8 +112,12 @@ pub fn Ledger.give_way(edit self) {
       and after Ledger.take_turn returned _ { is_anyone_waiting called }
   }
 
-  // If anyone was let in, what they recorded has been read.
-  claim if succeeds { is_anyone_waiting never returned true or are_fresh(@rings) }
+  // If anyone could get in, what they recorded has been read.
+  claim if succeeds {
+    (old @lock is not none and is_anyone_waiting never returned true) or @is_current()
+  }
+
+  if @lock is none { @take_turn() }
 
   while is_anyone_waiting() {
     @end_turn()
@@ -150,8 +180,9 @@ pub fn Ledger.add(edit self, take proposed: List<Ring>) {
   claim @rings == old @rings + old proposed
   claim if succeeds { last save(saved) returned _ and saved == @rings }
 
+  @last_saved = none
   @rings.append(proposed)
-  save(@rings)
+  @last_saved = save(@rings)
 }
 
 pub fn Ledger.update(edit self, changed: Ring) {
@@ -168,26 +199,32 @@ pub fn Ledger.update(edit self, changed: Ring) {
 
   claim if fails { @rings == old @rings }
 
+  @last_saved = none
   was = replace(edit @rings[changed.number - 1], changed)
-  save(@rings) catch e {
+  @last_saved = save(@rings) catch e {
     @rings[changed.number - 1] = was
     fail e
   }
 }
 
-fn save(rings: [Ring]) {
+// Returns what the file now holds.
+fn save(rings: [Ring]) -> Text {
   claim before io.save(_, _, _) { is_consistent(rings) }
   claim before io.save(_, contents, durable) {
     are_apart(rings) and durable and json.spells(contents, Saved { rings: copy rings })
   }
 
-  claim if succeeds { io.save returned _ }
+  claim if succeeds {
+    io.save returned _ and json.spells(result, Saved { rings: copy rings })
+  }
 
   if not is_consistent(rings) {
     panic("only free households and homes are put in a new ring")
   }
 
-  io.save("records/rings.json", json.encode(Saved { rings: copy rings }))
+  encoded = json.encode(Saved { rings: copy rings })
+  io.save("records/rings.json", encoded)
+  encoded
 }
 
 // No household and no home is in two open rings.
