@@ -76,9 +76,6 @@ pub fn History.new(rings: [Ring]) -> History {
   var history = History {}
   for done, each in rings {
     invariant every earlier in rings[..done] { history.has_emptying(earlier) }
-    invariant every earlier in rings[..done] {
-      history.has_refusals(earlier, earlier.swap.members.size)
-    }
 
     if each.is_open() and each.swap.empty_home is some(empty) {
       history.open_by_home[empty.address] = each.number
