@@ -61,9 +61,10 @@ Here and below, a chain counts as a ring, and its empty home as one of its homes
   and not if the day is the one that the ring has. Any other stopped ring takes the new day, and stays
   stopped.
 - A ring that's postponed while it's being reserved has its reservations released by the next `commit`,
-  and asked for again, under new ids, only after that and with every consent. Once they're released,
-  `commit` passes it over like any ring that awaits consent. If a register has confirmed an old one by
-  itself, the ring is stopped, and stays partly confirmed with that change shown for the old day.
+  unless an outage or an unreadable file holds it up, as they do any undecided ring. New ones are asked for,
+  under new ids, only after that and with every consent. Once the old ones are released, `commit` passes it
+  over while a consent is missing. If a register has confirmed an old one by itself, the ring is stopped,
+  and stays partly confirmed with that change shown for the old day.
 - A household that doesn't consent again by the deadline counts as not having answered, so its move is paused.
 - Where no ring is on record, every command needs a readable sheet and rules, and otherwise exits with 2.
   So a run in the wrong folder isn't taken for an office with nothing to do.

@@ -1,6 +1,5 @@
 // What each command does.
 import io
-import system { Stdout }
 import time { Date }
 import uuid
 import ./commit

@@ -69,7 +69,8 @@ pub fn headline(ring: Ring) -> Text {
     :consenting if ring.has_all_consents() =>
       "has every consent, to move on {dates.moving_day}. Commit it by {dates.deadline}"
     :consenting => "awaits consent by {dates.deadline}, to move on {dates.moving_day}"
-    :reserving => "is being reserved, to move on {dates.moving_day}. Run commit by {dates.deadline} to finish it"
+    :reserving => "is being reserved, to move on {dates.moving_day}."
+      + " Run commit by {dates.deadline} to finish it"
     :decided => "is decided, and changes may have been made. Run commit to finish it"
     :complete => "is complete. Everyone moves on {dates.moving_day}"
     :releasing(obstacle) =>
