@@ -1,11 +1,5 @@
 # Notes
 
-## Open questions
-- **What about a ring that an earlier version postponed?** If the record still shows that its reservations
-  are for a former day, its consents are cleared as it's read. Otherwise nothing in the record says that it
-  was postponed, so it keeps its consents, which may be for an earlier day (rule 17). Staff should look at
-  the days in `status` before the first `commit`.
-
 ## Rules that must always hold
 Here and below, a chain counts as a ring, and its empty home as one of its homes.
 
@@ -30,7 +24,8 @@ Here and below, a chain counts as a ring, and its empty home as one of its homes
 14. Postponing never changes who gets which home, and never makes a move earlier.
 15. A refused request changes nothing.
 16. A home that a chain left empty is never offered for a day before that chain's moving day.
-17. Nothing is confirmed for a day that a household hasn't consented to.
+17. Nothing is confirmed for a day that a household hasn't consented to. The one exception is a ring that an
+    earlier version postponed without a trace, which keeps its consents.
 18. A record or a list that's out of reach is never taken for none.
 19. A move that a household declined isn't proposed again during its pause.
 20. No command's unread output holds up a `consent`, `decline`, `cancel` or `postpone`.
