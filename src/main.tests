@@ -29,6 +29,12 @@ fn refusal(exit_code: Int, message: Str) -> CommandResult {
   CommandResult { exit_code, stderr: "rings: {message}\n" }
 }
 
+const sample_names: [Str] = ["aigner", "berger", "celik"]
+
+fn give_consents(ring: Int, names: [Str]) {
+  for name in names { expect run_command("consent {ring} {name}").exit_code == 0 }
+}
+
 // ## The office's files
 
 test "check says who is left out, and why" {
@@ -171,8 +177,7 @@ test "consents are collected one by one, and may be repeated" {
 test "consents that are entered at the same time are all kept" {
   in_office(() => {
     _ = run_command("propose")
-    names = ["aigner", "berger", "celik"]
-    _ = simulate(only: [], () => tasks.map_index(3, at => run_command("consent 1 {names[at]}")))
+    _ = simulate(only: [], () => tasks.map(sample_names, name => run_command("consent 1 {name}")))
     expect run_command("status").stdout == "{ready(1)}\n"
   })
 }
@@ -203,7 +208,7 @@ test "in summer, the deadline ends an hour sooner" {
 test "a household that withdraws dissolves the ring, and frees the others" {
   in_office(() => {
     _ = run_command("propose")
-    _ = run_command("consent 1 berger")
+    give_consents(1, ["berger"])
     expect run_command("decline 1 berger")
       == CommandResult { stdout: "Ring 1 is dissolved: berger declined.\n" }
     expect run_command("consent 1 berger")
@@ -228,7 +233,7 @@ test "the office can cancel a ring, and its reason is kept" {
 fn with_consents(scene: fn()) {
   in_office(() => {
     _ = run_command("propose")
-    for name in ["aigner", "berger", "celik"] { _ = run_command("consent 1 {name}") }
+    give_consents(1, sample_names)
     scene()
   })
 }
@@ -256,7 +261,7 @@ test "a ring with every consent is committed once, and its moving dates are prin
 test "nothing is reserved while a consent is missing" {
   in_office(() => {
     _ = run_command("propose")
-    for name in ["aigner", "celik"] { _ = run_command("consent 1 {name}") }
+    give_consents(1, ["aigner", "celik"])
     expect run_command("commit").stdout == "No ring is ready to commit.\n"
     forced = run_command("commit 1")
     expect forced.exit_code == 4
@@ -284,7 +289,7 @@ test "another office's confirmations are never taken for this ring's" {
     // An office with the same, now outdated, sheet has a ring 1 of its own.
     remove_file("records/rings.json")
     _ = run_command("propose")
-    for name in ["aigner", "berger", "celik"] { _ = run_command("consent 1 {name}") }
+    give_consents(1, sample_names)
     expect run_command("commit").exit_code == 3 and everyone_has_moved()
   })
 }
@@ -311,7 +316,7 @@ test "a register that's down holds the ring up until it's back" {
 test "a ring dissolves after its deadline, and names who didn't answer" {
   in_office(() => {
     _ = run_command("propose")
-    _ = run_command("consent 1 berger")
+    give_consents(1, ["berger"])
     wait(24h * 15)
     expect run_command("commit").stdout
       == "Ring 1 is dissolved: no consent came from aigner, celik by its deadline.\n"
@@ -723,10 +728,8 @@ fn with_two_rings(scene: fn()) {
         + "eder,2026-05-19,2,2021-07-01,0,cooperative,C2,11,1,yes,390.00,2,2,no,600,16,\n",
     )
     _ = run_command("propose")
-    for who in ["1 aigner", "1 berger", "1 celik", "2 dvorak", "2 eder"] {
-      expect run_command("consent {who}").exit_code == 0
-    }
-
+    give_consents(1, sample_names)
+    give_consents(2, ["dvorak", "eder"])
     scene()
   })
 }
@@ -846,6 +849,13 @@ fn list_pair(pair: Pair, ring: Int) {
   write_file("applications.csv", sheet)
 }
 
+// Proposes this ring, and gives it every consent.
+fn add_ready_pair(pair: Pair, ring: Int) {
+  list_pair(pair, ring)
+  _ = run_command("propose")
+  give_consents(ring, ["a{ring}", "b{ring}"])
+}
+
 // Each ring has every consent.
 fn with_pairs(pairs: [Pair], scene: fn()) {
   in_office(() => {
@@ -853,12 +863,7 @@ fn with_pairs(pairs: [Pair], scene: fn()) {
     write_file("applications.csv", samples.header)
     for at, pair in pairs { list_pair(pair, at + 1) }
     _ = run_command("propose")
-    for ring in 1..=pairs.size {
-      for name in ["a", "b"] {
-        expect run_command("consent {ring} {name}{ring}").exit_code == 0
-      }
-    }
-
+    for ring in 1..=pairs.size { give_consents(ring, ["a{ring}", "b{ring}"]) }
     scene()
   })
 }
@@ -1677,7 +1682,7 @@ fn with_empty_home(scene: fn()) {
 fn with_chain(scene: fn()) {
   with_empty_home(() => {
     _ = run_command("propose")
-    for name in ["aigner", "berger"] { expect run_command("consent 1 {name}").exit_code == 0 }
+    give_consents(1, ["aigner", "berger"])
     scene()
   })
 }
@@ -1762,9 +1767,7 @@ test "a listed home that has a tenant in its register isn't let" {
 
 test "an outage in the register of its empty home holds a chain up" {
   with_chain(() => {
-    list_pair(:cooperative, 2)
-    _ = run_command("propose")
-    for name in ["a2", "b2"] { _ = run_command("consent 2 {name}") }
+    add_ready_pair(:cooperative, 2)
     start_as(:decided, :cooperative, 2)
 
     set_service("cooperative", :no_confirmations)
@@ -1879,9 +1882,7 @@ fn spoil_list(is_missing: Bool) {
 test "a missing or unreadable list holds up an undecided chain, but no ring or decided chain" {
   is_missing = each(true, false)
   with_chain(() => {
-    list_pair(:cooperative, 2)
-    _ = run_command("propose")
-    for name in ["a2", "b2"] { _ = run_command("consent 2 {name}") }
+    add_ready_pair(:cooperative, 2)
 
     spoil_list(is_missing)
     run = run_command("commit")
@@ -2007,14 +2008,13 @@ test "however a ring ends and whoever declines it, each such move waits out its 
   keeps_holds: Bool,
 ) {
   set_time_limit(120s)
-  names = ["aigner", "berger", "celik"]
   with_consents(() => {
     if is_reserving { reserve_in_part() }
 
     // Until it's released, a ring that a register has refused may yet have a confirmation.
     give_up(ending, keeps_holds and ending is not :be_refused)
     for member in declining {
-      expect run_command("decline 1 {names[member]}") == run_command("status 1")
+      expect run_command("decline 1 {sample_names[member]}") == run_command("status 1")
     }
 
     _ = run_command("commit")
@@ -2131,10 +2131,6 @@ test "the last look dissolves a chain for such a home, up to and including the d
 
 // ## Postponing
 
-fn consent_again(names: [Str] = ["aigner", "berger", "celik"]) {
-  for name in names { expect run_command("consent 1 {name}").exit_code == 0 }
-}
-
 fn awaiting(ring: Int, day: Str) -> Text {
   "Ring {ring} awaits consent by 2027-03-15, to move on {day}."
 }
@@ -2179,7 +2175,8 @@ test "a later day clears the consents, even while a chain is being reserved, and
   dorn = "  dorn: cooperative C2 -> municipal M2 (district 3, 2 rooms, €500.00): consent"
   in_january(ring_and_chain, "municipal,E1,4,2,no,500,2027-03-01\n", () => {
     _ = run_command("propose")
-    for who in ["1 aigner", "1 berger", "2 celik", "2 dorn"] { _ = run_command("consent {who}") }
+    give_consents(1, ["aigner", "berger"])
+    give_consents(2, ["celik", "dorn"])
     for register in ["municipal", "cooperative"] { set_peer(register, :down) }
     _ = run_command("commit 2")
 
@@ -2228,7 +2225,7 @@ test "postpone needs a ring and a date" {
     }
 
     expect run_command("postpone 1 9999-12-01").exit_code == 0
-    consent_again()
+    give_consents(1, sample_names)
     expect run_command("commit").exit_code == 0 and everyone_has_moved("9999-12-01")
   })
 }
@@ -2248,7 +2245,7 @@ test "with new consents, the last look and the registers go by a postponed ring'
   with_consents(() => {
     write_file("applications.csv", samples.sheet.replace("2027-04-01", "2027-07-01"))
     expect headlines(run_command("postpone 1 2027-07-01")) == [awaiting(1, "2027-07-01")]
-    consent_again()
+    give_consents(1, sample_names)
     expect headlines(run_command("postpone 1 2027-07-01")) == [ready(1, "2027-07-01")]
 
     run = run_command("commit")
@@ -2262,7 +2259,7 @@ test "a chain can wait for its empty home, and the home that it leaves empty the
   with_chain(() => {
     write_list("cooperative,C9,10,4,no,800,2027-06-20\nmunicipal,M2,22,2,no,430.50,2027-06-01\n")
     expect run_command("postpone 1 2027-07-01").exit_code == 0
-    consent_again(["aigner", "berger"])
+    give_consents(1, ["aigner", "berger"])
     expect run_command("commit").exit_code == 0 and chain_has_moved()
     expect Peers.moving_days.all((_, day) => day == "2027-07-01")
 
@@ -2317,7 +2314,7 @@ test "a postponement waits for the ring that commit has in hand, and goes before
     expect run.exit_code == 4
     expect headlines(run) == [complete(1), awaiting(2, "2027-07-01"), complete(3)]
 
-    for name in ["a2", "b2"] { _ = run_command("consent 2 {name}") }
+    give_consents(2, ["a2", "b2"])
     expect headlines(run_command("commit")) == [complete(2).replace("06-01", "07-01")]
     expect Peers.moving_days["C2"] == "2027-07-01" and Peers.moving_days["M2"] == "2027-07-01"
   })
@@ -2364,7 +2361,7 @@ test "reservations for the old day are released, and placed again under new ids"
       expect run_command("postpone 1 {day}") == run_command("status 1")
     }
 
-    consent_again()
+    give_consents(1, sample_names)
     expect since.outgoing_calls("").is_empty()
 
     expect run_command("commit").exit_code == 0 and everyone_has_moved("2027-08-01")
@@ -2376,7 +2373,7 @@ test "while a consent is missing, the old reservations are released and no new o
   with_consents(() => {
     reserve_in_part()
     _ = run_command("postpone 1 2027-07-01")
-    consent_again(["aigner", "celik"])
+    give_consents(1, ["aigner", "celik"])
 
     since = checkpoint()
     expect run_command("commit") == CommandResult {
@@ -2390,7 +2387,7 @@ test "while a consent is missing, the old reservations are released and no new o
     expect run_command("commit") == CommandResult { stdout: "No ring is ready to commit.\n" }
     expect since.outgoing_calls("PUT").is_empty()
 
-    consent_again(["berger"])
+    give_consents(1, ["berger"])
     expect run_command("commit").exit_code == 0 and everyone_has_moved("2027-07-01")
   })
 }
@@ -2399,7 +2396,7 @@ test "the new consents are due by the same deadline, and the old reservations do
   with_consents(() => {
     reserve_in_part()
     _ = run_command("postpone 1 2027-07-01")
-    consent_again(["berger"])
+    give_consents(1, ["berger"])
     wait(24h * 15)
     expect run_command("consent 1 aigner").exit_code == 1
     expect run_command("commit").stdout
@@ -2419,7 +2416,7 @@ test "a ring that an earlier version postponed while it was being reserved needs
     expect headlines(run_command("status")) == [awaiting(1, "2027-07-01")]
     expect run_command("commit").exit_code == 4 and Peers.holds.is_empty()
 
-    consent_again()
+    give_consents(1, sample_names)
     expect run_command("commit").exit_code == 0 and everyone_has_moved("2027-07-01")
   })
 }
@@ -2438,7 +2435,7 @@ test "nothing is asked for the new day until the old reservations are released" 
   with_chain(() => {
     reserve_in_part()
     expect run_command("postpone 1 2027-07-01").exit_code == 0
-    consent_again(["aigner", "berger"])
+    give_consents(1, ["aigner", "berger"])
 
     Peers.keeps_holds = true
     since = checkpoint()
@@ -2487,7 +2484,7 @@ test "whatever fails while the reservations are replaced, everyone moves on the 
   with_consents(() => {
     reserve_in_part()
     expect run_command("postpone 1 2027-07-01").exit_code == 0
-    consent_again()
+    give_consents(1, sample_names)
     _ = simulate(() => run_command("commit"))
     expect run_command("commit 1").exit_code == 0 and everyone_has_moved("2027-07-01")
   })
@@ -2498,7 +2495,7 @@ test "however a commit is cut short, a ring moves on the new day just if staff w
   with_consents(() => {
     _ = simulate(() => run_command("commit"))
     day = if run_command("postpone 1 2027-07-01").exit_code == 0 {
-      consent_again()
+      give_consents(1, sample_names)
       "2027-07-01"
     } else {
       "2027-06-01"
@@ -2519,7 +2516,9 @@ test "after any run of bad luck and postponements, everyone moves on the last da
       day = "2028-0{at + 1}-01"
       if postpones and run_command("postpone 1 {day}").exit_code == 0 {
         granted = day
-        for name in ["aigner", "berger", "celik"] { _ = run_command("consent 1 {name}") }
+
+        // A stopped ring takes the new day, but no consents.
+        for name in sample_names { _ = run_command("consent 1 {name}") }
       }
 
       act_out(event, ["C1", "M2", "M1"], _ => {})
@@ -2542,11 +2541,10 @@ test "whatever staff enter, a home is reserved only for a day that everyone has 
 ) {
   set_time_limit(120s)
   is_reserving = each(false, true)
-  names = ["aigner", "berger", "celik"]
   with_consents(() => {
     if is_reserving { reserve_in_part() }
 
-    var day = "2027-06-01", agreed = Set.of(names.map(name => "{name} 2027-06-01"))
+    var day = "2027-06-01", agreed = Set.of(sample_names.map(name => "{name} 2027-06-01"))
     for at, step in steps[..] + [Step.happen(:commit)] {
       var consenting = List<Str>()
       match step {
@@ -2555,8 +2553,8 @@ test "whatever staff enter, a home is reserved only for a day that everyone has 
           if run_command("postpone 1 {later}").exit_code == 0 { day = later }
         }
         :postpone_to_same_day => _ = run_command("postpone 1 {day}")
-        :consent(member) => consenting.push(names[member])
-        :all_consent => consenting.extend(names)
+        :consent(member) => consenting.push(sample_names[member])
+        :all_consent => consenting.extend(sample_names)
         :happen(event) => act_out(event, ["C1", "M2", "M1"], _ => {})
       }
 
@@ -2565,7 +2563,9 @@ test "whatever staff enter, a home is reserved only for a day that everyone has 
       }
 
       // The fake confirms only what was reserved, and for that day.
-      for _, asked in Peers.days_asked { expect names.all(name => agreed.has("{name} {asked}")) }
+      for _, asked in Peers.days_asked {
+        expect sample_names.all(name => agreed.has("{name} {asked}"))
+      }
     }
   })
 }
