@@ -74,7 +74,7 @@ test "a rent of 1.200, as Austrians write twelve hundred, isn't taken for €1.2
   })
 }
 
-test "the limit on arrears is read by the same rule" {
+test "the limit on arrears is read like any amount, so 1.000 is refused" {
   in_office(() => {
     write_file("applications.csv", samples.sheet.replace("1998-09-01,0", "1998-09-01,999.50"))
     for (limit, eligible) in [("1000", 3), ("999.5", 3), ("999.49", 2)] {
@@ -193,7 +193,7 @@ test "the deadline ends at midnight in Vienna" {
   })
 }
 
-test "in summer, the deadline ends an hour sooner" {
+test "the deadline follows Vienna's summer time" {
   in_office(() => {
     wait(24h * 31)
     expect run_command("propose").stdout.starts_with("Ring 1 awaits consent by 2027-04-15")
@@ -272,7 +272,7 @@ test "nothing is reserved while a consent is missing" {
 
 const sealed_m2 = "the municipal register refused M2 (sealed for repairs)"
 
-test "a refusal dissolves the ring, and every reservation is released" {
+test "a register's refusal dissolves the ring, and every reservation is released" {
   with_consents(() => {
     Peers.refuses.add("M2")
     expect run_command("commit")
@@ -536,7 +536,7 @@ test "a confirmation that a register made by itself doesn't override a withdrawa
   })
 }
 
-test "nor does it override a cancellation, or a need that the last look found unmet" {
+test "a register's own confirmation overrides neither a cancellation nor a failed last look" {
   is_canceled = each(true, false)
   with_consents(() => {
     Peers.max_hold = 59s
@@ -1219,7 +1219,7 @@ test "whichever save fails, commit shows each of its partly confirmed rings and 
   })
 }
 
-test "nor does a disk that's full from the start, though without such a ring the code stays 2" {
+test "on a disk that's full from the start, commit exits with 5 only for a partly confirmed ring" {
   with_mixed_pairs(3, () => {
     for ring in [2, 3] { start_as(:partly_confirmed, :mixed, ring) }
     fill_disk()
@@ -1239,7 +1239,7 @@ test "a ring whose last confirmation can't be saved is shown as the record has i
   })
 }
 
-test "a disk that fills while commit gives way doesn't hide a partly confirmed ring either" {
+test "a disk that fills while commit gives way doesn't hide a partly confirmed ring" {
   with_mixed_pairs(3, () => {
     start_as(:decided, :mixed, 1)
     start_as(:partly_confirmed, :mixed, 2)
@@ -1327,7 +1327,7 @@ fn with_record(pairs: [SavedPair], scene: fn()) {
 
 const stopped_by_office = `{"releasing": {"canceled": "mistake"}}`
 
-test "such a ring in an earlier record is headed the same, and keeps its households" {
+test "a recorded ring that commit can't finish says so, and keeps its households" {
   with_record([SavedPair { stage: stopped_by_office, first: "confirmed" }], () => {
     expect run_command("status").stdout == "{stuck(1, "the office canceled it (mistake)")}\n"
     again = run_command("cancel 1 again")
@@ -1336,7 +1336,7 @@ test "such a ring in an earlier record is headed the same, and keeps its househo
   })
 }
 
-test "its full report says which change was made" {
+test "the full report on a ring that commit can't finish says which change was made" {
   stage = `{"releasing": {"declined": "b1"}}`
   with_record(
     [SavedPair { stage, consent: "refused", first: "released", second: "confirmed" }],
@@ -1447,7 +1447,7 @@ test "a record that's out of reach isn't taken for none" {
   })
 }
 
-test "nor is a list of empty homes" {
+test "a list of empty homes that's out of reach isn't taken for none" {
   with_empty_home(() => out_of_reach("empty_homes.csv", () => {
     for line in ["check", "find", "propose"] {
       expect run_command(line) == refusal(2, `"empty_homes.csv": no such file or folder`)
@@ -1745,7 +1745,7 @@ test "a chain that lacks only its last change is partly confirmed" {
   })
 }
 
-test "a refusal of any change dissolves a chain, and pauses one move" {
+test "a register's refusal of any change dissolves a chain, and pauses one move" {
   (home, next_find) = each(("C9", "No ring"), ("M1", "A chain of 1"), ("M2", "A chain of 1"))
   with_chain(() => {
     Peers.refuses.add(home)
@@ -1838,7 +1838,7 @@ test "a chain dissolves if its empty home is unlisted, changed or empty too late
   })
 }
 
-test "so does one with reservations whose empty home turns up on the sheet, and it's released" {
+test "a chain whose empty home turns up on the sheet dissolves, and its reservations are released" {
   with_chain(() => {
     Peers.max_hold = 59s
     expect run_command("commit").exit_code == 4
@@ -1850,7 +1850,7 @@ test "so does one with reservations whose empty home turns up on the sheet, and 
   })
 }
 
-test "so does one whose empty home is listed again from before it was last let" {
+test "a chain dissolves if its empty home is listed again from before it was last let" {
   with_earlier_rings("municipal,M1,2,2,no,500,2026-10-02\n", () => {
     expect run_command("propose").stdout.contains("a3: municipal M3 -> municipal M1")
     write_list("municipal,M1,2,2,no,500,2026-10-01\n")
@@ -1868,7 +1868,7 @@ test "the day that a home is empty from is compared with the chain's own moving 
   })
 }
 
-test "a chain's households get their last look too" {
+test "the last look dissolves a chain whose household can no longer take its new home" {
   with_chain(() => {
     write_file("applications.csv", chain_sheet.replace("no,800", "no,799"))
     expect run_command("commit").stdout.starts_with("Ring 1 is dissolved: aigner can't take part")
@@ -1925,7 +1925,7 @@ test "a household that declines after another isn't offered that home again" {
   })
 }
 
-test "a stopped ring keeps its obstacle and each later refusal, even through a postponement" {
+test "a stopped ring keeps its obstacle and each later decline, even through a postponement" {
   with_consents(() => {
     reserve_in_part()
     _ = run_command("decline 1 aigner")
@@ -2060,14 +2060,14 @@ test "a home isn't empty until the later of its chain's moving day and the list'
   })
 }
 
-test "whether such a home has been let still goes by the list's day" {
+test "whether a home that a chain left empty has been let goes by the list's day" {
   in_january(gruber, "municipal,E1,1,2,no,500,2026-09-01\n", () => {
     write_record([leaving(1, "M1", "2026-10-01"), leaving(2, "E1", "2027-04-01")])
     expect run_command("check").stdout.contains("E1 is left out: it was let from 2026-10-01.")
   })
 }
 
-test "the last look dissolves a chain that would take such a home too soon" {
+test "the last look dissolves a chain that would take a home before another chain leaves it empty" {
   (emptied, exit_code) = each(("2027-06-01", 0), ("2027-07-01", 3))
   in_office(() => {
     Peers.tenants = Map.of_pairs([("M1", nobody), ("M9", "z")])
@@ -2112,7 +2112,7 @@ test "a home isn't offered again before its tenant has moved in, whatever the li
   })
 }
 
-test "the last look dissolves a chain for such a home, up to and including the day it was let from" {
+test "the last look dissolves a chain whose home was let, up to and including the day it was let from" {
   (days_later, exit_code) = each((0, 3), (1, 0))
   in_office(() => {
     Peers.tenants = Map.of_pairs([("M5", nobody), ("M9", "z")])
@@ -2206,7 +2206,7 @@ test "a ring can be postponed on its deadline, but not after it, even to the day
   })
 }
 
-test "a ring that has ended is refused for that, before any other reason" {
+test "postpone rejects a ring that has ended for that, before any other reason" {
   (line, reason) =
     each(("commit", "it has already been decided"), ("cancel 1 damp", "it has been given up"))
   days_later = each(0, 15)
@@ -2287,7 +2287,7 @@ test "a ring that may have a confirmation keeps its day, so that all of it moves
   })
 }
 
-test "so does a stopped ring that a late confirmation would revive" {
+test "a stopped ring that a late confirmation would revive keeps its day" {
   with_consents(() => {
     stall_first_confirmation()
     Peers.refuses.add("M2")
@@ -2334,7 +2334,7 @@ test "two postponements at once take turns" {
   })
 }
 
-test "however they're scheduled, the later day stands" {
+test "however two postponements are scheduled, the later day stands" {
   in_office(() => {
     _ = run_command("propose")
     days = ["2027-07-01", "2027-08-01"]
@@ -2369,7 +2369,7 @@ test "reservations for the old day are released, and placed again under new ids"
   })
 }
 
-test "while a consent is missing, the old reservations are released and no new one is asked for" {
+test "while a postponed ring lacks a consent, its reservations are released and none is asked for" {
   with_consents(() => {
     reserve_in_part()
     _ = run_command("postpone 1 2027-07-01")
@@ -2392,7 +2392,7 @@ test "while a consent is missing, the old reservations are released and no new o
   })
 }
 
-test "the new consents are due by the same deadline, and the old reservations don't outlast it" {
+test "a postponed ring keeps its deadline, and its old reservations don't outlast that" {
   with_consents(() => {
     reserve_in_part()
     _ = run_command("postpone 1 2027-07-01")
@@ -2405,7 +2405,7 @@ test "the new consents are due by the same deadline, and the old reservations do
   })
 }
 
-test "a ring that an earlier version postponed while it was being reserved needs new consents too" {
+test "a ring that an earlier version postponed while it was being reserved needs new consents" {
   with_consents(() => {
     reserve_in_part()
     saved = read_file("records/rings.json") else panic("the ring was saved")
@@ -2421,7 +2421,7 @@ test "a ring that an earlier version postponed while it was being reserved needs
   })
 }
 
-test "naming the day that it has leaves a ring's reservations alone" {
+test "postponing a ring to the day that it has leaves its reservations alone" {
   with_consents(() => {
     reserve_in_part()
     before = read_file("records/rings.json")

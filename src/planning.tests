@@ -93,7 +93,7 @@ fn applicant(number: Int, wish: Wish) -> Application {
   }
 }
 
-// The ticket's rule for chains, done slowly. Every home here has the right size and rent.
+// The rule for chains in NOTES.md, done slowly. Every home here has the right size and rent.
 fn plain_chains(take free: List<Application>, empty: [Home], limit: Int) -> List<Text> {
   var chains = List<Text>()
   for first in empty {
