@@ -1,15 +1,16 @@
 // These tests run the real main on a simulated machine. Each begins on 2027-03-01 at 09:00 UTC.
 import file_details
 import io
-import json
 import tasks
 import server/scenarios {
   CommandResult, Peers, peer_address, set_peer, checkpoint, check_all_or_nothing, check_concurrent,
   main_host, move_clock, read_file, remove_file, run_command, wait, write_file,
 }
 import ./fake_registers { FakeRegisters, nobody }
-import ./ring { Ring }
 import ./samples
+import ./scenes/helpers/records {
+  Move, SavedRing, complete_chain, read_record, stopped_by_office, write_record,
+}
 
 with scenarios
 with Peers = FakeRegisters {}
@@ -140,13 +141,13 @@ test "a proposed ring is recorded, and its households and homes aren't offered a
 test "a damaged record is refused, and never overwritten" {
   in_office(() => {
     _ = run_command("propose")
-    saved = read_file("records/rings.json") else panic("the ring was saved")
+    saved = read_record()
     only_ring = saved.trim_prefix(`{"rings":[`).trim_suffix("]\}")
     overlapping = "\{\"rings\":[{only_ring},{only_ring.replace(`"number":1`, `"number":2`)}]\}"
     for damaged in [saved[..40], overlapping[..]] {
       write_file("records/rings.json", damaged)
       expect run_command("propose").exit_code == 2
-      expect read_file("records/rings.json") == damaged
+      expect read_record() == damaged
     }
   })
 }
@@ -843,7 +844,7 @@ fn list_pair(pair: Pair, ring: Int) {
   for (name, home, district, wish) in [("a", second, 1, 2), ("b", first, 2, 1)] {
     Peers.tenants[home] = "{name}{ring}"
     sheet.add("{name}{ring},2026-01-{ring.zero_pad(2)},2,2015-01-01,0,{register_of(home)},")
-    sheet.add("{home},{district},2,yes,500,2,2,no,600,{wish},\n")
+    sheet.add("{home},{district},2,no,500,2,2,no,600,{wish},\n")
   }
 
   write_file("applications.csv", sheet)
@@ -1286,49 +1287,19 @@ test "a stopped ring that commit can never finish says so, and stays open" {
   })
 }
 
-// A mixed pair as the record has it. `#` stands for its number.
-const saved_pair = """
-  \{"number": #, "key": "key#", "swap": \{"members": [
-    \{"household": "a#",
-     "home": \{"address": \{"register": "municipal", "apartment": "M#"\},
-              "district": 1, "rooms": 2, "is_step_free": true, "rent": 500\},
-     "needs": \{"min_rooms": 2, "max_rooms": 2, "step_free": false, "max_rent": 600, "districts": [2]\}\},
-    \{"household": "b#",
-     "home": \{"address": \{"register": "cooperative", "apartment": "C#"\},
-              "district": 2, "rooms": 2, "is_step_free": true, "rent": 500\},
-     "needs": \{"min_rooms": 2, "max_rooms": 2, "step_free": false, "max_rent": 600, "districts": [1]\}\}]\},
-   "schedule": \{"proposed": "2026-10-01", "deadline": "2026-10-15", "moving_day": "2027-01-01"\},
-   "stage": STAGE, "consents": ["given", "CONSENT"],
-   "reservations": [\{"attempt": 1, "standing": "FIRST"\}, \{"attempt": 1, "standing": "SECOND"\}]\}
-  """
-
-data SavedPair { stage: Str, consent: Str = "given", first: Str, second: Str = "asked" }
-
-fn with_record(pairs: [SavedPair], scene: fn()) {
+// The record has these rings of two, and the sheet has their households.
+fn with_recorded_pairs(rings: [SavedRing], scene: fn()) {
   in_office(() => {
     write_file("applications.csv", samples.header)
-    var rings = List<Text>()
-    for at, pair in pairs {
-      list_pair(:mixed, at + 1)
-      rings.push(
-        saved_pair
-          .replace("#", "{at + 1}")
-          .replace("STAGE", pair.stage)
-          .replace("CONSENT", pair.consent)
-          .replace("FIRST", pair.first)
-          .replace("SECOND", pair.second)
-      )
-    }
-
-    write_file("records/rings.json", `{"rings": [` + rings.join(", ") + `]}`)
+    for ring in 1..=rings.size { list_pair(:mixed, ring) }
+    write_record(rings)
     scene()
   })
 }
 
-const stopped_by_office = `{"releasing": {"canceled": "mistake"}}`
-
 test "a recorded ring that commit can't finish says so, and keeps its households" {
-  with_record([SavedPair { stage: stopped_by_office, first: "confirmed" }], () => {
+  stopped = SavedRing { stage: stopped_by_office, standings: ["confirmed", "asked"] }
+  with_recorded_pairs([stopped], () => {
     expect run_command("status").stdout == "{stuck(1, "the office canceled it (mistake)")}\n"
     again = run_command("cancel 1 again")
     expect again.exit_code == 1 and again.stdout == "" and again.stderr.contains("given up")
@@ -1337,26 +1308,28 @@ test "a recorded ring that commit can't finish says so, and keeps its households
 }
 
 test "the full report on a ring that commit can't finish says which change was made" {
-  stage = `{"releasing": {"declined": "b1"}}`
-  with_record(
-    [SavedPair { stage, consent: "refused", first: "released", second: "confirmed" }],
-    () => {
-      expect run_command("status 1").stdout
-        == "{stuck(1, "b1 declined")}\n"
-          + "  a1: municipal M1 -> cooperative C1 (district 2, 2 rooms, step-free, €500.00): unconfirmed\n"
-          + "  b1: cooperative C1 -> municipal M1 (district 1, 2 rooms, step-free, €500.00): confirmed for 2027-01-01\n"
-    },
-  )
+  declined = SavedRing {
+    stage: `{"releasing": {"declined": "b1"}}`,
+    consents: ["given", "refused"],
+    standings: ["released", "confirmed"],
+  }
+
+  with_recorded_pairs([declined], () => {
+    expect run_command("status 1").stdout
+      == "{stuck(1, "b1 declined")}\n"
+        + "  a1: municipal M1 -> cooperative C1 (district 2, 2 rooms, €500.00): unconfirmed\n"
+        + "  b1: cooperative C1 -> municipal M1 (district 1, 2 rooms, €500.00): confirmed for 2027-01-01\n"
+  })
 }
 
 test "a ring that's only partly confirmed, or only stopped, still says to run commit" {
   pairs = [
-    SavedPair { stage: `"decided"`, first: "confirmed" },
-    SavedPair { stage: stopped_by_office, first: "asked" },
-    SavedPair { stage: `{"releasing": {"overdue": []}}`, first: "confirmed" },
+    SavedRing { stage: `"decided"`, standings: ["confirmed", "asked"] },
+    SavedRing { stage: stopped_by_office, standings: ["asked", "asked"] },
+    SavedRing { stage: `{"releasing": {"overdue": []}}`, standings: ["confirmed", "asked"] },
   ]
 
-  with_record(pairs, () => {
+  with_recorded_pairs(pairs, () => {
     expect headlines(run_command("status")) == [
       partly_confirmed(1),
       "Ring 2 is stopped: the office canceled it (mistake). Run commit to release its reservations.",
@@ -1470,7 +1443,7 @@ test "whichever file is out of reach, a command that needs it names it, and any 
   with_chain(() => {
     Peers.stalls.add("M2")
     expect run_command("commit").exit_code == 5
-    record = read_file("records/rings.json")
+    record = read_record()
 
     path: Path =
       each("records", "records/rings.json", "applications.csv", "rules.json", "empty_homes.csv")
@@ -1486,7 +1459,7 @@ test "whichever file is out of reach, a command that needs it names it, and any 
       })
     }
 
-    expect read_file("records/rings.json") == record
+    expect read_record() == record
   })
 }
 
@@ -1558,21 +1531,6 @@ test "an empty home that's a cent too dear starts no chain" {
   })
 }
 
-// A mixed pair of homes with stairs, as the record had it before there were chains.
-fn earlier_ring(number: Int, dates: [Str; 3], stage: Str, consents: Str, standing: Str) -> Text {
-  saved_pair
-    .replace("#", "{number}")
-    .replace("true", "false")
-    .replace("2026-10-01", "PROPOSED")
-    .replace("2026-10-15", dates[1])
-    .replace("2027-01-01", dates[2])
-    .replace("PROPOSED", dates[0])
-    .replace("STAGE", stage)
-    .replace(`"given", "CONSENT"`, consents)
-    .replace("FIRST", standing)
-    .replace("SECOND", standing)
-}
-
 // Ring 1 is complete, ring 2 is open, and in ring 3, a3 declined C3.
 fn with_earlier_rings(homes: Str, scene: fn()) {
   households = "a2,2026-01-01,2,2015-01-01,0,municipal,M2,1,2,no,500,2,2,no,600,2,\n"
@@ -1581,30 +1539,32 @@ fn with_earlier_rings(homes: Str, scene: fn()) {
     + "moser,2026-03-01,2,2015-01-01,0,municipal,M8,9,1,no,300,2,2,no,600,2,\n"
     + "fuchs,2025-03-01,2,2015-01-01,240,municipal,M4,2,2,no,505,2,2,no,900,2,\n"
   rings = [
-    earlier_ring(
-      1,
-      ["2026-07-01", "2026-07-15", "2026-10-01"],
-      `"complete"`,
-      `"given", "given"`,
-      "confirmed",
-    ),
-    earlier_ring(
-      2,
-      ["2027-01-05", "2027-01-19", "2027-04-01"],
-      `"consenting"`,
-      `"given", "awaited"`,
-      "unasked",
-    ),
-    earlier_ring(
-      3,
-      ["2026-12-01", "2026-12-15", "2027-03-01"],
-      `{"dissolved": {"declined": "a3"}}`,
-      `"refused", "awaited"`,
-      "unasked",
-    ),
+    SavedRing {
+      proposed: "2026-07-01",
+      deadline: "2026-07-15",
+      moving_day: "2026-10-01",
+      stage: `"complete"`,
+      standings: ["confirmed", "confirmed"],
+    },
+    SavedRing {
+      proposed: "2027-01-05",
+      deadline: "2027-01-19",
+      moving_day: "2027-04-01",
+      stage: `"consenting"`,
+      consents: ["given", "awaited"],
+      standings: ["unasked", "unasked"],
+    },
+    SavedRing {
+      proposed: "2026-12-01",
+      deadline: "2026-12-15",
+      moving_day: "2027-03-01",
+      stage: `{"dissolved": {"declined": "a3"}}`,
+      consents: ["refused", "awaited"],
+      standings: ["unasked", "unasked"],
+    },
   ]
   in_january(households, homes, () => {
-    write_file("records/rings.json", `{"rings": [` + rings.join(", ") + `]}`)
+    write_record(rings)
     scene()
   })
 }
@@ -1933,11 +1893,11 @@ test "a stopped ring keeps its obstacle and each later decline, even through a p
     expect stopped.stdout.starts_with("Ring 1 is stopped: aigner declined.")
     expect run_command("decline 1 berger") == stopped
 
-    record = read_file("records/rings.json")
+    record = read_record()
     for name in ["aigner", "berger"] { expect run_command("decline 1 {name}") == stopped }
     expect run_command("decline 1 jung")
       == refusal(1, "ring 1 wasn't changed: the household isn't in it")
-    expect read_file("records/rings.json") == record
+    expect read_record() == record
 
     expect run_command("postpone 1 2027-07-01").exit_code == 0
     expect run_command("commit").stdout == "Ring 1 is dissolved: aigner declined.\n"
@@ -1969,9 +1929,9 @@ test "a ring that has a confirmation, or may yet get one, can't be declined" {
       "it has been given up",
     ),
   )
-  with_record([SavedPair { stage, first, second }], () => {
+  with_recorded_pairs([SavedRing { stage, standings: [first, second] }], () => {
     expect run_command("decline 1 a1") == refusal(1, "ring 1 wasn't changed: {reason}")
-    expect read_file("records/rings.json") is some(record) and record.count(`"given"`) == 2
+    expect read_record().count(`"given"`) == 2
   })
 }
 
@@ -2026,16 +1986,7 @@ test "however a ring ends and whoever declines it, each such move waits out its 
   })
 }
 
-// ## A home that a chain left empty
-
-fn write_record(rings: [Ring]) {
-  write_file("records/rings.json", `{"rings": ` + json.encode(rings.map(each => copy each)) + `}`)
-}
-
-// A complete chain of one household, which leaves this home empty on this day.
-fn leaving(number: Int, home: Str, moving_day: Str) -> Ring {
-  samples.completed_for(moving_day, samples.chain_of(number, "E{number}", [("h{number}", home)]))
-}
+// ## A home that an earlier chain let or left empty
 
 const gruber = "gruber,2025-01-01,2,2015-01-01,0,municipal,M9,9,2,no,500,2,2,no,600,1 2 3,\n"
 
@@ -2045,9 +1996,9 @@ test "a home isn't empty until the later of its chain's moving day and the list'
     + "municipal,M2,3,2,no,500,2027-06-15\n"
   in_january(gruber, homes, () => {
     write_record([
-      leaving(1, "M1", "2027-09-01"),
-      leaving(2, "M3", "2027-05-01"),
-      leaving(3, "M2", "2027-06-01"),
+      complete_chain(Move { leaves: "M1", takes: "E1" }, "2027-09-01"),
+      complete_chain(Move { leaves: "M3", takes: "E2" }, "2027-05-01"),
+      complete_chain(Move { leaves: "M2", takes: "E3" }, "2027-06-01"),
     ])
     stdout = "1 of 1 could move on 2027-05-01.\n"
       + "municipal M1 is left out: it isn't empty until 2027-09-01.\n"
@@ -2062,32 +2013,12 @@ test "a home isn't empty until the later of its chain's moving day and the list'
 
 test "whether a home that a chain left empty has been let goes by the list's day" {
   in_january(gruber, "municipal,E1,1,2,no,500,2026-09-01\n", () => {
-    write_record([leaving(1, "M1", "2026-10-01"), leaving(2, "E1", "2027-04-01")])
+    write_record([
+      complete_chain(Move { leaves: "M1", takes: "E1" }, "2026-10-01"),
+      complete_chain(Move { leaves: "E1", takes: "E2" }, "2027-04-01"),
+    ])
     expect run_command("check").stdout.contains("E1 is left out: it was let from 2026-10-01.")
   })
-}
-
-test "the last look dissolves a chain that would take a home before another chain leaves it empty" {
-  (emptied, exit_code) = each(("2027-06-01", 0), ("2027-07-01", 3))
-  in_office(() => {
-    Peers.tenants = Map.of_pairs([("M1", nobody), ("M9", "z")])
-    row = "z,2025-01-01,2,2015-01-01,0,municipal,M9,10,2,no,480,2,5,no,900,,\n"
-    write_file("applications.csv", samples.header + row)
-    write_list("municipal,M1,10,2,no,480,2027-03-01\n")
-    write_record([leaving(1, "M1", emptied), samples.chain_of(2, "M1", [("z", "M9")])])
-    _ = run_command("consent 2 z")
-
-    run = run_command("commit")
-    expect run.exit_code == exit_code
-    expect run.stdout.contains("municipal M1 is no longer on offer") == (exit_code == 3)
-  })
-}
-
-// ## A home that has been let
-
-// A complete chain of one household, which gets this empty home on this day.
-fn letting(number: Int, home: Str, moving_day: Str) -> Ring {
-  samples.completed_for(moving_day, samples.chain_of(number, home, [("h{number}", "M{number}")]))
 }
 
 test "a home isn't offered again before its tenant has moved in, whatever the list says" {
@@ -2097,9 +2028,9 @@ test "a home isn't offered again before its tenant has moved in, whatever the li
     + "municipal,E3,9,2,no,500,2027-06-15\n"
   in_january(household, homes, () => {
     write_record([
-      letting(1, "E2", "2026-10-01"),
-      letting(2, "E3", "2027-03-01"),
-      letting(3, "E1", "2027-04-01"),
+      complete_chain(Move { leaves: "M1", takes: "E2" }, "2026-10-01"),
+      complete_chain(Move { leaves: "M2", takes: "E3" }, "2027-03-01"),
+      complete_chain(Move { leaves: "M3", takes: "E1" }, "2027-04-01"),
     ])
     stdout = "1 of 1 could move on 2027-05-01.\n"
       + "municipal E1 is left out: it was let from 2027-04-01.\n"
@@ -2112,20 +2043,39 @@ test "a home isn't offered again before its tenant has moved in, whatever the li
   })
 }
 
-test "the last look dissolves a chain whose home was let, up to and including the day it was let from" {
-  (days_later, exit_code) = each((0, 3), (1, 0))
-  in_office(() => {
-    Peers.tenants = Map.of_pairs([("M5", nobody), ("M9", "z")])
-    row = "z,2025-01-01,2,2015-01-01,0,municipal,M9,10,2,no,480,2,5,no,900,,\n"
-    write_file("applications.csv", samples.header + row)
-    write_list("municipal,M5,10,2,no,480,2027-03-20\n")
-    write_record([letting(1, "M5", "2027-03-01"), samples.chain_of(2, "M5", [("z", "M9")])])
-    _ = run_command("consent 2 z")
+// A complete chain moves on `day`, and the list has M5 as empty from `listed`. A second chain is to
+// take M5 on 2027-06-01, and gets its last look `later` days after 2027-03-01.
+table Earlier | leaves: Str | takes: Str | day: Str     | listed: Str  | later: Int | passes: Bool {
+  in_time     | "M5"        | "E1"       | "2027-06-01" | "2027-03-01" | 0          | true
+  too_late    | "M5"        | "E1"       | "2027-07-01" | "2027-03-01" | 0          | false
+  let_today   | "M1"        | "M5"       | "2027-03-01" | "2027-03-20" | 0          | false
+  let_before  | "M1"        | "M5"       | "2027-03-01" | "2027-03-20" | 1          | true
+}
 
-    wait(24h * days_later)
+test "the last look dissolves a chain whose home another is yet to leave empty or to move into" {
+  earlier = each(Earlier.all)
+  ready_chain = SavedRing {
+    chain: Move { leaves: "M9", takes: "M5" },
+    proposed: "2027-03-01",
+    deadline: "2027-03-15",
+    moving_day: "2027-06-01",
+    stage: `"consenting"`,
+    consents: ["given"],
+    standings: ["unasked", "unasked"],
+  }
+
+  in_office(() => {
+    Peers.tenants = Map.of_pairs([("M5", nobody), ("M9", "h2")])
+    row = "h2,2025-01-01,2,2015-01-01,0,municipal,M9,1,2,no,500,2,2,no,600,1,\n"
+    write_file("applications.csv", samples.header + row)
+    write_list("municipal,M5,1,2,no,500,{earlier.listed}\n")
+    move = Move { leaves: earlier.leaves, takes: earlier.takes }
+    write_record([complete_chain(move, earlier.day), ready_chain])
+
+    wait(24h * earlier.later)
     run = run_command("commit")
-    expect run.exit_code == exit_code
-    expect run.stdout.contains("municipal M5 is no longer on offer") == (exit_code == 3)
+    expect run.exit_code == if earlier.passes { 0 } else { 3 }
+    expect run.stdout.contains("municipal M5 is no longer on offer") != earlier.passes
   })
 }
 
@@ -2137,9 +2087,9 @@ fn awaiting(ring: Int, day: Str) -> Text {
 
 // Expects this request about this ring to be refused, and the record to stay as it is.
 fn expect_unpostponed(ring: Int, day: Str, reason: Str) {
-  before = read_file("records/rings.json")
+  before = read_record()
   expect run_command("postpone {ring} {day}") == refusal(1, "ring {ring} wasn't changed: {reason}")
-  expect read_file("records/rings.json") == before
+  expect read_record() == before
 }
 
 // Aigner and Berger can swap, and Celik and Dorn can make a chain from an empty home in district 4.
@@ -2408,7 +2358,7 @@ test "a postponed ring keeps its deadline, and its old reservations don't outlas
 test "a ring that an earlier version postponed while it was being reserved needs new consents" {
   with_consents(() => {
     reserve_in_part()
-    saved = read_file("records/rings.json") else panic("the ring was saved")
+    saved = read_record()
     write_file(
       "records/rings.json",
       saved.replace(`"2027-06-01"}`, `"2027-07-01"},"former_day":"2027-06-01"`),
@@ -2424,9 +2374,9 @@ test "a ring that an earlier version postponed while it was being reserved needs
 test "postponing a ring to the day that it has leaves its reservations alone" {
   with_consents(() => {
     reserve_in_part()
-    before = read_file("records/rings.json")
+    before = read_record()
     expect run_command("postpone 1 2027-06-01").exit_code == 0
-    expect read_file("records/rings.json") == before
+    expect read_record() == before
     expect run_command("commit").exit_code == 0 and Peers.released.is_empty()
   })
 }
