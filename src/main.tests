@@ -3,11 +3,16 @@ import file_details
 import io
 import tasks
 import server/scenarios {
-  CommandResult, Peers, peer_address, set_peer, checkpoint, check_all_or_nothing, check_concurrent,
-  main_host, move_clock, read_file, remove_file, run_command, wait, write_file,
+  CommandResult, Peers, check_all_or_nothing, check_concurrent, checkpoint, main_host, peer_address,
+  read_file, remove_file, run_command, set_peer, wait, write_file,
 }
 import ./fake_registers { FakeRegisters, nobody }
 import ./samples
+import ./scenes/helpers/offices {
+  Member, Pair, add_ready_pair, chain_homes, chain_sheet, give_consents, in_january, list_pair,
+  listed_c9, pair_homes, register_of, sample_names, with_chain, with_consents, with_earlier_rings,
+  with_empty_home, with_mixed_pairs, with_pairs, with_recorded_pairs, write_list,
+}
 import ./scenes/helpers/records {
   Move, SavedRing, complete_chain, read_record, stopped_by_office, write_record,
 }
@@ -15,7 +20,8 @@ import ./scenes/helpers/records {
 with scenarios
 with Peers = FakeRegisters {}
 
-fn in_office(scene: fn()) {
+// The office has the sample's sheet and rules, and no record yet.
+pub fn in_office(scene: fn()) {
   files: [(Str, [u8])] = [("applications.csv", samples.sheet), ("rules.json", samples.rules_file)]
   settings: [Str] = [
     "MUNICIPAL_URL={peer_address("municipal")}",
@@ -28,12 +34,6 @@ fn in_office(scene: fn()) {
 
 fn refusal(exit_code: Int, message: Str) -> CommandResult {
   CommandResult { exit_code, stderr: "rings: {message}\n" }
-}
-
-const sample_names: [Str] = ["aigner", "berger", "celik"]
-
-fn give_consents(ring: Int, names: [Str]) {
-  for name in names { expect run_command("consent {ring} {name}").exit_code == 0 }
 }
 
 // ## The office's files
@@ -230,14 +230,6 @@ test "the office can cancel a ring, and its reason is kept" {
 }
 
 // ## Committing
-
-fn with_consents(scene: fn()) {
-  in_office(() => {
-    _ = run_command("propose")
-    give_consents(1, sample_names)
-    scene()
-  })
-}
 
 fn everyone_has_moved(day: Str = "2027-06-01") -> Bool {
   Peers.tenants == Map.of_pairs([("C1", "aigner"), ("M2", "berger"), ("M1", "celik")])
@@ -823,55 +815,6 @@ test "whatever fails while two rings are committed, the next run finishes both" 
 
 // ## Many rings
 
-// The two homes of a ring of two, in the order that they're confirmed.
-table Pair    | first: Str | second: Str {
-  mixed       | "C"        | "M"
-  reversed    | "M"        | "C"
-  municipal   | "MA"       | "MB"
-  cooperative | "CA"       | "CB"
-}
-
-fn homes(pair: Pair, ring: Int) -> [Text; 2] { ["{pair.first}{ring}", "{pair.second}{ring}"] }
-
-fn register_of(home: Str) -> Str {
-  if home.starts_with("M") { "municipal" } else { "cooperative" }
-}
-
-// Adds the households that will make this ring to the sheet. In ring k, they're ak and bk.
-fn list_pair(pair: Pair, ring: Int) {
-  var sheet = read_file("applications.csv") else panic("the office has a sheet")
-  [first, second] = homes(pair, ring)
-  for (name, home, district, wish) in [("a", second, 1, 2), ("b", first, 2, 1)] {
-    Peers.tenants[home] = "{name}{ring}"
-    sheet.add("{name}{ring},2026-01-{ring.zero_pad(2)},2,2015-01-01,0,{register_of(home)},")
-    sheet.add("{home},{district},2,no,500,2,2,no,600,{wish},\n")
-  }
-
-  write_file("applications.csv", sheet)
-}
-
-// Proposes this ring, and gives it every consent.
-fn add_ready_pair(pair: Pair, ring: Int) {
-  list_pair(pair, ring)
-  _ = run_command("propose")
-  give_consents(ring, ["a{ring}", "b{ring}"])
-}
-
-// Each ring has every consent.
-fn with_pairs(pairs: [Pair], scene: fn()) {
-  in_office(() => {
-    Peers.tenants.clear()
-    write_file("applications.csv", samples.header)
-    for at, pair in pairs { list_pair(pair, at + 1) }
-    _ = run_command("propose")
-    for ring in 1..=pairs.size { give_consents(ring, ["a{ring}", "b{ring}"]) }
-    scene()
-  })
-}
-
-// Ring k swaps municipal Mk with cooperative Ck.
-fn with_mixed_pairs(count: Size, scene: fn()) { with_pairs(List.filled(count, Pair.mixed), scene) }
-
 fn headlines(run: CommandResult) -> List<Text> {
   run.stdout.lines().filter(line => line.starts_with("Ring ")).map(line => "{line}")
 }
@@ -900,7 +843,9 @@ test "a household that withdraws while an earlier ring is being committed isn't 
 }
 
 type RingOfFour = Int where 1 <= it <= 4
+
 type Tenths = Int where 0 <= it <= 160  // of a second, up to the end of the fourth ring
+
 type Request = decline | cancel | consent | commit | commit_one | propose
 
 data Entry { delay: Tenths, request: Request, ring: RingOfFour }
@@ -1027,11 +972,12 @@ test "an outage leaves one of twenty rings half done, however often commit is ru
 }
 
 type Start = ready | reserving | decided | partly_confirmed
+
 type Service = normal | no_confirmations | down
 
 // Has an earlier run leave a ring like this.
 fn start_as(start: Start, pair: Pair, ring: Int) {
-  [first, second] = homes(pair, ring)
+  [first, second] = pair_homes(pair, ring)
   match start {
     :ready => return
     :reserving => Peers.max_hold = 59s
@@ -1078,7 +1024,7 @@ test "in any outage, each silent register leaves at most one more ring half done
     after = half_done_rings()
     expect after.difference(before).size <= services.count((_, service) => service is not :normal)
     for at, (pair, _) in rings {
-      if homes(pair, at + 1).all(home => services[register_of(home)] is :normal) {
+      if pair_homes(pair, at + 1).all(home => services[register_of(home)] is :normal) {
         expect run.stdout.contains(complete(at + 1))
       }
 
@@ -1287,16 +1233,6 @@ test "a stopped ring that commit can never finish says so, and stays open" {
   })
 }
 
-// The record has these rings of two, and the sheet has their households.
-fn with_recorded_pairs(rings: [SavedRing], scene: fn()) {
-  in_office(() => {
-    write_file("applications.csv", samples.header)
-    for ring in 1..=rings.size { list_pair(:mixed, ring) }
-    write_record(rings)
-    scene()
-  })
-}
-
 test "a recorded ring that commit can't finish says so, and keeps its households" {
   stopped = SavedRing { stage: stopped_by_office, standings: ["confirmed", "asked"] }
   with_recorded_pairs([stopped], () => {
@@ -1342,8 +1278,6 @@ test "a ring that's only partly confirmed, or only stopped, still says to run co
 }
 
 // ## The list of empty homes
-
-fn write_list(rows: Str) { write_file("empty_homes.csv", samples.list_header + rows) }
 
 test "check counts the empty homes only if there's a list, even one with no rows" {
   in_office(() => {
@@ -1465,17 +1399,6 @@ test "whichever file is out of reach, a command that needs it names it, and any 
 
 // ## Choosing chains
 
-// An office with these households and empty homes, on 2027-01-08 and with 70 days' notice.
-fn in_january(households: Str, homes: Str, scene: fn()) {
-  in_office(() => {
-    move_clock(24h * -52)
-    write_file("rules.json", samples.rules_file.replace("60", "70"))
-    write_file("applications.csv", samples.header + households)
-    write_list(homes)
-    scene()
-  })
-}
-
 test "rings are found first, and an empty home is then passed on up to the limit on size" {
   households = "dvorak,2025-01-01,4,2015-01-01,0,municipal,M3,16,3,no,600,4,4,no,900,10 11,\n"
     + "eder,2025-02-01,2,2015-01-01,0,cooperative,C2,11,4,no,850,3,3,no,650,16,\n"
@@ -1531,44 +1454,6 @@ test "an empty home that's a cent too dear starts no chain" {
   })
 }
 
-// Ring 1 is complete, ring 2 is open, and in ring 3, a3 declined C3.
-fn with_earlier_rings(homes: Str, scene: fn()) {
-  households = "a2,2026-01-01,2,2015-01-01,0,municipal,M2,1,2,no,500,2,2,no,600,2,\n"
-    + "b2,2026-01-01,2,2015-01-01,0,cooperative,C2,2,2,no,500,2,2,no,600,1,\n"
-    + "a3,2026-01-02,2,2015-01-01,0,municipal,M3,1,2,no,500,2,2,no,600,2,\n"
-    + "moser,2026-03-01,2,2015-01-01,0,municipal,M8,9,1,no,300,2,2,no,600,2,\n"
-    + "fuchs,2025-03-01,2,2015-01-01,240,municipal,M4,2,2,no,505,2,2,no,900,2,\n"
-  rings = [
-    SavedRing {
-      proposed: "2026-07-01",
-      deadline: "2026-07-15",
-      moving_day: "2026-10-01",
-      stage: `"complete"`,
-      standings: ["confirmed", "confirmed"],
-    },
-    SavedRing {
-      proposed: "2027-01-05",
-      deadline: "2027-01-19",
-      moving_day: "2027-04-01",
-      stage: `"consenting"`,
-      consents: ["given", "awaited"],
-      standings: ["unasked", "unasked"],
-    },
-    SavedRing {
-      proposed: "2026-12-01",
-      deadline: "2026-12-15",
-      moving_day: "2027-03-01",
-      stage: `{"dissolved": {"declined": "a3"}}`,
-      consents: ["refused", "awaited"],
-      standings: ["unasked", "unasked"],
-    },
-  ]
-  in_january(households, homes, () => {
-    write_record(rings)
-    scene()
-  })
-}
-
 test "earlier rings decide which empty homes are offered, and to whom" {
   homes = "cooperative,C2,2,2,no,500,2027-06-01\n"
     + "municipal,M4,2,2,no,505,2027-06-01\n"
@@ -1612,43 +1497,16 @@ test "a list with a repeated home stops a proposal, but not a withdrawal" {
 
 // ## Committing a chain
 
-const chain_sheet = samples.header
-  + "aigner,2026-01-10,4,2015-01-01,0,municipal,M1,5,3,no,620,4,5,no,800,10,\n"
-  + "berger,2026-02-10,3,2015-01-01,0,municipal,M2,22,2,no,430.50,3,3,no,700,5,\n"
-
-const listed_c9 = "cooperative,C9,10,4,no,800,2026-12-01\n"
-
-// In the order that they're confirmed.
-const chain_homes: [Str] = ["C9", "M1", "M2"]
-
 const chain_lines: [Str] = [
   "  aigner: municipal M1 -> cooperative C9 (district 10, 4 rooms, €800.00)",
   "  berger: municipal M2 -> municipal M1 (district 5, 3 rooms, €620.00)",
   "  municipal M2 is left empty",
 ]
 
-// Aigner can take the empty C9, which is the only home in its register, and Berger then Aigner's
-// M1.
-fn with_empty_home(scene: fn()) {
-  in_office(() => {
-    Peers.tenants = Map.of_pairs([("C9", nobody), ("M1", "aigner"), ("M2", "berger")])
-    write_file("applications.csv", chain_sheet)
-    write_list(listed_c9)
-    scene()
-  })
-}
-
-// Ring 1 is that chain, with every consent.
-fn with_chain(scene: fn()) {
-  with_empty_home(() => {
-    _ = run_command("propose")
-    give_consents(1, ["aigner", "berger"])
-    scene()
-  })
-}
-
 fn chain_tenants() -> List<Text> { chain_homes.map(home => copy Peers.tenants[home]) }
+
 fn chain_has_moved() -> Bool { chain_tenants() == ["aigner", "berger", nobody] }
+
 fn chain_is_unchanged() -> Bool { chain_tenants() == [nobody, "aigner", "berger"] }
 
 test "a proposed chain is headed as a ring, and its empty home isn't offered again" {
@@ -2483,7 +2341,6 @@ test "after any run of bad luck and postponements, everyone moves on the last da
   })
 }
 
-type Member = Int where 0 <= it < 3
 type Step = postpone | postpone_to_same_day | consent(Member) | all_consent | happen(Event)
 
 test "whatever staff enter, a home is reserved only for a day that everyone has consented to" (
