@@ -8,6 +8,10 @@ import server/scenarios {
 }
 import ./fake_registers { FakeRegisters, nobody }
 import ./samples
+import ./scenes/helpers/mishaps {
+  Event, Service, Start, act_out, held_id, reserve_in_part, set_service, stall_first_confirmation,
+  start_as,
+}
 import ./scenes/helpers/offices {
   Member, Pair, add_ready_pair, chain_homes, chain_sheet, give_consents, in_january, list_pair,
   listed_c9, pair_homes, register_of, sample_names, with_chain, with_consents, with_earlier_rings,
@@ -15,6 +19,14 @@ import ./scenes/helpers/offices {
 }
 import ./scenes/helpers/records {
   Move, SavedRing, complete_chain, read_record, stopped_by_office, write_record,
+}
+import ./scenes/helpers/tenancies {
+  chain_has_moved, chain_is_unchanged, chain_tenants, everyone_has_moved, expect_truthful,
+  expect_truthful_chain, expect_truthful_commit,
+}
+import ./scenes/helpers/wording {
+  aigner_move, awaiting, berger_move, celik_move, complete, error_exit, headlines, held_up,
+  partly_confirmed, ready, sealed_m2, stuck,
 }
 
 with scenarios
@@ -32,10 +44,6 @@ pub fn in_office(scene: fn()) {
   scenarios.run(main, autostart: false, settings: settings, files: files, scene)
 }
 
-fn refusal(exit_code: Int, message: Str) -> CommandResult {
-  CommandResult { exit_code, stderr: "rings: {message}\n" }
-}
-
 // ## The office's files
 
 test "check says who is left out, and why" {
@@ -50,19 +58,19 @@ test "a mistake in a file is reported with its place" {
   in_office(() => {
     write_file("applications.csv", samples.sheet.replace("M2", "M1"))
     expect run_command("check")
-      == refusal(2, "applications.csv: line 4: municipal M1 is listed twice")
+      == error_exit(2, "applications.csv: line 4: municipal M1 is listed twice")
 
     write_file("applications.csv", samples.sheet)
     write_file("rules.json", samples.rules_file.replace("60", "3000000"))
     expect run_command("propose")
-      == refusal(2, "rules.json: the moving day would be after the year 9999")
+      == error_exit(2, "rules.json: the moving day would be after the year 9999")
 
     write_file("rules.json", samples.rules_file.replace("max_arrears", "max_arears"))
     misspelled = run_command("check")
     expect misspelled.exit_code == 2 and misspelled.stderr.contains("max_arears")
 
     remove_file("rules.json")
-    expect run_command("check") == refusal(2, `"rules.json": no such file or folder`)
+    expect run_command("check") == error_exit(2, `"rules.json": no such file or folder`)
   })
 }
 
@@ -95,19 +103,12 @@ test "outside the office's folder, no command says that there are no rings" {
   in_office(() => {
     for name in ["rules.json", "applications.csv"] { remove_file(name) }
     if stray_record is some(text) { write_file("records/rings.json", text) }
-    expect run_command(line) == refusal(2, `"rules.json": no such file or folder`)
+    expect run_command(line) == error_exit(2, `"rules.json": no such file or folder`)
     expect read_file("records/rings.json") == stray_record
   })
 }
 
 // ## Proposing
-
-const aigner_move = "  aigner: municipal M1 -> cooperative C1 (district 22, 4 rooms, €820.50)"
-
-const berger_move =
-  "  berger: cooperative C1 -> municipal M2 (district 20, 3 rooms, step-free, €610.00)"
-
-const celik_move = "  celik: municipal M2 -> municipal M1 (district 10, 2 rooms, €480.00)"
 
 test "find shows who would move where" {
   in_office(() => {
@@ -127,7 +128,7 @@ test "a proposed ring is recorded, and its households and homes aren't offered a
       "Ring 1 awaits consent by 2027-03-15, to move on 2027-06-01.\n"
     )
     expect run_command("status 1") == proposal
-    expect run_command("status 2") == refusal(1, "there's no ring 2")
+    expect run_command("status 2") == error_exit(1, "there's no ring 2")
     expect run_command("find").stdout == "No ring was found.\n"
     expect run_command("propose").stdout == "No ring was found.\n"
 
@@ -171,7 +172,7 @@ test "consents are collected one by one, and may be repeated" {
         + "{aigner_move}: consent awaited\n{berger_move}: consent given\n{celik_move}: consent awaited\n"
     expect run_command("consent 1 berger") == first
     expect run_command("consent 1 nobody")
-      == refusal(1, "ring 1 wasn't changed: the household isn't in it")
+      == error_exit(1, "ring 1 wasn't changed: the household isn't in it")
   })
 }
 
@@ -190,7 +191,7 @@ test "the deadline ends at midnight in Vienna" {
     expect run_command("consent 1 aigner").exit_code == 0
     wait(20m)
     expect run_command("consent 1 berger")
-      == refusal(1, "ring 1 wasn't changed: its deadline has passed")
+      == error_exit(1, "ring 1 wasn't changed: its deadline has passed")
   })
 }
 
@@ -213,7 +214,7 @@ test "a household that withdraws dissolves the ring, and frees the others" {
     expect run_command("decline 1 berger")
       == CommandResult { stdout: "Ring 1 is dissolved: berger declined.\n" }
     expect run_command("consent 1 berger")
-      == refusal(1, "ring 1 wasn't changed: it has been given up")
+      == error_exit(1, "ring 1 wasn't changed: it has been given up")
     expect run_command("check").stdout == "3 of 3 could move on 2027-06-01.\n"
     expect run_command("propose").stdout == "No ring was found.\n"
   })
@@ -230,12 +231,6 @@ test "the office can cancel a ring, and its reason is kept" {
 }
 
 // ## Committing
-
-fn everyone_has_moved(day: Str = "2027-06-01") -> Bool {
-  Peers.tenants == Map.of_pairs([("C1", "aigner"), ("M2", "berger"), ("M1", "celik")])
-    and Peers.confirmed.size == 3
-    and Peers.moving_days.values() == List.filled(3, "{day}")
-}
 
 test "a ring with every consent is committed once, and its moving dates are printed" {
   with_consents(() => {
@@ -262,8 +257,6 @@ test "nothing is reserved while a consent is missing" {
     expect Peers.ever_held.is_empty()
   })
 }
-
-const sealed_m2 = "the municipal register refused M2 (sealed for repairs)"
 
 test "a register's refusal dissolves the ring, and every reservation is released" {
   with_consents(() => {
@@ -390,28 +383,6 @@ test "a sheet that can't be read holds up a decision, but not a decided ring" {
 
 // ## Crashes, outages and lapsed reservations
 
-fn held_id(apartment: Str) -> Text {
-  Peers.holds.entry_list().filter(entry => entry.value.apartment == apartment)[0].key
-}
-
-// Checks what a run said against what the registers have really done.
-fn expect_truthful(run: CommandResult) {
-  if run.stdout.contains("is complete") { expect everyone_has_moved() }
-  if run.stdout.contains("is dissolved") {
-    expect Peers.confirmed.is_empty() and Peers.holds.is_empty()
-  }
-
-  if run.stdout.contains("PARTLY") { expect not Peers.confirmed.is_empty() }
-}
-
-// A script sees only the exit code, which has to be as true as the words.
-fn expect_truthful_commit(run: CommandResult) {
-  expect_truthful(run)
-  if run.exit_code == 0 { expect everyone_has_moved() or Peers.confirmed.is_empty() }
-  if run.exit_code == 3 { expect Peers.confirmed.is_empty() and Peers.holds.is_empty() }
-  if run.exit_code == 5 { expect not Peers.confirmed.is_empty() }
-}
-
 test "a partly confirmed ring stays so while a register refuses, and is finished afterward" {
   with_consents(() => {
     Peers.stalls.add("M2")
@@ -428,20 +399,13 @@ test "a partly confirmed ring stays so while a register refuses, and is finished
     }
 
     expect run_command("cancel 1 stuck")
-      == refusal(1, "ring 1 wasn't changed: it has already been decided")
+      == error_exit(1, "ring 1 wasn't changed: it has already been decided")
     expect run_command("check").stdout.contains("0 of 3")
     expect Peers.confirmed.size == 1 and Peers.released.is_empty()
 
     Peers.refuses.clear()
     expect run_command("commit").exit_code == 0 and everyone_has_moved()
   })
-}
-
-// Leaves the ring decided, with nothing confirmed.
-fn stall_first_confirmation() {
-  Peers.stalls.add("C1")
-  expect run_command("commit").stdout.starts_with("Ring 1 is decided")
-  Peers.stalls.clear()
 }
 
 test "a decided ring isn't begun if a lapsed reservation can't be had again" {
@@ -662,36 +626,6 @@ test "of two commits and a withdrawal at once, either the withdrawal or the move
   })
 }
 
-type Apartment = Int where 0 <= it < 3
-
-type Event =
-  | commit
-  | flaky_commit
-  | refuse(Apartment)
-  | stall(Apartment)
-  | repair
-  | holds_lapse
-  | withdraw
-
-fn act_out(event: Event, apartments: [Str], check: fn(CommandResult)) {
-  match event {
-    :commit => check(run_command("commit"))
-    :flaky_commit => {
-      for name in ["municipal", "cooperative"] { set_peer(name, :flaky(50), optional: true) }
-      check(run_command("commit"))
-      for name in ["municipal", "cooperative"] { set_peer(name, :ok, optional: true) }
-    }
-    :refuse(at) => Peers.refuses.add(apartments[at])
-    :stall(at) => Peers.stalls.add(apartments[at])
-    :repair => {
-      Peers.refuses.clear()
-      Peers.stalls.clear()
-    }
-    :holds_lapse => wait(20m)
-    :withdraw => check(run_command("decline 1 berger"))
-  }
-}
-
 test "after any run of bad luck, everyone moves or nobody does" (events: [Event; 8]) {
   set_time_limit(120s)
   with_consents(() => {
@@ -815,12 +749,6 @@ test "whatever fails while two rings are committed, the next run finishes both" 
 
 // ## Many rings
 
-fn headlines(run: CommandResult) -> List<Text> {
-  run.stdout.lines().filter(line => line.starts_with("Ring ")).map(line => "{line}")
-}
-
-fn complete(ring: Int) -> Text { "Ring {ring} is complete. Everyone moves on 2027-06-01." }
-
 // ## Commands that wait for a commit
 
 fn run_after(delay: Duration, line: Str) -> CommandResult {
@@ -938,19 +866,6 @@ test "however a commit and a withdrawal are scheduled, the withdrawal is kept or
 
 // ## A register that gives no answer
 
-fn partly_confirmed(ring: Int) -> Text {
-  "Ring {ring} is PARTLY CONFIRMED, with 1 of 2 changes known to be made. Run commit to finish it."
-}
-
-fn ready(ring: Int, day: Str = "2027-06-01") -> Text {
-  "Ring {ring} has every consent, to move on {day}. Commit it by 2027-03-15."
-}
-
-fn held_up(ring: Int, register: Str, half_done: Int) -> Text {
-  "rings: ring {ring} is held up: the {register} register gave no answer for ring {half_done},"
-    + " which is unfinished"
-}
-
 test "an outage leaves one of twenty rings half done, however often commit is run" {
   set_time_limit(120s)
   with_mixed_pairs(20, () => {
@@ -969,36 +884,6 @@ test "an outage leaves one of twenty rings half done, however often commit is ru
     expect run.exit_code == 0 and headlines(run) == [complete(1)] + rest.map(complete)
     expect Peers.confirmed.size == 40
   })
-}
-
-type Start = ready | reserving | decided | partly_confirmed
-
-type Service = normal | no_confirmations | down
-
-// Has an earlier run leave a ring like this.
-fn start_as(start: Start, pair: Pair, ring: Int) {
-  [first, second] = pair_homes(pair, ring)
-  match start {
-    :ready => return
-    :reserving => Peers.max_hold = 59s
-    :decided => Peers.stalls.add(first)
-    :partly_confirmed => Peers.stalls.add(second)
-  }
-
-  expect run_command("commit {ring}").exit_code >= 4
-  Peers.max_hold = 15m
-  Peers.stalls.clear()
-}
-
-fn set_service(register: Str, service: Service) {
-  set_peer(register, if service is :down { :down } else { :ok }, optional: true)
-  for home in Peers.tenants.keys().filter(home => register_of(home) == register) {
-    if service is :no_confirmations {
-      Peers.stalls.add(home)
-    } else {
-      _ = Peers.stalls.swap_remove(home)
-    }
-  }
 }
 
 fn half_done_rings() -> Set<Int> {
@@ -1209,11 +1094,6 @@ test "a disk that fills while commit gives way doesn't hide a partly confirmed r
 
 // ## A ring that commit can't finish
 
-fn stuck(ring: Int, obstacle: Str) -> Text {
-  "Ring {ring} is PARTLY CONFIRMED, with 1 of 2 changes known to be made. It was stopped: {obstacle}."
-    + " Commit can't finish it, so take it up with the registers."
-}
-
 test "a stopped ring that commit can never finish says so, and stays open" {
   with_mixed_pairs(1, () => {
     start_as(:reserving, :mixed, 1)
@@ -1228,7 +1108,7 @@ test "a stopped ring that commit can never finish says so, and stays open" {
 
     expect run_command("status") == CommandResult { stdout: "{canceled}\n" }
     expect run_command("cancel 1 again")
-      == refusal(1, "ring 1 wasn't changed: it has been given up")
+      == error_exit(1, "ring 1 wasn't changed: it has been given up")
     expect run_command("find").stdout == "No ring was found.\n"
   })
 }
@@ -1323,7 +1203,7 @@ test "a mistake in the list is reported with its place" {
     write_list("municipal,E1,10,4,no,800,2026-12-01\n".repeat(2))
     for line in ["check", "find", "propose"] {
       expect run_command(line)
-        == refusal(2, "empty_homes.csv: line 3: municipal E1 is listed twice")
+        == error_exit(2, "empty_homes.csv: line 3: municipal E1 is listed twice")
     }
 
     expect run_command("status") == CommandResult { stdout: "No ring has been proposed.\n" }
@@ -1348,7 +1228,7 @@ test "a record that's out of reach isn't taken for none" {
     expect run_command("commit").exit_code == 5
     out_of_reach("records", () => {
       for line in ["status", "find"] {
-        expect run_command(line) == refusal(2, `"records": no such file or folder`)
+        expect run_command(line) == error_exit(2, `"records": no such file or folder`)
       }
     })
   })
@@ -1357,7 +1237,7 @@ test "a record that's out of reach isn't taken for none" {
 test "a list of empty homes that's out of reach isn't taken for none" {
   with_empty_home(() => out_of_reach("empty_homes.csv", () => {
     for line in ["check", "find", "propose"] {
-      expect run_command(line) == refusal(2, `"empty_homes.csv": no such file or folder`)
+      expect run_command(line) == error_exit(2, `"empty_homes.csv": no such file or folder`)
     }
   }))
 }
@@ -1489,7 +1369,7 @@ test "a list with a repeated home stops a proposal, but not a withdrawal" {
     + "municipal,E1,3,1,no,300,2027-01-01\n"
   with_earlier_rings(homes, () => {
     expect run_command("propose")
-      == refusal(2, "empty_homes.csv: line 4: municipal E1 is listed twice")
+      == error_exit(2, "empty_homes.csv: line 4: municipal E1 is listed twice")
     expect run_command("decline 2 b2")
       == CommandResult { stdout: "Ring 2 is dissolved: b2 declined.\n" }
   })
@@ -1502,12 +1382,6 @@ const chain_lines: [Str] = [
   "  berger: municipal M2 -> municipal M1 (district 5, 3 rooms, €620.00)",
   "  municipal M2 is left empty",
 ]
-
-fn chain_tenants() -> List<Text> { chain_homes.map(home => copy Peers.tenants[home]) }
-
-fn chain_has_moved() -> Bool { chain_tenants() == ["aigner", "berger", nobody] }
-
-fn chain_is_unchanged() -> Bool { chain_tenants() == [nobody, "aigner", "berger"] }
 
 test "a proposed chain is headed as a ring, and its empty home isn't offered again" {
   with_empty_home(() => {
@@ -1593,18 +1467,6 @@ test "an outage in the register of its empty home holds a chain up" {
     expect headlines(run)[1] == ready(1) and run.stderr.contains(held_up(1, "cooperative", 2))
     expect not Peers.first_asked.has("M1")
   })
-}
-
-// Checks a commit against the registers, where nobody may ever be without a home.
-fn expect_truthful_chain(run: CommandResult) {
-  expect chain_tenants().has("aigner") and chain_tenants().has("berger")
-  if run.stdout.contains("is complete") { expect chain_has_moved() }
-  if run.exit_code == 0 { expect chain_has_moved() or chain_is_unchanged() }
-  if run.exit_code == 3 or run.stdout.contains("is dissolved") {
-    expect chain_is_unchanged() and Peers.holds.is_empty()
-  }
-
-  if run.exit_code == 5 { expect not chain_is_unchanged() }
 }
 
 test "whatever fails during a chain's commit, everyone has a home and the next run finishes it" {
@@ -1754,7 +1616,7 @@ test "a stopped ring keeps its obstacle and each later decline, even through a p
     record = read_record()
     for name in ["aigner", "berger"] { expect run_command("decline 1 {name}") == stopped }
     expect run_command("decline 1 jung")
-      == refusal(1, "ring 1 wasn't changed: the household isn't in it")
+      == error_exit(1, "ring 1 wasn't changed: the household isn't in it")
     expect read_record() == record
 
     expect run_command("postpone 1 2027-07-01").exit_code == 0
@@ -1788,7 +1650,7 @@ test "a ring that has a confirmation, or may yet get one, can't be declined" {
     ),
   )
   with_recorded_pairs([SavedRing { stage, standings: [first, second] }], () => {
-    expect run_command("decline 1 a1") == refusal(1, "ring 1 wasn't changed: {reason}")
+    expect run_command("decline 1 a1") == error_exit(1, "ring 1 wasn't changed: {reason}")
     expect read_record().count(`"given"`) == 2
   })
 }
@@ -1939,14 +1801,11 @@ test "the last look dissolves a chain whose home another is yet to leave empty o
 
 // ## Postponing
 
-fn awaiting(ring: Int, day: Str) -> Text {
-  "Ring {ring} awaits consent by 2027-03-15, to move on {day}."
-}
-
 // Expects this request about this ring to be refused, and the record to stay as it is.
 fn expect_unpostponed(ring: Int, day: Str, reason: Str) {
   before = read_record()
-  expect run_command("postpone {ring} {day}") == refusal(1, "ring {ring} wasn't changed: {reason}")
+  expect run_command("postpone {ring} {day}")
+    == error_exit(1, "ring {ring} wasn't changed: {reason}")
   expect read_record() == before
 }
 
@@ -2027,7 +1886,7 @@ test "postpone rejects a ring that has ended for that, before any other reason" 
 
 test "postpone needs a ring and a date" {
   with_consents(() => {
-    expect run_command("postpone 2 2027-07-01") == refusal(1, "there's no ring 2")
+    expect run_command("postpone 2 2027-07-01") == error_exit(1, "there's no ring 2")
     for day in ["", "July", "1.7.2027", "2027-7-1", "2027-13-01", "2028-02-30", "10000-01-01"] {
       expect run_command("postpone 1 {day}") is CommandResult { exit_code: 2, stdout: "", .. }
     }
@@ -2117,7 +1976,7 @@ test "a postponement waits for the ring that commit has in hand, and goes before
       () => run_command("commit"),
     )
 
-    expect requests[0] == refusal(1, "ring 1 wasn't changed: it has already been decided")
+    expect requests[0] == error_exit(1, "ring 1 wasn't changed: it has already been decided")
     expect headlines(requests[1]) == [awaiting(2, "2027-07-01")]
     expect run.exit_code == 4
     expect headlines(run) == [complete(1), awaiting(2, "2027-07-01"), complete(3)]
@@ -2152,13 +2011,6 @@ test "however two postponements are scheduled, the later day stands" {
 }
 
 // ## Postponing a ring that has reservations
-
-// Leaves ring 1 undecided, with its municipal homes held for 15 minutes.
-fn reserve_in_part() {
-  set_peer("cooperative", :down)
-  expect run_command("commit").stdout.starts_with("Ring 1 is being reserved")
-  set_peer("cooperative", :ok)
-}
 
 test "reservations for the old day are released, and placed again under new ids" {
   days = each(["2027-08-01"][..], ["2027-07-01", "2027-08-01"][..])
