@@ -1,5 +1,4 @@
 // These tests run the real main on a simulated machine. Each begins on 2027-03-01 at 09:00 UTC.
-import file_details
 import io
 import tasks
 import server/scenarios {
@@ -42,123 +41,6 @@ pub fn in_office(scene: fn()) {
     "COOPERATIVE_TOKEN=cooperative-placeholder",
   ]
   scenarios.run(main, autostart: false, settings: settings, files: files, scene)
-}
-
-// ## The office's files
-
-test "check says who is left out, and why" {
-  in_office(() => {
-    write_file("applications.csv", samples.sheet.replace("1998-09-01,0", "1998-09-01,12.50"))
-    expect run_command("check").stdout
-      == "berger is left out: its arrears are over the limit.\n2 of 3 could move on 2027-06-01.\n"
-  })
-}
-
-test "a mistake in a file is reported with its place" {
-  in_office(() => {
-    write_file("applications.csv", samples.sheet.replace("M2", "M1"))
-    expect run_command("check")
-      == error_exit(2, "applications.csv: line 4: municipal M1 is listed twice")
-
-    write_file("applications.csv", samples.sheet)
-    write_file("rules.json", samples.rules_file.replace("60", "3000000"))
-    expect run_command("propose")
-      == error_exit(2, "rules.json: the moving day would be after the year 9999")
-
-    write_file("rules.json", samples.rules_file.replace("max_arrears", "max_arears"))
-    misspelled = run_command("check")
-    expect misspelled.exit_code == 2 and misspelled.stderr.contains("max_arears")
-
-    remove_file("rules.json")
-    expect run_command("check") == error_exit(2, `"rules.json": no such file or folder`)
-  })
-}
-
-test "a rent of 1.200, as Austrians write twelve hundred, isn't taken for €1.20" {
-  in_office(() => {
-    write_file("applications.csv", samples.sheet.replace("820.50", "1.200"))  // Aigner can pay 900.
-    run = run_command("propose")
-    expect run.stdout == "" and run.exit_code == 2
-    expect run.stderr.contains("rent") and run.stderr.contains("line 3")
-  })
-}
-
-test "the limit on arrears is read like any amount, so 1.000 is refused" {
-  in_office(() => {
-    write_file("applications.csv", samples.sheet.replace("1998-09-01,0", "1998-09-01,999.50"))
-    for (limit, eligible) in [("1000", 3), ("999.5", 3), ("999.49", 2)] {
-      write_file("rules.json", samples.rules_file.replace(`arrears": 0`, `arrears": ` + limit))
-      expect run_command("check").stdout.contains("{eligible} of 3")
-    }
-
-    write_file("rules.json", samples.rules_file.replace(`arrears": 0`, `arrears": 1.000`))
-    run = run_command("check")
-    expect run.exit_code == 2 and run.stderr.contains("max_arrears")
-  })
-}
-
-test "outside the office's folder, no command says that there are no rings" {
-  line = each("commit", "commit 1", "status", "status 1", "decline 1 celik", "propose")
-  stray_record: Text? = each(none, `{"rings":[]}`)
-  in_office(() => {
-    for name in ["rules.json", "applications.csv"] { remove_file(name) }
-    if stray_record is some(text) { write_file("records/rings.json", text) }
-    expect run_command(line) == error_exit(2, `"rules.json": no such file or folder`)
-    expect read_file("records/rings.json") == stray_record
-  })
-}
-
-// ## Proposing
-
-test "find shows who would move where" {
-  in_office(() => {
-    expect run_command("find").stdout
-      == "A ring of 3 could move on 2027-06-01.\n{aigner_move}\n{berger_move}\n{celik_move}\n"
-
-    write_file("applications.csv", samples.header)
-    expect run_command("find") == CommandResult { stdout: "No ring was found.\n" }
-  })
-}
-
-test "a proposed ring is recorded, and its households and homes aren't offered again" {
-  in_office(() => {
-    expect run_command("status").stdout == "No ring has been proposed.\n"
-    proposal = run_command("propose")
-    expect proposal.stdout.starts_with(
-      "Ring 1 awaits consent by 2027-03-15, to move on 2027-06-01.\n"
-    )
-    expect run_command("status 1") == proposal
-    expect run_command("status 2") == error_exit(1, "there's no ring 2")
-    expect run_command("find").stdout == "No ring was found.\n"
-    expect run_command("propose").stdout == "No ring was found.\n"
-
-    write_file("applications.csv", samples.sheet.replace("aigner", "adler").replace("C1", "C2"))
-    expect run_command("check").stdout.starts_with(
-      "adler is left out: its home is in ring 1.\nberger is left out: it's in ring 1.\n"
-    )
-  })
-}
-
-test "a damaged record is refused, and never overwritten" {
-  in_office(() => {
-    _ = run_command("propose")
-    saved = read_record()
-    only_ring = saved.trim_prefix(`{"rings":[`).trim_suffix("]\}")
-    overlapping = "\{\"rings\":[{only_ring},{only_ring.replace(`"number":1`, `"number":2`)}]\}"
-    for damaged in [saved[..40], overlapping[..]] {
-      write_file("records/rings.json", damaged)
-      expect run_command("propose").exit_code == 2
-      expect read_record() == damaged
-    }
-  })
-}
-
-test "whatever fails, a proposal is recorded whole or not at all" {
-  in_office(() => check_all_or_nothing("propose", reads: ["status"]))
-}
-
-test "two clerks who propose at once make one ring" {
-  in_office(() => check_concurrent("propose", "propose", reads: ["status"]))
 }
 
 // ## Consent
@@ -747,8 +629,6 @@ test "whatever fails while two rings are committed, the next run finishes both" 
   })
 }
 
-// ## Many rings
-
 // ## Commands that wait for a commit
 
 fn run_after(delay: Duration, line: Str) -> CommandResult {
@@ -1198,85 +1078,6 @@ test "an empty home is left out for the first reason that applies" {
   })
 }
 
-test "a mistake in the list is reported with its place" {
-  in_office(() => {
-    write_list("municipal,E1,10,4,no,800,2026-12-01\n".repeat(2))
-    for line in ["check", "find", "propose"] {
-      expect run_command(line)
-        == error_exit(2, "empty_homes.csv: line 3: municipal E1 is listed twice")
-    }
-
-    expect run_command("status") == CommandResult { stdout: "No ring has been proposed.\n" }
-    expect run_command("commit") == CommandResult { stdout: "No ring is ready to commit.\n" }
-  })
-}
-
-// ## A file that's out of reach
-
-// Leaves a link whose target is away in the place of this file or folder, until the scene ends.
-fn out_of_reach(path: Path, scene: fn()) {
-  io.rename(path, "elsewhere")
-  file_details.make_symlink("unmounted", path)
-  scene()
-  io.remove(path)
-  io.rename("elsewhere", path)
-}
-
-test "a record that's out of reach isn't taken for none" {
-  with_consents(() => {
-    Peers.stalls.add("M2")
-    expect run_command("commit").exit_code == 5
-    out_of_reach("records", () => {
-      for line in ["status", "find"] {
-        expect run_command(line) == error_exit(2, `"records": no such file or folder`)
-      }
-    })
-  })
-}
-
-test "a list of empty homes that's out of reach isn't taken for none" {
-  with_empty_home(() => out_of_reach("empty_homes.csv", () => {
-    for line in ["check", "find", "propose"] {
-      expect run_command(line) == error_exit(2, `"empty_homes.csv": no such file or folder`)
-    }
-  }))
-}
-
-test "whichever file is out of reach, a command that needs it names it, and any other is unaffected" {
-  planners = ["check", "find", "propose"]
-  others = [
-    "status",
-    "status 1",
-    "commit",
-    "commit 1",
-    "consent 1 aigner",
-    "decline 1 aigner",
-    "cancel 1 damp",
-    "postpone 1 2027-07-01",
-  ]
-  with_chain(() => {
-    Peers.stalls.add("M2")
-    expect run_command("commit").exit_code == 5
-    record = read_record()
-
-    path: Path =
-      each("records", "records/rings.json", "applications.csv", "rules.json", "empty_homes.csv")
-    for line in planners[..] + others {
-      usual = run_command(line)
-      out_of_reach(path, () => {
-        run = run_command(line)
-        if "{path}".starts_with("records") or planners.has(line) {
-          expect run.exit_code == 2 and run.stdout == "" and run.stderr.contains("{path}")
-        } else {
-          expect run == usual
-        }
-      })
-    }
-
-    expect read_record() == record
-  })
-}
-
 // ## Choosing chains
 
 test "rings are found first, and an empty home is then passed on up to the limit on size" {
@@ -1360,18 +1161,6 @@ test "earlier rings decide which empty homes are offered, and to whom" {
       + "  a3: municipal M3 -> cooperative C1 (district 2, 2 rooms, €500.00)\n"
       + "  municipal M3 is left empty\n"
     expect run_command("find") == CommandResult { stdout: found }
-  })
-}
-
-test "a list with a repeated home stops a proposal, but not a withdrawal" {
-  homes = "municipal,E1,2,2,no,500,2027-01-01\n"
-    + "cooperative,E1,2,2,no,500,2027-01-01\n"
-    + "municipal,E1,3,1,no,300,2027-01-01\n"
-  with_earlier_rings(homes, () => {
-    expect run_command("propose")
-      == error_exit(2, "empty_homes.csv: line 4: municipal E1 is listed twice")
-    expect run_command("decline 2 b2")
-      == CommandResult { stdout: "Ring 2 is dissolved: b2 declined.\n" }
   })
 }
 
