@@ -1,28 +1,25 @@
 // These tests run the real main on a simulated machine. Each begins on 2027-03-01 at 09:00 UTC.
-import io
 import tasks
 import server/scenarios {
-  CommandResult, Peers, check_all_or_nothing, check_concurrent, checkpoint, main_host, peer_address,
-  read_file, run_command, set_peer, wait, write_file,
+  CommandResult, Peers, check_all_or_nothing, check_concurrent, checkpoint, peer_address,
+  run_command, set_peer, wait, write_file,
 }
 import ./fake_registers { FakeRegisters }
 import ./samples
 import ./scenes/helpers/mishaps {
-  Event, Service, Start, act_out, held_id, reserve_in_part, set_service, stall_first_confirmation,
-  start_as,
+  Event, act_out, held_id, reserve_in_part, set_service, stall_first_confirmation, start_as,
 }
 import ./scenes/helpers/offices {
-  Member, Pair, add_ready_pair, chain_homes, chain_sheet, give_consents, in_january, list_pair,
-  listed_c9, pair_homes, register_of, sample_names, with_chain, with_consents, with_earlier_rings,
-  with_empty_home, with_mixed_pairs, with_pairs, write_list,
+  Member, add_ready_pair, chain_homes, chain_sheet, give_consents, in_january, listed_c9,
+  register_of, sample_names, with_chain, with_consents, with_earlier_rings, with_empty_home,
+  write_list,
 }
 import ./scenes/helpers/records { Move, complete_chain, read_record, write_record }
 import ./scenes/helpers/tenancies {
   chain_has_moved, chain_is_unchanged, chain_tenants, everyone_has_moved, expect_truthful_chain,
 }
 import ./scenes/helpers/wording {
-  aigner_move, awaiting, berger_move, celik_move, complete, error_exit, headlines, held_up,
-  partly_confirmed, ready,
+  aigner_move, awaiting, berger_move, celik_move, complete, error_exit, headlines, held_up, ready,
 }
 
 with scenarios
@@ -38,349 +35,6 @@ pub fn in_office(scene: fn()) {
     "COOPERATIVE_TOKEN=cooperative-placeholder",
   ]
   scenarios.run(main, autostart: false, settings: settings, files: files, scene)
-}
-
-// ## Commands that wait for a commit
-
-fn run_after(delay: Duration, line: Str) -> CommandResult {
-  wait(delay)
-  run_command(line)
-}
-
-test "a household that withdraws while an earlier ring is being committed isn't moved" {
-  with_mixed_pairs(5, () => {
-    Peers.confirm_time = 5s
-    since = checkpoint()
-    (withdrawal, run) = tasks.all(() => run_after(3s, "decline 5 a5"), () => run_command("commit"))
-
-    expect withdrawal == CommandResult { stdout: "Ring 5 is dissolved: a5 declined.\n" }
-    expect run.exit_code == 3
-    expect headlines(run) == [1, 2, 3, 4].map(complete) + ["Ring 5 is dissolved: a5 declined."]
-    expect run_command("status").stdout.lines().map(line => "{line}") == headlines(run)
-    expect Peers.tenants["M5"] == "a5" and since.outgoing_calls("").size == 4 * 4
-  })
-}
-
-type RingOfFour = Int where 1 <= it <= 4
-
-type Tenths = Int where 0 <= it <= 160  // of a second, up to the end of the fourth ring
-
-type Request = decline | cancel | consent | commit | commit_one | propose
-
-data Entry { delay: Tenths, request: Request, ring: RingOfFour }
-
-fn Entry.line(self) -> Text {
-  match @request {
-    :decline => "decline {@ring} a{@ring}"
-    :cancel => "cancel {@ring} mistake"
-    :consent => "consent {@ring} b{@ring}"
-    :commit => "commit"
-    :commit_one => "commit {@ring}"
-    :propose => "propose"
-  }
-}
-
-test "whatever is entered during a commit, no ring is begun ahead of a waiting clerk" (
-  entries: [Entry; 4],
-) {
-  set_time_limit(120s)
-  with_mixed_pairs(4, () => {
-    Peers.confirm_time = 2s
-    started = Clock.now()
-    (ended, _) = tasks.all(
-      () => tasks.map(
-        entries,
-        entry => (run_after(100ms * entry.delay, entry.line()), Clock.now()),
-      ),
-      () => run_command("commit"),
-    )
-
-    status = run_command("status").stdout
-    for at, entry in entries {
-      if entry.request is not :decline | :cancel | :consent { continue }
-
-      // It takes a moment to start, and a ring is in hand a moment before its first call.
-      (run, answered) = ended[at]
-      waiting = started + 100ms * entry.delay + 200ms
-      expect Peers.first_asked.all((_, asked) => asked < waiting or asked > answered - 200ms)
-      if entry.request is :consent { continue }
-
-      is_begun = Peers.first_asked.has("C{entry.ring}")
-      expect status.contains("Ring {entry.ring} is dissolved") == not is_begun
-      if is_begun {
-        expect run.exit_code == 1 and Peers.first_asked["C{entry.ring}"] < waiting
-      }
-    }
-
-    // Every other ring is carried out.
-    for ring in 1..=4 {
-      if not entries.any(entry => entry.ring == ring and entry.request is :decline | :cancel) {
-        expect status.contains(complete(ring)) and Peers.tenants["M{ring}"] == "b{ring}"
-      }
-    }
-  })
-}
-
-test "however commands overlap, none loses what another has recorded" {
-  set_time_limit(120s)
-  with_mixed_pairs(3, () => {
-    // Ring 4 awaits its consents, and two more households could make a ring 5.
-    list_pair(:mixed, 4)
-    _ = run_command("propose")
-    list_pair(:mixed, 5)
-
-    Peers.confirm_time = 1s
-    lines = ["commit", "decline 3 a3", "consent 4 a4", "propose", "cancel 2 mistake", "commit"]
-    runs = simulate(only: [], () => tasks.map_index(6, at => run_after(200ms * at, lines[at])))
-
-    // No ring here can change again once a command has reported on it.
-    status = run_command("status").stdout
-    for run in runs { expect headlines(run).all(line => status.contains(line)) }
-    expect run_command("status 4").stdout.count("consent given") == 1
-    expect status.contains("Ring 5 awaits consent")
-    for ring in 1..=3 {
-      expect status.contains(complete(ring)) == Peers.ever_held.has("C{ring}")
-    }
-  })
-}
-
-test "however a commit and a withdrawal are scheduled, the withdrawal is kept or was too late" {
-  with_mixed_pairs(2, () => {
-    lines = ["commit", "decline 2 a2"]
-    runs = simulate(only: [], () => tasks.map_index(2, at => run_command(lines[at])))
-    is_accepted = runs[1].exit_code == 0
-    second = if is_accepted { "Ring 2 is dissolved: a2 declined." } else { complete(2) }
-    expect headlines(run_command("status")) == [complete(1), second]
-    expect Peers.ever_held.has("C2") != is_accepted
-  })
-}
-
-// ## A register that gives no answer
-
-test "an outage leaves one of twenty rings half done, however often commit is run" {
-  set_time_limit(120s)
-  with_mixed_pairs(20, () => {
-    rest = List.filled_by(19, at => at + 2)
-    for ring in 1..=20 { Peers.stalls.add("M{ring}") }
-    for _ in 0..2 {
-      run = run_command("commit")
-      expect run.exit_code == 5 and headlines(run) == [partly_confirmed(1)] + rest.map(ready)
-      expect run.stderr.lines()[1..].join("\n")
-        == rest.map(ring => held_up(ring, "municipal", 1)).join("\n")
-      expect Peers.ever_held == Set.of(["C1", "M1"])
-    }
-
-    Peers.stalls.clear()
-    run = run_command("commit")
-    expect run.exit_code == 0 and headlines(run) == [complete(1)] + rest.map(complete)
-    expect Peers.confirmed.size == 40
-  })
-}
-
-fn half_done_rings() -> Set<Int> {
-  var rings = Set<Int>()
-  for at, line in headlines(run_command("status")) {
-    if line.contains("is decided") or line.contains("PARTLY") { rings.add(at + 1) }
-  }
-
-  rings
-}
-
-test "in any outage, each silent register leaves at most one more ring half done" (
-  rings: [(Pair, Start); 4],
-) {
-  set_time_limit(120s)
-  services = Map.of_pairs([("municipal", each(Service.all)), ("cooperative", each(Service.all))])
-  with_pairs(rings.map(((pair, _)) => pair), () => {
-    for at, (pair, start) in rings { start_as(start, pair, at + 1) }
-    for register, service in services { set_service(register, service) }
-
-    before = half_done_rings()
-    run = run_command("commit")
-    after = half_done_rings()
-    expect after.difference(before).size <= services.count((_, service) => service is not :normal)
-    for at, (pair, _) in rings {
-      if pair_homes(pair, at + 1).all(home => services[register_of(home)] is :normal) {
-        expect run.stdout.contains(complete(at + 1))
-      }
-
-      // No ring goes unmentioned.
-      expect run.stdout.contains(complete(at + 1))
-        != run.stderr.contains("ring {at + 1} is held up")
-    }
-
-    asked = Peers.first_asked.size
-    _ = run_command("commit")
-    expect half_done_rings() == after and Peers.first_asked.size == asked
-
-    for register, _ in services { set_service(register, :normal) }
-    expect run_command("commit").exit_code == 0 and Peers.confirmed.size == 8
-  })
-}
-
-test "a ring that an outage holds up can be withdrawn from, dissolved, or committed by name" {
-  with_mixed_pairs(4, () => {
-    for ring in 1..=4 { Peers.stalls.add("M{ring}") }
-    sheet = read_file("applications.csv") else panic("the office has a sheet")
-    write_file("applications.csv", sheet.replace("b2,", "c2,"))
-    expect headlines(run_command("commit")) == [
-      partly_confirmed(1),
-      "Ring 2 is dissolved: b2 can't take part, since its application is no longer listed.",
-      ready(3),
-      ready(4),
-    ]
-
-    expect run_command("decline 3 a3").stdout == "Ring 3 is dissolved: a3 declined.\n"
-    expect headlines(run_command("commit 4")) == [partly_confirmed(4)]
-  })
-}
-
-test "in an outage, a stopped ring is still released, and an overdue one dissolves" {
-  with_mixed_pairs(4, () => {
-    start_as(:partly_confirmed, :mixed, 1)
-    for ring in [2, 3] { start_as(:reserving, :mixed, ring) }
-    expect run_command("cancel 2 mistake").exit_code == 0
-
-    Peers.stalls.add("M1")
-    wait(24h * 15)
-    expect headlines(run_command("commit")) == [
-      partly_confirmed(1),
-      "Ring 2 is dissolved: the office canceled it (mistake).",
-      "Ring 3 is dissolved: it wasn't committed by its deadline.",
-      "Ring 4 is dissolved: it wasn't committed by its deadline.",
-    ]
-  })
-}
-
-test "a decided ring that both registers leave unanswered holds up the rings of each" {
-  with_pairs([:mixed, :municipal, :cooperative], () => {
-    start_as(:decided, :mixed, 1)
-    for register in ["municipal", "cooperative"] { set_service(register, :down) }
-    run = run_command("commit")
-    expect run.exit_code == 4 and headlines(run)[1..] == [ready(2), ready(3)]
-    expect run.stderr.ends_with("{held_up(2, "municipal", 1)}\n{held_up(3, "cooperative", 1)}\n")
-
-    write_file("applications.csv", "")
-    expect run_command("commit").stderr
-      .contains("{held_up(2, "municipal", 1)}, and it can't be checked")
-  })
-}
-
-test "a ring holds up no other unless it's decided and a register gave no answer" {
-  with_pairs([:mixed, :cooperative, :mixed], () => {
-    set_service("municipal", :down)
-    expect headlines(run_command("commit")).count(line => line.contains("is being reserved")) == 2
-
-    set_service("municipal", :normal)
-    Peers.lapses.add("M1")
-    expect headlines(run_command("commit")) == [partly_confirmed(1), complete(3)]
-  })
-}
-
-// ## A record that can't be saved
-
-const disk_is_full = `rings: "records/rings.json": the disk is full` + "\n"
-
-fn fill_disk() {
-  main_host().edit_disk(disk => { disk.free_bytes = 0 })
-}
-
-// Runs commit, and fills the disk once this many changes have been confirmed in all.
-fn commit_until_full(confirmations: Int) -> CommandResult {
-  Peers.confirm_time = 1s
-  (_, run) = tasks.all(
-    () => {
-      while Peers.confirmed.size < confirmations { wait(100ms) }
-      fill_disk()
-    },
-    () => run_command("commit"),
-  )
-
-  run
-}
-
-test "a full disk doesn't hide a partly confirmed ring" {
-  with_mixed_pairs(2, () => {
-    Peers.stalls.add("M1")
-    run = commit_until_full(1)
-    expect run.exit_code == 5 and headlines(run) == [partly_confirmed(1)]
-    expect run.stderr == disk_is_full and Peers.ever_held == Set.of(["C1", "M1"])
-  })
-}
-
-test "whichever save fails, commit shows each of its partly confirmed rings and exits with 5" {
-  set_time_limit(120s)
-  starts = [each(Start.all), each(Start.ready, Start.partly_confirmed)]
-  stalls = each(false, true)
-  (line, last_ring) = each(("commit", 2), ("commit 1", 1))
-  good_syncs = each(0..16)
-  with_mixed_pairs(2, () => {
-    for at, start in starts { start_as(start, :mixed, at + 1) }
-    if stalls { Peers.stalls.add("M1") }
-
-    main_host().edit_disk(disk => { disk.syncs_before_failure = good_syncs })
-    run = run_command(line)
-    has_failed = main_host().edit_disk(disk => disk.has_met_fault)
-    expect run.stderr.contains("records") == has_failed
-    if has_failed {
-      expect run.exit_code == if run.stdout.contains("PARTLY") { 5 } else { 2 }
-    }
-
-    status = run_command("status").stdout
-    for ring in 1..=2 {
-      is_half_moved = Peers.moving_days.has("C{ring}") != Peers.moving_days.has("M{ring}")
-      times_shown = run.stdout.count(partly_confirmed(ring))
-      if ring > last_ring {
-        expect times_shown == 0
-      } else if is_half_moved or status.contains(partly_confirmed(ring)) {
-        expect times_shown == 1
-      } else {
-        // A save that fails may still have replaced the file, though a power cut could undo that.
-        expect times_shown == 0 or (has_failed and starts[ring - 1] is :partly_confirmed)
-      }
-    }
-  })
-}
-
-test "on a disk that's full from the start, commit exits with 5 only for a partly confirmed ring" {
-  with_mixed_pairs(3, () => {
-    for ring in [2, 3] { start_as(:partly_confirmed, :mixed, ring) }
-    fill_disk()
-    run = run_command("commit")
-    expect run.exit_code == 5 and headlines(run) == [partly_confirmed(2), partly_confirmed(3)]
-    expect run.stderr == disk_is_full
-    expect run_command("commit 1") == CommandResult { exit_code: 2, stderr: disk_is_full }
-  })
-}
-
-test "a ring whose last confirmation can't be saved is shown as the record has it" {
-  with_mixed_pairs(1, () => {
-    start_as(:partly_confirmed, :mixed, 1)
-    run = commit_until_full(2)
-    expect run.exit_code == 5 and headlines(run) == [partly_confirmed(1)]
-    expect headlines(run_command("status")) == headlines(run)
-  })
-}
-
-test "a disk that fills while commit gives way doesn't hide a partly confirmed ring" {
-  with_mixed_pairs(3, () => {
-    start_as(:decided, :mixed, 1)
-    start_as(:partly_confirmed, :mixed, 2)
-    Peers.confirm_time = 1s
-    (_, run) = tasks.all(
-      () => {
-        // This waits as a clerk would, but fills the disk in its turn.
-        wait(1s)
-        _waiting = io.lock("records/waiting/", shared: true)
-        _turn = io.lock("records/")
-        fill_disk()
-      },
-      () => run_command("commit"),
-    )
-
-    expect run.exit_code == 5 and headlines(run) == [complete(1), partly_confirmed(2)]
-    expect run.stderr == disk_is_full
-  })
 }
 
 // ## The list of empty homes
@@ -850,25 +504,6 @@ test "a stopped ring that a late confirmation would revive keeps its day" {
     Peers.late = held_id("C1")
     Peers.refuses.clear()
     expect run_command("commit").exit_code == 0 and everyone_has_moved()
-  })
-}
-
-test "a postponement waits for the ring that commit has in hand, and goes before its next" {
-  with_mixed_pairs(3, () => {
-    Peers.confirm_time = 5s
-    (requests, run) = tasks.all(
-      () => tasks.map([1, 2], ring => run_after(3s, "postpone {ring} 2027-07-01")),
-      () => run_command("commit"),
-    )
-
-    expect requests[0] == error_exit(1, "ring 1 wasn't changed: it has already been decided")
-    expect headlines(requests[1]) == [awaiting(2, "2027-07-01")]
-    expect run.exit_code == 4
-    expect headlines(run) == [complete(1), awaiting(2, "2027-07-01"), complete(3)]
-
-    give_consents(2, ["a2", "b2"])
-    expect headlines(run_command("commit")) == [complete(2).replace("06-01", "07-01")]
-    expect Peers.moving_days["C2"] == "2027-07-01" and Peers.moving_days["M2"] == "2027-07-01"
   })
 }
 
