@@ -8,7 +8,7 @@ import ./helpers/mishaps { reserve_in_part }
 import ./helpers/offices {
   Member, give_consents, in_january, sample_names, with_consents, with_recorded_pairs, write_list,
 }
-import ./helpers/records { SavedRing, read_record, stopped_by_office }
+import ./helpers/records { SavedRing, read_record, stopped_by_office, write_record }
 import ./helpers/wording { aigner_move, berger_move, celik_move, error_exit, ready }
 
 with scenarios
@@ -80,6 +80,28 @@ test "the office can cancel a ring, and its reason is kept" {
     expect run_command("status").stdout
       == "Ring 1 is dissolved: the office canceled it (water damage in M2).\n"
     expect run_command("propose").stdout == "No ring was found.\n"
+  })
+}
+
+test "an overdue ring takes no consent, but can be canceled, which pauses its moves" {
+  households = "a1,2025-01-01,2,2015-01-01,0,municipal,M1,1,2,no,500,2,2,no,600,2,\n"
+    + "b1,2025-01-01,2,2015-01-01,0,cooperative,C1,2,2,no,500,2,2,no,600,1,\n"
+  overdue = SavedRing {
+    proposed: "2026-12-01",
+    deadline: "2027-01-05",
+    moving_day: "2027-04-01",
+    stage: `"consenting"`,
+    consents: ["given", "awaited"],
+    standings: ["unasked", "unasked"],
+  }
+
+  in_january(households, "", () => {
+    write_record([overdue])
+    expect run_command("consent 1 b1")
+      == error_exit(1, "ring 1 wasn't changed: its deadline has passed")
+    expect run_command("cancel 1 'water damage'")
+      == CommandResult { stdout: "Ring 1 is dissolved: the office canceled it (water damage).\n" }
+    expect run_command("find") == CommandResult { stdout: "No ring was found.\n" }
   })
 }
 

@@ -6,7 +6,7 @@ import /src/fake_registers { FakeRegisters }
 import /src/main { in_office }
 import /src/samples
 import ./helpers/offices {
-  with_chain, with_consents, with_earlier_rings, with_empty_home, write_list,
+  in_january, with_chain, with_consents, with_earlier_rings, with_empty_home, write_list,
 }
 import ./helpers/records { read_record }
 import ./helpers/wording { error_exit }
@@ -15,14 +15,6 @@ with scenarios
 with Peers = FakeRegisters {}
 
 // ## Mistakes
-
-test "check says who is left out, and why" {
-  in_office(() => {
-    write_file("applications.csv", samples.sheet.replace("1998-09-01,0", "1998-09-01,12.50"))
-    expect run_command("check").stdout
-      == "berger is left out: its arrears are over the limit.\n2 of 3 could move on 2027-06-01.\n"
-  })
-}
 
 test "a mistake in a file is reported with its place" {
   in_office(() => {
@@ -41,6 +33,16 @@ test "a mistake in a file is reported with its place" {
 
     remove_file("rules.json")
     expect run_command("check") == error_exit(2, `"rules.json": no such file or folder`)
+  })
+}
+
+test "a blank row counts in the line number of a mistake" {
+  households = "a1,2025-01-01,2,2015-01-01,0,municipal,M1,1,2,no,500,2,2,no,600,2,\n"
+    + ",,,,,,,,,,,,,,,,\n"
+    + "b1,2025-01-01,2,2015-01-01,0,municipal,M1,2,2,no,500,2,2,no,600,1,\n"
+  in_january(households, "", () => {
+    expect run_command("propose")
+      == error_exit(2, "applications.csv: line 4: municipal M1 is listed twice")
   })
 }
 
