@@ -1,32 +1,17 @@
 #!/usr/bin/env python3
 # Kills the built program at each confirmation of the sample's chain, and has the next run go on.
-import os
 import shutil
-import subprocess
 
-from harness import EXAMPLE, rings, start_registers, tenants
+from harness import give_consents, kill_commit, open_sample_office, rings, tenants
 
-for name in ["rules.json", "applications.csv", "empty_homes.csv"]:
-    shutil.copy(EXAMPLE / name, name)
-server = start_registers()
+server = open_sample_office()
 expected = tenants(server)
 
 assert rings("propose").endswith("  cooperative C3 is left empty\n")
-for household in ["gruber", "huber"]:
-    rings("consent", "3", household)
+give_consents(3, "gruber", "huber")
 
-
-def kill_at_new_confirmation(_):
-    if tenants(server) != expected:
-        doomed.kill()
-        doomed.wait()
-
-
-server.before_reply = kill_at_new_confirmation
-server.handle_error = lambda *_: None  # The reply has nowhere to go.
 for home, tenant in [("E1", "gruber"), ("M5", "huber"), ("C3", None)]:
-    doomed = subprocess.Popen([os.environ["PROGRAM"], "commit"])
-    assert doomed.wait(60) == -9
+    kill_commit(server, when=lambda _: tenants(server) != expected)
     expected[home] = tenant
     assert tenants(server) == expected
 
@@ -37,7 +22,6 @@ assert "municipal E1 is left out: it was let from" in rings("check")
 # An office that has lost its record offers E1 again, and the register refuses.
 shutil.rmtree("records")
 rings("propose")
-for household in ["gruber", "huber"]:
-    rings("consent", "3", household)
+give_consents(3, "gruber", "huber")
 assert rings("commit", exit_code=3) == "Ring 3 is dissolved: the municipal register refused E1 (it has a tenant).\n"
 assert tenants(server) == expected

@@ -4,9 +4,8 @@
 import csv
 import random
 import re
-import shutil
 
-from harness import EXAMPLE, rings, start_registers, tenants
+from harness import copy_example, give_consents, rings, start_registers, tenants
 
 rng = random.Random(1)
 
@@ -51,7 +50,7 @@ def propose():
 
 
 rows = {f"A{number}": application(number) for number in range(10_000)}
-shutil.copy(EXAMPLE / "rules.json", "rules.json")
+copy_example("rules.json")
 with open("applications.csv", "w", newline="") as sheet:
     writer = csv.DictWriter(sheet, rows["A0"])
     writer.writeheader()
@@ -71,7 +70,7 @@ server = start_registers()
 expected = tenants(server)
 for number, ring in enumerate(proposed[:10], 1):
     for who, _, new in ring:
-        rings("consent", str(number), who)
+        give_consents(number, who)
         expected[new] = who
 assert rings("commit").count("is complete") == 10
 assert tenants(server) == expected
@@ -97,7 +96,7 @@ assert rings("propose") == "No ring was found.\n"
 
 for number, chain in enumerate(chains[:10], len(proposed) + 1):
     for who, old, new in chain:
-        rings("consent", str(number), who)
+        give_consents(number, who)
         expected[new], expected[old] = who, None
 assert rings("commit").count("is complete") == 10
 assert tenants(server) == expected

@@ -3,15 +3,11 @@
 # The other clerks still have to get their turns, and nothing that it prints may be lost.
 import contextlib
 import os
-import shutil
-import subprocess
 import time
 
-from harness import EXAMPLE, rings, start_registers
+from harness import give_consents, open_sample_office, rings, start_rings
 
-for name in ["rules.json", "applications.csv", "empty_homes.csv"]:
-    shutil.copy(EXAMPLE / name, name)
-server = start_registers()
+open_sample_office()
 
 
 def full_pipe():
@@ -26,7 +22,7 @@ def full_pipe():
 
 def unread(line, expected, exit_code=0, stream="stdout"):
     reader, writer = full_pipe()
-    with subprocess.Popen([os.environ["PROGRAM"], *line.split()], **{stream: writer}) as stuck, open(reader) as pipe:
+    with start_rings(*line.split(), **{stream: writer}) as stuck, open(reader) as pipe:
         os.close(writer)
         time.sleep(0.5)
 
@@ -51,8 +47,9 @@ unread("postpone 1 2999-06-01", "to move on 2999-06-01")
 unread("consent 1 aigner", "consent given")
 unread("consent 1 eder", "the household isn't in it", 1, "stderr")
 
-for ring, household in [(1, "berger"), (1, "celik"), (2, "dvorak"), (2, "eder"), (3, "gruber"), (3, "huber")]:
-    rings("consent", str(ring), household)
+give_consents(1, "berger", "celik")
+give_consents(2, "dvorak", "eder")
+give_consents(3, "gruber", "huber")
 unread("decline 3 huber", "huber declined")
 unread("commit", "Ring 2 is complete.")
 

@@ -1,35 +1,18 @@
 #!/usr/bin/env python3
 # Kills the built program once the sample's chain has a hold, postpones it, and commits it again.
-import os
-import shutil
-import subprocess
+from harness import give_consents, kill_commit, open_sample_office, rings, tenants
 
-from harness import EXAMPLE, rings, start_registers, tenants
-
-for name in ["rules.json", "applications.csv", "empty_homes.csv"]:
-    shutil.copy(EXAMPLE / name, name)
-server = start_registers()
+server = open_sample_office()
 before = tenants(server)
 
 rings("propose")
-for household in ["gruber", "huber"]:
-    rings("consent", "3", household)
+give_consents(3, "gruber", "huber")
 
-
-def kill(_):
-    doomed.kill()
-    doomed.wait()
-
-
-server.before_reply = kill
-server.handle_error = lambda *_: None  # The reply has nowhere to go.
-doomed = subprocess.Popen([os.environ["PROGRAM"], "commit"])
-assert doomed.wait(60) == -9
+kill_commit(server, when=lambda _: True)
 assert rings("postpone", "3", "2999-06-01").startswith("Ring 3 awaits consent")
 assert rings("commit", exit_code=4).count("consent awaited") == 2
 assert not any(register.holds for register in server.registers.values())
-for household in ["gruber", "huber"]:
-    rings("consent", "3", household)
+give_consents(3, "gruber", "huber")
 
 days_held = set()
 server.before_reply = lambda _: days_held.update(

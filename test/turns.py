@@ -2,20 +2,16 @@
 # Withdraws from ring 2 while the built program is on ring 1, with the system's own locks.
 import fcntl
 import os
-import shutil
-import subprocess
 import time
 
-from harness import EXAMPLE, rings, start_registers, tenants
+from harness import give_consents, open_sample_office, rings, start_rings, tenants
 
-for name in ["rules.json", "applications.csv"]:
-    shutil.copy(EXAMPLE / name, name)
-server = start_registers()
+server = open_sample_office(has_list=False)
 before = tenants(server)
 
 rings("propose")
-for ring, household in [(1, "aigner"), (1, "berger"), (1, "celik"), (2, "dvorak"), (2, "eder")]:
-    rings("consent", str(ring), household)
+give_consents(1, "aigner", "berger", "celik")
+give_consents(2, "dvorak", "eder")
 
 
 def is_anyone_waiting():
@@ -32,7 +28,7 @@ def is_anyone_waiting():
 def withdraw_once(_):
     global withdrawal
     server.before_reply = lambda reply: None
-    withdrawal = subprocess.Popen([os.environ["PROGRAM"], "decline", "2", "eder"])
+    withdrawal = start_rings("decline", "2", "eder")
     while withdrawal.poll() is None and not is_anyone_waiting():
         time.sleep(0.01)
 

@@ -28,9 +28,7 @@ test "a household that withdraws while an earlier ring is being committed isn't 
 }
 
 type RingOfFour = Int where 1 <= it <= 4
-
 type Tenths = Int where 0 <= it <= 160  // of a second, up to the end of the fourth ring
-
 type Request = decline | cancel | consent | commit | commit_one | propose
 
 data Entry { delay: Tenths, request: Request, ring: RingOfFour }
