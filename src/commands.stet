@@ -2,7 +2,7 @@
 import io
 import time { Date }
 import uuid
-import ./commit
+import ./handover
 import ./eligibility { Schedule }
 import ./empty_homes { EmptyHome }
 import ./history { History }
@@ -178,8 +178,8 @@ pub fn commit_rings(number: Number?) -> Verdict {
   }
 
   // Once a register's silence has left a ring decided, no undecided ring with a home there goes on.
-  claim before commit.advance(_, going, _) {
-    every commit.advance(_, left, _) returned holdup {
+  claim before handover.advance(_, going, _) {
+    every handover.advance(_, left, _) returned holdup {
       if going.is_undecided() and left.stage is :decided and holdup is some(:no_answer(silences)) {
         every silence in silences {
           going.swap.empty_home?.address.register != silence.register
@@ -325,7 +325,7 @@ fn Outage.explain(self) -> Text {
 
 // Whether these have every register whose silence has left a ring decided so far.
 spec fn are_noted(outages: [Outage]) -> Bool {
-  every commit.advance(_, left, _) returned holdup {
+  every handover.advance(_, left, _) returned holdup {
     if left.stage is :decided and holdup is some(:no_answer(silences)) {
       every silence in silences {
         any outage in outages { outage.register == silence.register }
@@ -342,7 +342,7 @@ fn review_and_advance(
   edit outages: List<Outage>,
 ) -> Text? {
   // A ring that isn't decided yet goes on only if it has just passed its review.
-  claim before commit.advance(_, going, _) {
+  claim before handover.advance(_, going, _) {
     if going.stage is :consenting | :reserving {
       last review.obstacle(reviewed, _, day, _, _) returned none
         and reviewed == going
@@ -378,7 +378,7 @@ fn review_and_advance(
     }
   }
 
-  holdup = try commit.advance(edit records, edit ring, both)
+  holdup = try handover.advance(edit records, edit ring, both)
   if ring.stage is :decided and holdup is :no_answer(silences) {
     outages.append(silences.map(silence => Outage {
       register: silence.register,
@@ -386,7 +386,7 @@ fn review_and_advance(
     }))
   }
 
-  commit.explain(holdup)
+  handover.explain(holdup)
 }
 
 // Only a chain needs the list, so a missing or unreadable one holds up no other ring.

@@ -5,25 +5,25 @@ import io
 import system
 import time { Date }
 import ./commands
-import ./commit
+import ./handover
 import ./ledger
 import ./registers { Registers }
 import ./report { Verdict }
 import ./ring { Number, Ring }
 
 // These leave no way around the claims on the functions that they list.
-claim never uses commit.advance except [commands.review_and_advance]
-claim never uses Registers.reserve except [commit.reserve_and_confirm]
-claim never uses Registers.confirm except [commit.reserve_and_confirm]
-claim never uses Registers.release except [commit.release_all]
-claim never uses Registers.ask except [commit.advance]
+claim never uses handover.advance except [commands.review_and_advance]
+claim never uses Registers.reserve except [handover.reserve_and_confirm]
+claim never uses Registers.confirm except [handover.reserve_and_confirm]
+claim never uses Registers.release except [handover.release_all]
+claim never uses Registers.ask except [handover.advance]
 claim never uses Registers.ask except [Registers.reserve, Registers.confirm, Registers.release]
 claim never uses Ring.consent except [commands.consent]
 claim never uses Ring.postpone except [commands.postpone]
-claim never uses Ring.decide except [commit.reserve_and_confirm]
-claim never uses Ring.give_up except [commit.reserve_and_confirm]
-claim never uses Ring.note_confirmed except [commit.advance]
-claim never uses Ring.note_released except [commit.advance]
+claim never uses Ring.decide except [handover.reserve_and_confirm]
+claim never uses Ring.give_up except [handover.reserve_and_confirm]
+claim never uses Ring.note_confirmed except [handover.advance]
+claim never uses Ring.note_released except [handover.advance]
 claim never uses network except [Registers.ask]
 
 claim never uses ledger.save except [
