@@ -5,6 +5,7 @@ import io
 import system
 import time { Date }
 import ./commands
+import ./commit
 import ./handover
 import ./ledger
 import ./registers { Registers }
@@ -12,7 +13,7 @@ import ./report { Verdict }
 import ./ring { Number, Ring }
 
 // These leave no way around the claims on the functions that they list.
-claim never uses handover.advance except [commands.review_and_advance]
+claim never uses handover.advance except [commit.review_and_advance]
 claim never uses Registers.reserve except [handover.reserve_and_confirm]
 claim never uses Registers.confirm except [handover.reserve_and_confirm]
 claim never uses Registers.release except [handover.release_all]
@@ -65,7 +66,7 @@ Command is cli.Cli
 
 fn run(command: Command) -> u8 {
   claim if succeeds {
-    every commands.commit_rings(_) returned worst { result == worst.exit_code }
+    every commit.run(_) returned worst { result == worst.exit_code }
   }
 
   match command {
@@ -76,7 +77,7 @@ fn run(command: Command) -> u8 {
     :decline(number, household) => commands.decline(number, household)
     :cancel(number, reason) => commands.cancel(number, reason)
     :postpone(number, day) => commands.postpone(number, day)
-    :commit(number) => return commands.commit_rings(number).exit_code
+    :commit(number) => return commit.run(number).exit_code
     :status(number) => commands.status(number)
   }
 
@@ -91,7 +92,7 @@ fn main() -> u8 {
     return run(command) catch e {
       exit_code: u8 = match e {
         commands.Refused(_) => 1
-        commands.Halted(halted) if halted.is_partly_confirmed => Verdict.partly_confirmed.exit_code
+        commit.Halted(halted) if halted.is_partly_confirmed => Verdict.partly_confirmed.exit_code
         else => 2
       }
 
