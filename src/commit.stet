@@ -76,10 +76,9 @@ pub fn run(number: Number?) -> Verdict {
   }
 
   both = registers.connect()
-  var warned = Set<Number>()  // the rings that have been printed as partly confirmed
   var records = ledger.open() catch e {
     recorded = ledger.read_rings() catch _ { fail e }
-    fail halt("{e}", recorded, due_numbers(recorded, number), warned)
+    fail halt("{e}", recorded, due_numbers(recorded, number), Printed {})
   }
 
   due = due_numbers(records.rings, number)
@@ -89,69 +88,78 @@ pub fn run(number: Number?) -> Verdict {
     return :complete
   }
 
-  var worst = Verdict.complete, outages = List<Outage>()
+  var printed = Printed {}, outages = List<Outage>()
   for at in 0..due.size {
     invariant every i in 0..at {
       any review_and_advance(_, ended, _) returned _ { ended.number == due[i] }
     }
 
-    invariant are_noted(outages)
+    invariant has_every_outage(outages)
     invariant every review_and_advance(_, ended, _) returned _ {
-      if report.verdict(ended) is :partly_confirmed { not warned.is_empty() }
+      report.verdict(ended).exit_code <= printed.worst.exit_code
     }
 
-    records.give_way() catch e {
-      records.end_turn()
-      fail halt("{e}", records.rings, due, warned)
-    }
-
-    var each = numbered(records.rings, due[at])
-    holdup = review_and_advance(edit records, edit each, both, edit outages) catch e {
-      records.end_turn()
-
-      // It may have confirmations that the record lacks.
-      if report.verdict(each) is :partly_confirmed { print_outcome(each, edit warned) }
-      fail halt("{e}", records.rings, due, warned)
-    }
-
+    turn = take_up(edit records, due[at], both, edit outages)
     records.end_turn()
-    if holdup is some(why) {
-      io.print_error("rings: ring {each.number} is held up: {why}")
-    }
+    match turn {
+      :finished(ring, holdup) => {
+        if holdup is some(why) {
+          io.print_error("rings: ring {ring.number} is held up: {why}")
+        }
 
-    print_outcome(each, edit warned)
-    verdict = report.verdict(each)
-    if verdict.exit_code > worst.exit_code { worst = verdict }
+        printed.print(ring)
+      }
+      :cut_short(problem, in_hand) => {
+        // It may have confirmations that the record lacks.
+        if in_hand is some(ring) and report.verdict(ring) is :partly_confirmed {
+          printed.print(ring)
+        }
+
+        fail halt(problem, records.rings, due, printed)
+      }
+    }
   }
 
-  worst
+  printed.worst
 }
 
-fn print_outcome(ring: Ring, edit warned: Set<Number>) {
-  claim warned.is_empty()
-    == ((old warned).is_empty() and report.verdict(ring) is not :partly_confirmed)
+// ## Reporting
+
+// The rings that a run has printed so far.
+type Printed {
+  worst: Verdict = :complete,      // This gives the exit code.
+  warned_of: Set<Number> = Set(),  // as partly confirmed, so that `halt` doesn't repeat them
+}
+  claim @warned_of.is_empty() or @worst is :partly_confirmed
+
+fn Printed.print(edit self, ring: Ring) {
+  claim @worst == old @worst or @worst == report.verdict(ring)
+  claim @worst.exit_code == max((old @worst).exit_code, report.verdict(ring).exit_code)
 
   Console.print(report.describe(ring))
   _ = Stdout.flush()  // If output was lost, the program says so as it exits.
-  if report.verdict(ring) is :partly_confirmed { warned.add(ring.number) }
+
+  verdict = report.verdict(ring)
+  if verdict.exit_code > @worst.exit_code { @worst = verdict }
+  if verdict is :partly_confirmed { @warned_of.add(ring.number) }
 }
 
 // Prints the due rings that the record has as partly confirmed, so that the error can't hide them.
-fn halt(take problem: Text, recorded: [Ring], due: [Number], take warned: Set<Number>) -> Halted {
+fn halt(take problem: Text, recorded: [Ring], due: [Number], take printed: Printed) -> Halted {
   claim result.is_partly_confirmed
-    == (not (old warned).is_empty() or any each in recorded {
+    == ((old printed).worst is :partly_confirmed or any each in recorded {
       due.has(each.number) and report.verdict(each) is :partly_confirmed
     })
 
   for each in recorded {
     if report.verdict(each) is :partly_confirmed
         and due.has(each.number)
-        and not warned.has(each.number) {
-      print_outcome(each, edit warned)
+        and not printed.warned_of.has(each.number) {
+      printed.print(each)
     }
   }
 
-  Halted { problem, is_partly_confirmed: not warned.is_empty() }
+  Halted { problem, is_partly_confirmed: printed.worst is :partly_confirmed }
 }
 
 // ## Which rings are due
@@ -172,17 +180,15 @@ fn due_numbers(rings: [Ring], named: Number?) -> List<Number> {
   due.map(each => each.number)
 }
 
+// Whether the ring was interrupted, has every consent or has reservations to release.
 spec fn is_ready(ring: Ring) -> Bool {
   ring.stage is :reserving | :decided | :releasing(_)
     or (ring.stage is :consenting and (ring.has_all_consents() or ring.has_outdated_reservation()))
 }
 
+// An overdue ring is due too, so that it dissolves.
 fn is_due(ring: Ring) -> Bool {
-  // A ring that was interrupted, has every consent or has reservations to release is always taken
-  // up.
-  claim if ring.stage is :reserving | :decided | :releasing(_) { result }
-  claim if ring.stage is :consenting and ring.has_all_consents() { result }
-  claim if ring.stage is :consenting and ring.has_outdated_reservation() { result }
+  claim if is_ready(ring) { result }
 
   if ring.stage is not :consenting { return ring.is_open() }
   ring.has_all_consents()
@@ -201,7 +207,7 @@ fn Outage.explain(self) -> Text {
 }
 
 // Whether these have every register whose silence has left a ring decided so far.
-spec fn are_noted(outages: [Outage]) -> Bool {
+spec fn has_every_outage(outages: [Outage]) -> Bool {
   every handover.advance(_, left, _) returned holdup {
     if left.stage is :decided and holdup is some(:no_answer(silences)) {
       every silence in silences {
@@ -212,6 +218,28 @@ spec fn are_noted(outages: [Outage]) -> Bool {
 }
 
 // ## One ring
+
+// How a ring's turn ended. It's reported only once the record has been let go.
+type Turn =
+  | finished(ring: Ring, holdup: Text?)
+  | cut_short(problem: Text, in_hand: Ring?)  // by an error with the record
+
+// Lets anyone who is waiting go first, and then advances the ring as the record has it.
+fn take_up(
+  edit records: Ledger,
+  number: Number,
+  both: Registers,
+  edit outages: List<Outage>,
+) -> Turn {
+  records.give_way() catch e { return :cut_short("{e}", none) }
+
+  var ring = numbered(records.rings, number)
+  holdup = review_and_advance(edit records, edit ring, both, edit outages) catch e {
+    return :cut_short("{e}", ring)
+  }
+
+  :finished(ring, holdup)
+}
 
 // Gives an undecided ring its last look, and takes the ring as far as it will go. If it's left
 // open, this says why.
@@ -232,7 +260,7 @@ fn review_and_advance(
 
   // An outage that this ring meets is noted, and none is forgotten.
   claim if succeeds {
-    are_noted(outages) and every outage in old outages { outages.has(outage) }
+    has_every_outage(outages) and every outage in old outages { outages.has(outage) }
   }
 
   // The files are read for this ring, since the ones before it may have taken a long time.
