@@ -4,12 +4,12 @@ import uuid
 import ./eligibility { Schedule }
 import ./empty_homes { EmptyHome }
 import ./history { History }
-import ./housing { Address, Id }
 import ./ledger { Ledger }
-import ./office
+import ./office { Office }
 import ./planning
 import ./report
 import ./ring { Number, Refusal, Ring }
+import ./swap { Swap }
 
 // A request that the rings, as they stand, don't allow.
 pub data Refused { reason: Text }
@@ -18,11 +18,32 @@ pub Refused is Shown {
   fn text(self) -> Text { @reason }
 }
 
-pub fn check_applications() {
+// What `check`, `find` and `propose` go by, apart from the record.
+data Round {
+  files: Office,
+  schedule: Schedule,      // of a ring that's proposed today
+  list: List<EmptyHome>?,  // none if the office keeps no list
+}
+
+fn load_round() -> Round {
   files = office.load()
   schedule = files.schedule(office.today())
-  list = office.load_list_if_any()
+  Round { files, schedule, list: office.load_list_if_any() }
+}
+
+fn Round.find_swaps(self, recorded: [Ring]) -> List<Swap> {
+  planning.find_swaps(@files, History(recorded), @schedule, @list else [])
+}
+
+pub fn check() {
+  round = load_round()
   past = History(ledger.read_rings())
+  check_households(round, past)
+  check_empty_homes(round, past)
+}
+
+fn check_households(round: Round, past: History) {
+  Round { files, schedule, .. } = round
   var eligible = 0
   for application in files.applications {
     if planning.why_left_out(application, files.rules, past, schedule) is some(reason) {
@@ -33,18 +54,14 @@ pub fn check_applications() {
   }
 
   Console.print("{eligible} of {files.applications.size} could move on {schedule.moving_day}.")
-  if list is some(homes) { check_empty_homes(homes, files.tenants(), past, schedule) }
 }
 
-fn check_empty_homes(
-  homes: [EmptyHome],
-  tenants: Map<Address, Id>,
-  past: History,
-  schedule: Schedule,
-) {
+fn check_empty_homes(round: Round, past: History) {
+  homes = round.list else return
+  tenants = round.files.tenants()
   var offered = 0
   for listed in homes {
-    if planning.why_not_offered(listed, tenants, past, schedule) is some(reason) {
+    if planning.why_not_offered(listed, tenants, past, round.schedule) is some(reason) {
       Console.print("{listed.home.address} is left out: {reason}.")
     } else {
       offered += 1
@@ -55,12 +72,10 @@ fn check_empty_homes(
 }
 
 pub fn find() {
-  files = office.load()
-  schedule = files.schedule(office.today())
-  list = office.load_list_if_any() else []
-  swaps = planning.find_swaps(files, History(ledger.read_rings()), schedule, list)
+  round = load_round()
+  swaps = round.find_swaps(ledger.read_rings())
   if swaps.is_empty() { Console.print("No ring was found.") }
-  for swap in swaps { Console.print(report.possible_ring(swap, schedule)) }
+  for swap in swaps { Console.print(report.possible_ring(swap, round.schedule)) }
 }
 
 pub fn propose() {
@@ -68,14 +83,11 @@ pub fn propose() {
   claim before report.describe(shown) { last Ledger.add(_, saved) returned _ and saved.has(shown) }
 
   var records = ledger.open()
-  files = office.load()
-  schedule = files.schedule(office.today())
-  list = office.load_list_if_any() else []
-  swaps = planning.find_swaps(files, History(records.rings), schedule, list)
+  round = load_round()
   var proposed = List<Ring>()
-  for at, swap in swaps {
+  for at, swap in round.find_swaps(records.rings) {
     key = "{uuid.v4(Random.bytes(16))}"
-    proposed.push(Ring(records.rings.size + at + 1, key, swap, schedule))
+    proposed.push(Ring(records.rings.size + at + 1, key, swap, round.schedule))
   }
 
   if not proposed.is_empty() { records.add(proposed) }

@@ -70,7 +70,7 @@ fn run(command: Command) -> u8 {
   }
 
   match command {
-    :check => commands.check_applications()
+    :check => commands.check()
     :find => commands.find()
     :propose => commands.propose()
     :consent(number, household) => commands.consent(number, household)
