@@ -31,7 +31,7 @@ data Row {
 
 Row is csv.Csv
 
-// Refuses the whole sheet for one bad row, since skipping it would quietly drop a household.
+// Rejects the whole sheet for one bad row, since skipping it would quietly drop a household.
 pub fn parse(sheet: Str) -> List<Application> {
   var rows = reader_with_columns(sheet, csv.column_names<Row>())
   var applications = List<Application>(), households = Set<Id>(), addresses = Set<Address>()

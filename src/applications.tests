@@ -77,7 +77,7 @@ fn is_accepted(cell: Str, meant: housing.Euros) -> Bool {
   true
 }
 
-test "however an amount is written, it's read as it was meant or refused" (
+test "however an amount is written, it's read as it was meant or rejected" (
   thousands: Group,
   units: Group,
   cents: Cents?,
@@ -90,7 +90,7 @@ test "however an amount is written, it's read as it was meant or refused" (
   if separator == "" and point == "." { expect accepted }
 }
 
-test "a row or a header that could hide a need is refused" {
+test "a row or a header that could hide a need is rejected" {
   expect problem_in(sheet.replace("2 20,", "2,20,")).contains("different number of cells")
   expect problem_in(sheet.replace("700,2 20,", "700")).contains("different number of cells")
   twice = sheet.replace("\n", ",\n").replace("earliest_move,", "earliest_move,districts")
@@ -108,7 +108,7 @@ test "a household or a home can only be listed once" {
   expect parse(sheet.replace("C1", "M1")).size == 3  // It's in the other register.
 }
 
-test "a need that can't be read is refused, and never taken for no need" {
+test "a need that can't be read is rejected, and never taken for no need" {
   expect problem_in(sheet.replace("districts", "areas")) == "line 1: there's no column districts"
   expect problem_in(sheet.replace("2 20", "2 24")).starts_with("line 3: districts must be")
   expect problem_in(sheet.replace("2,3,yes", "3,2,yes")) == "line 3: min_rooms is above max_rooms"

@@ -8,13 +8,13 @@ import ./ledger { Ledger }
 import ./office { Office }
 import ./planning
 import ./report
-import ./ring { Number, Refusal, Ring }
+import ./ring { Number, Rejection, Ring }
 import ./swap { Swap }
 
 // A request that the rings, as they stand, don't allow.
-pub data Refused { reason: Text }
+pub data Rejected { reason: Text }
 
-pub Refused is Shown {
+pub Rejected is Shown {
   fn text(self) -> Text { @reason }
 }
 
@@ -129,17 +129,17 @@ pub fn postpone(number: Number, day: Date) {
   change_ring(number, (edit chosen) => chosen.postpone(day, office.today()))
 }
 
-fn change_ring(number: Number, change: fn(edit Ring) fails Refusal) {
+fn change_ring(number: Number, change: fn(edit Ring) fails Rejection) {
   // A consent, a withdrawal or a new day is on disk before staff are told of it.
   claim before report.describe(shown) { last Ledger.update(_, saved) returned _ and saved == shown }
 
-  // A refused request changes nothing in the record.
-  claim if fails Refused(_) { Ledger.update never called }
+  // A rejected request changes nothing in the record.
+  claim if fails Rejected(_) { Ledger.update never called }
 
   var records = ledger.open_promptly()
   var chosen = numbered(records.rings, number)
-  change(edit chosen) catch refusal {
-    fail Refused { reason: "ring {number} wasn't changed: {refusal.reason()}" }
+  change(edit chosen) catch rejection {
+    fail Rejected { reason: "ring {number} wasn't changed: {rejection.reason()}" }
   }
 
   records.update(chosen)
@@ -151,5 +151,5 @@ pub fn numbered(rings: [Ring], number: Number) -> Ring {
   claim succeeds == (number <= rings.size)
   claim if succeeds { result == rings[number - 1] }
 
-  rings.get(number - 1) else fail Refused { reason: "there's no ring {number}" }
+  rings.get(number - 1) else fail Rejected { reason: "there's no ring {number}" }
 }

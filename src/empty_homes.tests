@@ -33,14 +33,14 @@ test "a list may be empty or have blank rows" {
   expect parse(list + ",,,,,,\n") == parse(list)
 }
 
-test "a missing column or a repeated home is refused, with its line" {
+test "a missing column or a repeated home is rejected, with its line" {
   column = each("register", "apartment", "district", "rooms", "step_free", "rent", "empty_from")
   expect problem_in(list_header.replace(column, "other")) == "line 1: there's no column {column}"
   expect problem_in(list.replace("cooperative", "municipal"))
     == "line 3: municipal E1 is listed twice"
 }
 
-test "a bad row is refused, with its line" {
+test "a bad row is rejected, with its line" {
   (from, to) = each(
     ("cooperative", "private"),
     ("E1,2", "E 1,2"),

@@ -309,6 +309,7 @@ fn reserve_all(edit ring: Ring, both: Registers) -> List<Answer> {
   answers
 }
 
+// The first reservation that a register has refused, if there is one.
 fn refusal_in(answers: [Answer], ring: Ring) -> Obstacle? {
   claim (result is not none) == any answer in answers { answer is :refused(_) }
 

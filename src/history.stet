@@ -47,9 +47,9 @@ spec fn History.has_emptying(self, ring: Ring) -> Bool {
   }
 }
 
-// Whether each move that one of the first `count` members has refused is marked as a setback, if
+// Whether each move that one of the first `count` members has declined is marked as a setback, if
 // this ring is dissolved.
-spec fn History.has_refusals(self, ring: Ring, count: Int) -> Bool {
+spec fn History.has_declines(self, ring: Ring, count: Int) -> Bool {
   ring.stage is not :dissolved(_) or every at in 0..count {
     if ring.consents[at] is :refused {
       @setbacks.get(ring.swap.members[at].household) is some(known) and known.has(Setback {
@@ -61,8 +61,8 @@ spec fn History.has_refusals(self, ring: Ring, count: Int) -> Bool {
 }
 
 pub fn History.new(rings: [Ring]) -> History {
-  // No household's refusal is forgotten, whatever dissolved its ring.
-  claim every each in rings { result.has_refusals(each, each.swap.members.size) }
+  // No household's decline is forgotten, whatever dissolved its ring.
+  claim every each in rings { result.has_declines(each, each.swap.members.size) }
 
   // A ring keeps its households and homes out of new rings until it's complete or dissolved.
   claim every each in rings { result.keeps_out(each, each.swap.members.size) }
@@ -92,10 +92,10 @@ pub fn History.new(rings: [Ring]) -> History {
 
       invariant every earlier in rings[..done] { history.has_emptying(earlier) }
       invariant every earlier in rings[..done] {
-        history.has_refusals(earlier, earlier.swap.members.size)
+        history.has_declines(earlier, earlier.swap.members.size)
       }
 
-      invariant history.has_refusals(each, at)
+      invariant history.has_declines(each, at)
       invariant history.keeps_out(each, at) and history.has_lettings(each, at)
       invariant at < each.swap.members.size or history.has_emptying(each)
 

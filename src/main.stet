@@ -91,7 +91,7 @@ fn main() -> u8 {
   with Http = client.new_pool(quiet: true) {
     return run(command) catch e {
       exit_code: u8 = match e {
-        commands.Refused(_) => 1
+        commands.Rejected(_) => 1
         commit.Halted(halted) if halted.is_partly_confirmed => Verdict.partly_confirmed.exit_code
         else => 2
       }

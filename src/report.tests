@@ -1,5 +1,5 @@
 import json
-import ./ring { Refusal }
+import ./ring { Rejection }
 import ./samples { chain_of, date, ring_of, schedule }
 
 fn proposed() -> Ring { ring_of(1, [("a", "A"), ("b", "B"), ("c", "C")]) }
@@ -39,7 +39,7 @@ fn can_prepare(ring: Ring) -> Bool {
     and not ring.has_outdated_reservation()
 }
 
-fn after(ring: Ring, step: fn(edit Ring) fails Refusal) -> Ring {
+fn after(ring: Ring, step: fn(edit Ring) fails Rejection) -> Ring {
   var next = copy ring
   step(edit next) catch _ { expect next == ring }
   expect next.follows(ring)

@@ -1,4 +1,6 @@
 // A proposed swap, and how far it has got. Once a chain is proposed, it counts as a ring too.
+// There are three ways to say no: a household declines a ring, a register refuses a reservation,
+// and this program rejects a request.
 import json { Json }
 import time { Date }
 import ./eligibility { Schedule }
@@ -6,6 +8,8 @@ import ./housing { Address, Id }
 import ./swap { Swap }
 
 pub type Number = Int where it >= 1
+
+// `refused` is the record's word for a household that has declined.
 pub type Consent = awaited | given | refused
 
 pub type Obstacle =
@@ -122,7 +126,7 @@ pub type Ring {
         and every consent in @consents { consent is :awaited }
     }
   }
-  // A ring that has been given up never forgets a refusal.
+  // A ring that has been given up never forgets that a household declined.
   claim every method {
     if old @stage is :releasing(_) | :dissolved(_) {
       every i in 0..@consents.size {
@@ -158,7 +162,8 @@ spec fn may_become(was: Reservation, now: Reservation) -> Bool {
 
 pub Ring is Json
 
-pub type Refusal =
+// Why a ring is left as it was, though staff asked for a change.
+pub type Rejection =
   | not_a_member
   | past_deadline
   | given_up
@@ -166,7 +171,7 @@ pub type Refusal =
   | not_first_of_month
   | earlier_than(moving_day: Date)
 
-pub fn Refusal.reason(self) -> Text {
+pub fn Rejection.reason(self) -> Text {
   match self {
     :not_a_member => "the household isn't in it"
     :past_deadline => "its deadline has passed"
@@ -264,13 +269,13 @@ pub fn Ring.consent(edit self, household: Str, today: Date) {
   }
 
   at = @position(household)
-  if @stage is :releasing(_) | :dissolved(_) { fail Refusal.given_up }
+  if @stage is :releasing(_) | :dissolved(_) { fail Rejection.given_up }
   if @consents[at] is :given { return }
-  if today > @schedule.deadline { fail Refusal.past_deadline }
+  if today > @schedule.deadline { fail Rejection.past_deadline }
   @consents[at] = :given
 }
 
-// Refuses consent, or withdraws it. Declining again changes nothing.
+// Withholds consent, or withdraws it. Declining again changes nothing.
 pub fn Ring.decline(edit self, household: Str) {
   // A member can always stop the ring before the decision.
   claim every i in 0..@consents.size {
@@ -279,7 +284,7 @@ pub fn Ring.decline(edit self, household: Str) {
     }
   }
 
-  // Whatever else has become of the ring, a member's refusal is recorded unless it's too late to
+  // Whatever else has become of the ring, a member's decline is recorded unless it's too late to
   // keep the tenancies as they are.
   claim every i in 0..@consents.size {
     if @swap.members[i].household == household {
@@ -298,7 +303,7 @@ pub fn Ring.decline(edit self, household: Str) {
 
   at = @position(household)
   if @stage is :releasing(_) | :dissolved(_) {
-    if @may_have_confirmation() { fail Refusal.given_up }
+    if @may_have_confirmation() { fail Rejection.given_up }
   } else {
     @call_off(:declined(@swap.members[at].household))
   }
@@ -314,8 +319,8 @@ pub fn Ring.call_off(edit self, take obstacle: Obstacle) {
 
   match @stage {
     :consenting | :reserving => @stage = stopped(obstacle, @reservations)
-    :decided | :complete => fail Refusal.already_decided
-    :releasing(_) | :dissolved(_) => fail Refusal.given_up
+    :decided | :complete => fail Rejection.already_decided
+    :releasing(_) | :dissolved(_) => fail Rejection.given_up
   }
 }
 
@@ -351,17 +356,17 @@ pub fn Ring.postpone(edit self, day: Date, today: Date) {
     succeeds
   }
 
-  if @stage is :complete { fail Refusal.already_decided }
-  if @stage is :dissolved(_) { fail Refusal.given_up }
-  if today > @schedule.deadline { fail Refusal.past_deadline }
-  if day.day != 1 { fail Refusal.not_first_of_month }
-  if day < @schedule.moving_day { fail Refusal.earlier_than(@schedule.moving_day) }
+  if @stage is :complete { fail Rejection.already_decided }
+  if @stage is :dissolved(_) { fail Rejection.given_up }
+  if today > @schedule.deadline { fail Rejection.past_deadline }
+  if day.day != 1 { fail Rejection.not_first_of_month }
+  if day < @schedule.moving_day { fail Rejection.earlier_than(@schedule.moving_day) }
   if day == @schedule.moving_day { return }
 
   // A confirmation is final, so the ring would be split between two days, and a household would
   // have no home from one to the other.
   if @may_have_confirmation() {
-    fail if @stage is :releasing(_) { Refusal.given_up } else { Refusal.already_decided }
+    fail if @stage is :releasing(_) { Rejection.given_up } else { Rejection.already_decided }
   }
 
   if @stage is not :consenting { @former_day = @reserved_day() }
@@ -386,7 +391,7 @@ pub fn Ring.drop_outdated_consents(edit self) {
 }
 
 fn Ring.position(self, household: Str) -> Size {
-  @swap.members.find_where(member => member.household == household) else fail Refusal.not_a_member
+  @swap.members.find_where(member => member.household == household) else fail Rejection.not_a_member
 }
 
 // ## Dealing with the registers

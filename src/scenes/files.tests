@@ -55,7 +55,7 @@ test "a rent of 1.200, as Austrians write twelve hundred, isn't taken for €1.2
   })
 }
 
-test "the limit on arrears is read like any amount, so 1.000 is refused" {
+test "the limit on arrears is read like any amount, so 1.000 is rejected" {
   in_office(() => {
     write_file("applications.csv", samples.sheet.replace("1998-09-01,0", "1998-09-01,999.50"))
     for (limit, eligible) in [("1000", 3), ("999.5", 3), ("999.49", 2)] {
@@ -105,7 +105,7 @@ test "a list with a repeated home stops a proposal, but not a withdrawal" {
   })
 }
 
-test "a damaged record is refused, and never overwritten" {
+test "a damaged record is rejected, and never overwritten" {
   in_office(() => {
     _ = run_command("propose")
     saved = read_record()
