@@ -53,35 +53,9 @@ pub type Ring {
   // The day that `reservations` were asked for, if the ring has been postponed since.
   pub readonly former_day: Date? = none,
 }
+  // ## Its terms
   claim @consents.size == @swap.members.size and @reservations.size == @swap.change_count()
-  claim if @stage is :reserving | :decided | :complete {
-    every consent in @consents { consent is :given }
-  }
-  claim if @stage is :consenting and @former_day is none {
-    every each in @reservations { each.standing is :unasked }
-  }
-  claim if @stage is :complete {
-    every each in @reservations { each.standing is :confirmed }
-  }
-  claim if @stage is :dissolved(_) {
-    every each in @reservations { each.standing is :unasked | :released }
-  }
-  // A ring is never decided on reservations for another day.
-  claim if @former_day is not none {
-    @stage is :releasing(_) | :dissolved(_)
-      or (@stage is :consenting | :reserving
-        and every each in @reservations { each.standing is not :confirmed })
-  }
-  // An id that has been asked for stands for one day, for good.
-  claim every method {
-    every i in 0..@reservations.size {
-      if (old @reservations)[i].standing is not :unasked
-          and @reservations[i].attempt == (old @reservations)[i].attempt {
-        @reserved_day() == (old self).reserved_day()
-      }
-    }
-  }
-  // A ring's terms never change, but for a later moving day.
+  // They never change, but for a later moving day, which only `postpone` gives.
   claim every method {
     @swap == old @swap
       and @schedule.proposed == old @schedule.proposed
@@ -91,19 +65,27 @@ pub type Ring {
       and @key == old @key
   }
   claim every method except [postpone] { @schedule == old @schedule }
-  // A consent is to the terms that the ring had when it was given, and counts for no others.
+
+  // ## Its stage
+  // A decision stands, unless the ring is given up before anything is confirmed.
+  claim every method except [give_up] {
+    if old @stage is :decided { @stage is :decided | :complete }
+  }
+  // A ring that a household, the office or the last look has stopped never goes on again.
   claim every method {
-    if @schedule != old @schedule {
-      every consent in @consents { consent is not :given }
+    if old @stage is :releasing(why) and why is not :refused(_, _) | :moving_day_passed {
+      @stage == :releasing(why) or @stage == :dissolved(why)
     }
   }
   // A ring that has ended stays as it ended.
   claim every method {
     if not (old self).is_open() { @stage == old @stage }
   }
-  // A confirmation is never forgotten, and nor is a request that the register hasn't settled.
-  claim every method {
-    every i in 0..@reservations.size { may_become((old @reservations)[i], @reservations[i]) }
+
+  // ## Its consents
+  // A ring goes to the registers only with all of them.
+  claim if @stage is :reserving | :decided | :complete {
+    every consent in @consents { consent is :given }
   }
   // A consent comes only from `consent`, and none comes once the ring has stopped collecting them.
   claim every method except [consent] {
@@ -126,6 +108,12 @@ pub type Ring {
         and every consent in @consents { consent is :awaited }
     }
   }
+  // A consent is to the terms that the ring had when it was given, and counts for no others.
+  claim every method {
+    if @schedule != old @schedule {
+      every consent in @consents { consent is not :given }
+    }
+  }
   // A ring that has been given up never forgets that a household declined.
   claim every method {
     if old @stage is :releasing(_) | :dissolved(_) {
@@ -134,20 +122,45 @@ pub type Ring {
       }
     }
   }
+
+  // ## Its reservations
+  // A ring ends only once they're all confirmed, or once no register can be holding one.
+  claim if @stage is :complete {
+    every each in @reservations { each.standing is :confirmed }
+  }
+  claim if @stage is :dissolved(_) {
+    every each in @reservations { each.standing is :unasked | :released }
+  }
+  // A confirmation is never forgotten, and nor is a request that the register hasn't settled.
+  claim every method {
+    every i in 0..@reservations.size { may_become((old @reservations)[i], @reservations[i]) }
+  }
   // A reservation is settled only by the two methods that take a register's word for it.
   claim every method except [note_confirmed, note_released] {
     every i in 0..@reservations.size {
       @reservations[i].standing is :asked or @reservations[i] == (old @reservations)[i]
     }
   }
-  // A decision stands, unless the ring is given up before anything is confirmed.
-  claim every method except [give_up] {
-    if old @stage is :decided { @stage is :decided | :complete }
+
+  // ## Its former day
+  // While a ring collects consents, any reservations that it has are for a former day.
+  claim if @stage is :consenting and @former_day is none {
+    every each in @reservations { each.standing is :unasked }
   }
-  // A ring that a household, the office or the last look has stopped never goes on again.
+  // A ring is never decided on reservations for another day. `:reserving` is allowed only because
+  // an old record has to pass this claim as it's read (see `has_outdated_consents`).
+  claim if @former_day is not none {
+    @stage is :releasing(_) | :dissolved(_)
+      or (@stage is :consenting | :reserving
+        and every each in @reservations { each.standing is not :confirmed })
+  }
+  // An id that has been asked for stands for one day, for good.
   claim every method {
-    if old @stage is :releasing(why) and why is not :refused(_, _) | :moving_day_passed {
-      @stage == :releasing(why) or @stage == :dissolved(why)
+    every i in 0..@reservations.size {
+      if (old @reservations)[i].standing is not :unasked
+          and @reservations[i].attempt == (old @reservations)[i].attempt {
+        @reserved_day() == (old self).reserved_day()
+      }
     }
   }
 
