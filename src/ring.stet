@@ -218,15 +218,6 @@ pub fn Ring.has_confirmation(self) -> Bool {
   @reservations.any(each => each.standing is :confirmed)
 }
 
-// The moving day that the registers have for its reservations.
-pub fn Ring.reserved_day(self) -> Date { @former_day else @schedule.moving_day }
-
-// Whether a register may still hold a reservation from before a postponement. It can't be renewed
-// for the new day, since a late call could put the old one back, so it has to be released.
-pub fn Ring.has_outdated_reservation(self) -> Bool {
-  @former_day is not none and @reservations.any(each => each.standing is not :released)
-}
-
 // Whether a register has confirmed a change, or may yet do so for a call that has been sent.
 fn Ring.may_have_confirmation(self) -> Bool {
   @has_confirmation()
@@ -337,6 +328,12 @@ pub fn Ring.call_off(edit self, take obstacle: Obstacle) {
   }
 }
 
+fn Ring.position(self, household: Str) -> Size {
+  @swap.members.find_where(member => member.household == household) else fail Rejection.not_a_member
+}
+
+// ## Postponing
+
 // A later day needs new consents. Naming the day that it already has changes nothing.
 pub fn Ring.postpone(edit self, day: Date, today: Date) {
   claim if fails or day == old @schedule.moving_day { self == old self }
@@ -382,14 +379,30 @@ pub fn Ring.postpone(edit self, day: Date, today: Date) {
     fail if @stage is :releasing(_) { Rejection.given_up } else { Rejection.already_decided }
   }
 
+  // The registers still have its reservations for the day that they were asked for. A ring that's
+  // collecting consents has none, or has that day from an earlier postponement.
   if @stage is not :consenting { @former_day = @reserved_day() }
+
+  // The new day needs new consents, so reserving has to wait for them. A stopped ring stays so.
   if @stage is :reserving { @stage = :consenting }
   @consents = @consents.map(consent => if consent is :given { Consent.awaited } else { consent })
   @schedule.moving_day = day
 }
 
-// An older record may have a ring that's still being reserved after a postponement. Its consents
-// were for its former day.
+// The moving day that the registers have for its reservations.
+pub fn Ring.reserved_day(self) -> Date { @former_day else @schedule.moving_day }
+
+// Whether a register may still hold a reservation from before a postponement. It can't be renewed
+// for the new day, since a late call could put the old one back, so it has to be released.
+pub fn Ring.has_outdated_reservation(self) -> Bool {
+  @former_day is not none and @reservations.any(each => each.standing is not :released)
+}
+
+// Whether it's still being reserved after a postponement, on consents for its former day. No step
+// leads to that now, but an earlier version saved such rings, so the type has to allow for it.
+fn Ring.has_outdated_consents(self) -> Bool { @stage is :reserving and @former_day is not none }
+
+// Mends such a ring. Every ring goes through this as the record is read, so no command meets one.
 pub fn Ring.drop_outdated_consents(edit self) {
   claim if old @stage is :reserving and old @former_day is not none {
     @stage is :consenting
@@ -397,14 +410,10 @@ pub fn Ring.drop_outdated_consents(edit self) {
     self == old self
   }
 
-  if @stage is :reserving and @former_day is not none {
+  if @has_outdated_consents() {
     @stage = :consenting
     @consents = List.filled(@consents.size, Consent.awaited)
   }
-}
-
-fn Ring.position(self, household: Str) -> Size {
-  @swap.members.find_where(member => member.household == household) else fail Rejection.not_a_member
 }
 
 // ## Dealing with the registers
@@ -447,7 +456,8 @@ pub fn Ring.note_confirmed(edit self, at: Size) {
 
   @reservations[at].standing = :confirmed
   if @former_day is not none {
-    if @stage is :consenting | :reserving { @stage = :releasing(:confirmed_for_former_day) }
+    // This covers `:reserving` only because the type allows it (see `has_outdated_consents`).
+    if @is_undecided() { @stage = :releasing(:confirmed_for_former_day) }
     return
   }
 
