@@ -7,6 +7,7 @@ import ./history { History }
 import ./ledger { Ledger }
 import ./office { Office }
 import ./planning
+import ./record
 import ./report
 import ./ring { Number, Rejection, Ring }
 import ./swap { Swap }
@@ -37,7 +38,7 @@ fn Round.find_swaps(self, recorded: [Ring]) -> List<Swap> {
 
 pub fn check() {
   round = load_round()
-  past = History(ledger.read_rings())
+  past = History(record.load())
   check_households(round, past)
   check_empty_homes(round, past)
 }
@@ -73,7 +74,7 @@ fn check_empty_homes(round: Round, past: History) {
 
 pub fn find() {
   round = load_round()
-  swaps = round.find_swaps(ledger.read_rings())
+  swaps = round.find_swaps(record.load())
   if swaps.is_empty() { Console.print("No ring was found.") }
   for swap in swaps { Console.print(report.possible_ring(swap, round.schedule)) }
 }
@@ -98,7 +99,7 @@ pub fn propose() {
 }
 
 pub fn status(number: Number?) {
-  rings = ledger.read_rings()
+  rings = record.load()
   if number is some(chosen) {
     return Console.print(report.describe(numbered(rings, chosen)))
   }

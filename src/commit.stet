@@ -7,6 +7,7 @@ import ./handover
 import ./housing { Register }
 import ./ledger { Ledger }
 import ./office
+import ./record
 import ./registers { Registers }
 import ./report { Verdict }
 import ./review
@@ -77,7 +78,7 @@ pub fn run(number: Number?) -> Verdict {
 
   both = registers.connect()
   var records = ledger.open() catch e {
-    recorded = ledger.read_rings() catch _ { fail e }
+    recorded = record.load() catch _ { fail e }
     fail halt("{e}", recorded, due_numbers(recorded, number), Printed {})
   }
 

@@ -1,14 +1,8 @@
-// The record of every ring. It's one file, which each save replaces whole, so that a crash leaves
-// either the old record or the new one.
+// Has the runs that change the record take turns, so that none loses what another has recorded.
 import io
-import json { Json }
-import ./office { BadFile }
-import ./overlaps { are_apart, is_consistent }
+import ./office
+import ./record
 import ./ring { Ring }
-
-data Saved { rings: List<Ring> }
-
-Saved is Json { is_saved = true }
 
 // The rings, with the right to change them during its turn. Other runs wait until that ends.
 pub type Ledger {
@@ -17,20 +11,19 @@ pub type Ledger {
   last_saved: Text? = none,  // the file, as this run saved it with these rings
 }
   claim every at in 0..@rings.size { @rings[at].number == at + 1 }
-  claim if @last_saved is some(contents) { json.spells(contents, Saved { rings: @rings }) }
+  claim if @last_saved is some(contents) { record.spells(contents, @rings) }
 
 // Whether these are the rings that were last read, and they've been saved again.
 spec fn are_fresh(rings: [Ring]) -> Bool {
-  last read_rings returned found
+  last record.load returned found
     and found == rings
-    and last save(saved) returned _
+    and last record.save(saved) returned _
     and saved == rings
 }
 
 // The same, or else the file was last found to hold just these rings.
 spec fn Ledger.is_current(self) -> Bool {
-  are_fresh(@rings)
-    or (last io.read(_, _) returned contents and json.spells(contents, Saved { rings: @rings }))
+  are_fresh(@rings) or (last io.read(_, _) returned contents and record.spells(contents, @rings))
 }
 
 // Whether each turn that this run has had has ended.
@@ -69,18 +62,18 @@ fn unopened() -> Ledger {
 
 fn Ledger.take_turn(edit self) {
   // The rings are those that were on disk once it was this run's turn, and they're there to stay.
-  claim before read_rings { io.lock returned _ }
-  claim before save(saved) { last read_rings returned found and saved == found }
+  claim before record.load { io.lock returned _ }
+  claim before record.save(saved) { last record.load returned found and saved == found }
   claim before Ledger.is_unchanged(_) { io.lock returned _ }
   claim if succeeds { @is_current() }
 
   lock = io.lock("records/")
   if not @is_unchanged() {
-    found = read_rings()
+    found = record.load()
 
     // An earlier run may have died before its save reached the disk, and this one is about to rely
     // on it.
-    self = Ledger { last_saved: save(found), rings: found }
+    self = Ledger { last_saved: record.save(found), rings: found }
   }
 
   @lock = lock
@@ -90,10 +83,10 @@ fn Ledger.take_turn(edit self) {
 // `commit` takes a turn for each ring.
 fn Ledger.is_unchanged(self) -> Bool {
   claim if succeeds and result {
-    last io.read(_, _) returned contents and json.spells(contents, Saved { rings: @rings })
+    last io.read(_, _) returned contents and record.spells(contents, @rings)
   }
 
-  @last_saved is some(contents) and io.read("records/rings.json") == contents.bytes
+  @last_saved is some(contents) and record.read_bytes() == contents.bytes
 }
 
 pub fn Ledger.end_turn(edit self) {
@@ -138,50 +131,14 @@ fn is_anyone_waiting() -> Bool {
 // Returns once each of them has got the record, and fails with `busy` if that takes longer.
 fn let_waiters_pass(wait: Duration) { _nobody_waits = io.lock("records/waiting/", wait) }
 
-// For commands that only look, and so needn't wait for the lock.
-pub fn read_rings() -> List<Ring> {
-  claim if succeeds { are_apart(result) }
-
-  // A record that can't be read is never taken for an empty one.
-  claim if succeeds { io.read never failed }
-
-  // Any other folder has no rings either, so that's believed only beside the office's files.
-  claim if succeeds and result.is_empty() { office.load returned _ }
-
-  rings = read_saved()
-  if rings.is_empty() { _ = office.load() }
-  rings
-}
-
-// A link exists even if its target is away, so that fails here or when the record is read.
-fn has_record() -> Bool {
-  io.exists("records") and io.Folder.open_to_read("records").exists("rings.json")
-}
-
-fn read_saved() -> List<Ring> {
-  if not has_record() { return [] }
-
-  contents = io.read("records/rings.json")
-  var saved = json.decode_saved<Saved>(contents) catch e {
-    fail BadFile { name: "records/rings.json", problem: "{e}" }
-  }
-
-  for edit each in saved.rings { each.drop_outdated_consents() }
-  if not is_consistent(saved.rings) {
-    fail BadFile { name: "records/rings.json", problem: "its rings overlap or are out of order" }
-  }
-
-  take saved.rings
-}
-
 pub fn Ledger.add(edit self, take proposed: List<Ring>) {
   require @lock is not none
   claim @rings == old @rings + old proposed
-  claim if succeeds { last save(saved) returned _ and saved == @rings }
+  claim if succeeds { last record.save(saved) returned _ and saved == @rings }
 
   @last_saved = none
   @rings.append(proposed)
-  @last_saved = save(@rings)
+  @last_saved = record.save(@rings)
 }
 
 pub fn Ledger.update(edit self, changed: Ring) {
@@ -193,35 +150,15 @@ pub fn Ledger.update(edit self, changed: Ring) {
     and every i in 0..@rings.size { i == changed.number - 1 or @rings[i] == (old @rings)[i] }
 
   claim if succeeds {
-    @rings[changed.number - 1] == changed and last save(saved) returned _ and saved == @rings
+    @rings[changed.number - 1] == changed and last record.save(saved) returned _ and saved == @rings
   }
 
   claim if fails { @rings == old @rings }
 
   @last_saved = none
   was = replace(edit @rings[changed.number - 1], changed)
-  @last_saved = save(@rings) catch e {
+  @last_saved = record.save(@rings) catch e {
     @rings[changed.number - 1] = was
     fail e
   }
-}
-
-// Returns what the file now holds.
-fn save(rings: [Ring]) -> Text {
-  claim before io.save(_, _, _) { is_consistent(rings) }
-  claim before io.save(_, contents, durable) {
-    are_apart(rings) and durable and json.spells(contents, Saved { rings: copy rings })
-  }
-
-  claim if succeeds {
-    io.save returned _ and json.spells(result, Saved { rings: copy rings })
-  }
-
-  if not is_consistent(rings) {
-    panic("only free households and homes are put in a new ring")
-  }
-
-  encoded = json.encode(Saved { rings: copy rings })
-  io.save("records/rings.json", encoded)
-  encoded
 }

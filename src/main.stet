@@ -8,6 +8,7 @@ import ./commands
 import ./commit
 import ./handover
 import ./ledger
+import ./record
 import ./registers { Registers }
 import ./report { Verdict }
 import ./ring { Number, Ring }
@@ -27,7 +28,7 @@ claim never uses Ring.note_confirmed except [handover.advance]
 claim never uses Ring.note_released except [handover.advance]
 claim never uses network except [Registers.ask]
 
-claim never uses ledger.save except [
+claim never uses record.save except [
   ledger.Ledger.take_turn,
   ledger.Ledger.add,
   ledger.Ledger.update,
@@ -35,7 +36,7 @@ claim never uses ledger.save except [
 
 claim never uses files except [
   files.read,
-  ledger.save,
+  record.save,
   io.lock,
   io.make_folders,
   io.make_private_folders,
