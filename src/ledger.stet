@@ -8,22 +8,25 @@ import ./ring { Ring }
 pub type Ledger {
   lock: io.Lock? = none,
   pub readonly rings: List<Ring> = [],
-  last_saved: Text? = none,  // the file, as this run saved it with these rings
+  // The file, as this run saved it with these rings. It's cleared before each save, since one that
+  // fails may have left the old file or the new, and only a reload can tell which.
+  last_saved: Text? = none,
 }
   claim every at in 0..@rings.size { @rings[at].number == at + 1 }
   claim if @last_saved is some(contents) { record.spells(contents, @rings) }
 
-// Whether these are the rings that were last read, and they've been saved again.
-spec fn are_fresh(rings: [Ring]) -> Bool {
+// Whether these are the rings that were last loaded, and they've been saved again.
+spec fn were_reloaded(rings: [Ring]) -> Bool {
   last record.load returned found
     and found == rings
     and last record.save(saved) returned _
     and saved == rings
 }
 
-// The same, or else the file was last found to hold just these rings.
-spec fn Ledger.is_current(self) -> Bool {
-  are_fresh(@rings) or (last io.read(_, _) returned contents and record.spells(contents, @rings))
+// Whether the file was last found to hold just these rings, by a reload or by comparing its bytes.
+spec fn Ledger.matches_file(self) -> Bool {
+  were_reloaded(@rings)
+    or (last io.read(_, _) returned contents and record.spells(contents, @rings))
 }
 
 // Whether each turn that this run has had has ended.
@@ -31,8 +34,10 @@ pub spec fn is_unlocked() -> Bool {
   after Ledger.take_turn returned _ { Ledger.end_turn called }
 }
 
+// ## Turns
+
 pub fn open() -> Ledger {
-  claim if succeeds { are_fresh(result.rings) }
+  claim if succeeds { were_reloaded(result.rings) }
 
   var records = unopened()
   records.take_turn()
@@ -41,7 +46,7 @@ pub fn open() -> Ledger {
 
 // Like `open`, but goes ahead of a run that calls `give_way`.
 pub fn open_promptly() -> Ledger {
-  claim if succeeds { are_fresh(result.rings) }
+  claim if succeeds { were_reloaded(result.rings) }
 
   var records = unopened()
 
@@ -64,11 +69,11 @@ fn Ledger.take_turn(edit self) {
   // The rings are those that were on disk once it was this run's turn, and they're there to stay.
   claim before record.load { io.lock returned _ }
   claim before record.save(saved) { last record.load returned found and saved == found }
-  claim before Ledger.is_unchanged(_) { io.lock returned _ }
-  claim if succeeds { @is_current() }
+  claim before Ledger.can_skip_reload(_) { io.lock returned _ }
+  claim if succeeds { @matches_file() }
 
   lock = io.lock("records/")
-  if not @is_unchanged() {
+  if not @can_skip_reload() {
     found = record.load()
 
     // An earlier run may have died before its save reached the disk, and this one is about to rely
@@ -81,7 +86,7 @@ fn Ledger.take_turn(edit self) {
 
 // Whether the file is as this run left it. That's much quicker to check than to load it, and
 // `commit` takes a turn for each ring.
-fn Ledger.is_unchanged(self) -> Bool {
+fn Ledger.can_skip_reload(self) -> Bool {
   claim if succeeds and result {
     last io.read(_, _) returned contents and record.spells(contents, @rings)
   }
@@ -106,7 +111,7 @@ pub fn Ledger.give_way(edit self) {
 
   // If anyone could get in, what they recorded has been read.
   claim if succeeds {
-    (old @lock is not none and is_anyone_waiting never returned true) or @is_current()
+    (old @lock is not none and is_anyone_waiting never returned true) or @matches_file()
   }
 
   if @lock is none { @take_turn() }
@@ -131,6 +136,9 @@ fn is_anyone_waiting() -> Bool {
 // Returns once each of them has got the record, and fails with `busy` if that takes longer.
 fn let_waiters_pass(wait: Duration) { _nobody_waits = io.lock("records/waiting/", wait) }
 
+// ## Changes
+
+// If the save fails, `rings` keeps the new ones, since `propose` then ends without looking at it.
 pub fn Ledger.add(edit self, take proposed: List<Ring>) {
   require @lock is not none
   claim @rings == old @rings + old proposed
@@ -141,6 +149,8 @@ pub fn Ledger.add(edit self, take proposed: List<Ring>) {
   @last_saved = record.save(@rings)
 }
 
+// If the save fails, the change is undone, since `commit` then reports from `rings` what the record
+// is known to have.
 pub fn Ledger.update(edit self, changed: Ring) {
   require @lock is not none
 
