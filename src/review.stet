@@ -5,8 +5,8 @@ import ./empty_homes { EmptyHome }
 import ./history { History }
 import ./housing { Home, Id }
 import ./office { Office }
-import ./planning
 import ./ring { Obstacle, Ring }
+import ./vacancy
 
 // Compares the ring with the calendar, the applications and the rules as they stand today, and a
 // chain's empty home with the list and the recorded rings.
@@ -25,7 +25,7 @@ pub fn obstacle(
   claim if result is none and ring.swap.empty_home is some(empty) {
     any listed in list {
       listed.home == empty
-        and planning.is_empty_by(listed, files, History(rings), today, ring.schedule.moving_day)
+        and vacancy.is_empty_by(listed, files, History(rings), today, ring.schedule.moving_day)
     }
   }
 
@@ -55,7 +55,7 @@ fn is_on_offer(
   rings: [Ring],
 ) -> Bool {
   listed = list.first_where(each => each.home == home) else return false
-  planning.why_not_empty(listed, files.tenants(), History(rings), today, moving_day) is none
+  vacancy.why_not_empty(listed, files.tenants(), History(rings), today, moving_day) is none
 }
 
 // Whether the member is listed with the home that it offered, and the rules allow its move today.
