@@ -22,18 +22,19 @@ pub Rejected is Shown {
 // What `check`, `find` and `propose` go by, apart from the record.
 data Round {
   files: Office,
+  today: Date,
   schedule: Schedule,      // of a ring that's proposed today
   list: List<EmptyHome>?,  // none if the office keeps no list
 }
 
 fn load_round() -> Round {
   files = office.load()
-  schedule = files.schedule(office.today())
-  Round { files, schedule, list: office.load_list_if_any() }
+  today = office.today()
+  Round { files, today, schedule: files.schedule(today), list: office.load_list_if_any() }
 }
 
 fn Round.find_swaps(self, recorded: [Ring]) -> List<Swap> {
-  planning.find_swaps(@files, History(recorded), @schedule, @list else [])
+  planning.find_swaps(@files, History(recorded), @today, @schedule.moving_day, @list else [])
 }
 
 pub fn check() {
@@ -44,10 +45,11 @@ pub fn check() {
 }
 
 fn check_households(round: Round, past: History) {
-  Round { files, schedule, .. } = round
+  Round { files, today, schedule, .. } = round
   var eligible = 0
   for application in files.applications {
-    if planning.why_left_out(application, files.rules, past, schedule) is some(reason) {
+    why = planning.why_left_out(application, files.rules, past, today, schedule.moving_day)
+    if why is some(reason) {
       Console.print("{application.household} is left out: {reason}.")
     } else {
       eligible += 1
@@ -62,7 +64,8 @@ fn check_empty_homes(round: Round, past: History) {
   tenants = round.files.tenants()
   var offered = 0
   for listed in homes {
-    if planning.why_not_offered(listed, tenants, past, round.schedule) is some(reason) {
+    why = planning.why_not_offered(listed, tenants, past, round.today, round.schedule.moving_day)
+    if why is some(reason) {
       Console.print("{listed.home.address} is left out: {reason}.")
     } else {
       offered += 1

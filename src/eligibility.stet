@@ -52,25 +52,24 @@ pub spec fn Rules.admits(self, application: Application, today: Date, moving_day
     and (application.earliest_move else moving_day) <= moving_day
 }
 
-// Returns what keeps this household out of a ring with these dates, if anything does.
-pub fn Rules.bar(self, application: Application, schedule: Schedule) -> Bar? {
-  claim (result is none) == @admits(application, schedule.proposed, schedule.moving_day)
+// Returns what keeps this household out of a ring with this moving day, if anything does today.
+pub fn Rules.bar(self, application: Application, today: Date, moving_day: Date) -> Bar? {
+  claim (result is none) == @admits(application, today, moving_day)
 
-  if application.applied > schedule.proposed { return :postdated }
+  if application.applied > today { return :postdated }
 
   qualifies_on =
     application.tenant_since.plus_months(@min_tenancy_months) else return :short_tenancy
-  if qualifies_on > schedule.proposed { return :short_tenancy }
+  if qualifies_on > today { return :short_tenancy }
 
   if application.arrears > @max_arrears.euros { return :arrears }
-  if application.earliest_move is some(day) and day > schedule.moving_day { return :not_ready }
+  if application.earliest_move is some(day) and day > moving_day { return :not_ready }
   none
 }
 
 // Whether this household may be offered this home: it's what they asked for, and they'd neither
 // crowd it nor leave too much of it empty.
 pub fn Rules.allows(self, application: Application, home: Home) -> Bool {
-  claim if result { home.meets(application.needs) }
   claim result
     == (home.meets(application.needs)
       and home.rooms <= application.people + @max_spare_rooms

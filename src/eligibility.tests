@@ -15,7 +15,9 @@ test "no rules give less notice than they promise" (any_rules: Rules, today: Dat
   expect dates.moving_day.day == 1
 }
 
-fn bar_of(application: Application) -> Bar? { rules().bar(application, schedule()) }
+fn bar_of(application: Application) -> Bar? {
+  rules().bar(application, date("2027-03-01"), date("2027-06-01"))
+}
 
 test "each bar begins just past its limit" {
   aigner = households()[0]
@@ -41,6 +43,6 @@ test "a home may be neither crowded nor mostly empty" {
 test "no numbers make a rule panic" (any_rules: Rules, people: Count, rooms: Count) {
   aigner = households()[0]
   needs = Needs { ..aigner.needs, min_rooms: rooms, max_rooms: rooms }
-  _ = any_rules.bar(aigner, schedule())
+  _ = any_rules.bar(aigner, date("2027-03-01"), date("2027-06-01"))
   _ = any_rules.allows(Application { ..aigner, people, needs }, Home { ..aigner.home, rooms })
 }

@@ -1,6 +1,7 @@
 // Chooses the rings and chains to propose.
 import bitset { BitSet }
-import ./eligibility { Rules, Schedule }
+import time { Date }
+import ./eligibility { Rules }
 import ./empty_homes { EmptyHome }
 import ./history { History }
 import ./housing { Address, Application, Home, Id }
@@ -14,10 +15,11 @@ pub fn why_left_out(
   application: Application,
   rules: Rules,
   past: History,
-  schedule: Schedule,
+  today: Date,
+  moving_day: Date,
 ) -> Text? {
   if past.bar(application) is some(reason) { return reason }
-  bar = try rules.bar(application, schedule)
+  bar = try rules.bar(application, today, moving_day)
   "{bar.reason}"
 }
 
@@ -26,10 +28,11 @@ pub fn why_not_offered(
   listed: EmptyHome,
   tenants: Map<Address, Id>,
   past: History,
-  schedule: Schedule,
+  today: Date,
+  moving_day: Date,
 ) -> Text? {
   if past.ring_with(listed.home.address) is some(number) { return "it's in ring {number}" }
-  vacancy.why_not_empty(listed, tenants, past, schedule.proposed, schedule.moving_day)
+  vacancy.why_not_empty(listed, tenants, past, today, moving_day)
 }
 
 // Returns rings and then chains, which share no household. Those who have waited longest are served
@@ -37,7 +40,8 @@ pub fn why_not_offered(
 pub fn find_swaps(
   files: Office,
   past: History,
-  schedule: Schedule,
+  today: Date,
+  moving_day: Date,
   empty_homes: [EmptyHome] = [],
 ) -> List<Swap> {
   // Each member has the home and the needs of its own row, and nothing keeps it out of a ring.
@@ -48,7 +52,7 @@ pub fn find_swaps(
           and each.home == listed.home
           and each.needs == listed.needs
           and past.bar(listed) is none
-          and files.rules.admits(listed, schedule.proposed, schedule.moving_day)
+          and files.rules.admits(listed, today, moving_day)
       }
     }
   }
@@ -57,20 +61,17 @@ pub fn find_swaps(
   claim every found in result {
     if found.empty_home is some(empty) {
       past.ring_with(empty.address) is none and any listed in empty_homes {
-        listed.home == empty
-          and vacancy.is_empty_by(listed, files, past, schedule.proposed, schedule.moving_day)
+        listed.home == empty and vacancy.is_empty_by(listed, files, past, today, moving_day)
       }
     }
   }
 
   var waiting = files.applications.filter(
-    application => why_left_out(application, files.rules, past, schedule) is none
+    application => why_left_out(application, files.rules, past, today, moving_day) is none
   )
   waiting.sort_by(application => (application.applied, application.household[..]))
 
-  paused = waiting.map(
-    taker => past.paused_homes(taker.household, schedule.proposed, files.rules.pause_days)
-  )
+  paused = waiting.map(taker => past.paused_homes(taker.household, today, files.rules.pause_days))
   wants =
     List.filled_by(waiting.size, at => homes_for(waiting[at], waiting, files.rules, paused[at]))
 
@@ -86,7 +87,7 @@ pub fn find_swaps(
   for listed in empty_homes {
     invariant every found in swaps { is_drawn_from(found, waiting) }
 
-    if why_not_offered(listed, tenants, past, schedule) is not none { continue }
+    if why_not_offered(listed, tenants, past, today, moving_day) is not none { continue }
 
     chain = chain_from(listed.home, edit free, waiting, files.rules, paused)
     if not chain.is_empty() { swaps.push(swap_of(chain, waiting, listed.home)) }

@@ -6,9 +6,14 @@ fn names(swaps: [Swap]) -> List<Text> {
   swaps.map(found => found.members.map(each => each.household[..]).join(" "))
 }
 
+fn swaps_on(day: Str, files: Office, recorded: [Ring] = [], list: [EmptyHome] = []) -> List<Swap> {
+  today = date(day)
+  find_swaps(files, History(recorded), today, files.schedule(today).moving_day, list)
+}
+
 fn rings_among(applications: [Application], limit: Int = 4) -> List<Text> {
   files = Office { rules: Rules { ..rules(), max_ring_size: limit }, applications }
-  names(find_swaps(files, History([]), schedule()))
+  names(swaps_on("2027-03-01", files))
 }
 
 // Another household like Aigner, which competes for the same place in the ring.
@@ -51,16 +56,14 @@ test "the longer wait wins, and then the lower id, wherever the rows are" {
 
 test "a declined home is offered again only after the pause, and the others needn't wait" {
   var files = Office { rules: rules(), applications: households() }
-  var declined = Ring(1, "key", find_swaps(files, History([]), schedule())[0], schedule())
+  var declined = Ring(1, "key", swaps_on("2027-03-01", files)[0], schedule())
   declined.decline("aigner")
-  past = History([declined])
 
-  expect find_swaps(files, past, files.schedule(date("2027-09-11"))).is_empty()
-  expect names(find_swaps(files, past, files.schedule(date("2027-09-12"))))
-    == ["aigner berger celik"]
+  expect swaps_on("2027-09-11", files, [declined]).is_empty()
+  expect names(swaps_on("2027-09-12", files, [declined])) == ["aigner berger celik"]
 
   files.applications.push(rival("2026-01-11"))
-  expect names(find_swaps(files, past, schedule())) == ["adler berger celik"]
+  expect names(swaps_on("2027-03-01", files, [declined])) == ["adler berger celik"]
 }
 
 // ## Chains
@@ -126,8 +129,8 @@ test "the rings are as without a list, and the chains are those of the plain rul
   list = homes.map(home => EmptyHome { home, empty_from: schedule().moving_day })
   files = Office { rules: Rules { ..rules(), max_ring_size: limit }, applications }
 
-  rings = find_swaps(files, History([]), schedule())
-  found = find_swaps(files, History([]), schedule(), list)
+  rings = swaps_on("2027-03-01", files)
+  found = swaps_on("2027-03-01", files, list: list)
   expect found[..rings.size] == rings
 
   free = applications.filter(

@@ -1,6 +1,5 @@
 // The last look at a ring before it's decided. Weeks may have passed since it was proposed.
 import time { Date }
-import ./eligibility { Schedule }
 import ./empty_homes { EmptyHome }
 import ./history { History }
 import ./housing { Home, Id }
@@ -86,7 +85,7 @@ fn objection(ring: Ring, at: Size, files: Office, today: Date) -> Text? {
   // Another household consented to this home as it was described, rent included.
   if application.home != member.home { return "its home's details have changed" }
 
-  if files.rules.bar(application, Schedule { ..ring.schedule, proposed: today }) is some(bar) {
+  if files.rules.bar(application, today, ring.schedule.moving_day) is some(bar) {
     return "{bar.reason}"
   }
 

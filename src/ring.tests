@@ -6,7 +6,8 @@ import ./samples { households, rules, schedule }
 
 fn consented() -> Ring {
   files = Office { rules: rules(), applications: households() }
-  var ring = Ring(1, "key", planning.find_swaps(files, History([]), schedule())[0], schedule())
+  found = planning.find_swaps(files, History([]), schedule().proposed, schedule().moving_day)
+  var ring = Ring(1, "key", found[0], schedule())
   for each in households() { ring.consent(each.household, schedule().proposed) }
   ring
 }
