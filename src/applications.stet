@@ -1,13 +1,8 @@
 // Reads the office's spreadsheet of applications.
 import csv
 import time { Date }
-import ./housing { Address, Amount, Application, Count, District, Home, Id, Needs, Register }
-
-pub data BadRow { line: Int, problem: Text }
-
-pub BadRow is Shown {
-  fn text(self) -> Text { "line {@line}: {@problem}" }
-}
+import ./housing { Amount, Application, Count, District, Id, Needs, Register }
+import ./spreadsheet { BadRow }
 
 data Row {
   household: Id,
@@ -31,38 +26,20 @@ data Row {
 
 Row is csv.Csv
 
-// Rejects the whole sheet for one bad row, since skipping it would quietly drop a household.
-pub fn parse(sheet: Str) -> List<Application> {
-  var rows = reader_with_columns(sheet, csv.column_names<Row>())
-  var applications = List<Application>(), households = Set<Id>(), addresses = Set<Address>()
-  while rows.next() {
-    if rows.row.all(cell => cell.is_blank()) { continue }
+pub fn parse(text: Str) -> List<Application> {
+  var households = Set<Id>()
+  spreadsheet.parse<Row, Application>(
+    text,
+    (row, line) => {
+      application = row.application(line)
+      if not households.add(application.household) {
+        fail BadRow { line, problem: "household {application.household} is listed twice" }
+      }
 
-    line = rows.line
-    application = rows.decode<Row>().application(line)
-    if not households.add(application.household) {
-      fail BadRow { line, problem: "household {application.household} is listed twice" }
-    }
-
-    if not addresses.add(application.home.address) {
-      fail BadRow { line, problem: "{application.home.address} is listed twice" }
-    }
-
-    applications.push(application)
-  }
-
-  applications
-}
-
-pub fn reader_with_columns(sheet: Str, columns: [Text]) -> csv.Reader {
-  rows = csv.named_reader(sheet, ',')
-  for column in columns {
-    if not rows.names.has(column) {
-      fail BadRow { line: 1, problem: "there's no column {column}" }
-    }
-  }
-
-  rows
+      application
+    },
+    application => application.home.address,
+  )
 }
 
 fn Row.application(self, line: Int) -> Application {
@@ -80,13 +57,7 @@ fn Row.application(self, line: Int) -> Application {
     tenant_since: @tenant_since,
     arrears: @arrears.euros,
     earliest_move: @earliest_move,
-    home: Home {
-      address: Address { register: @register, apartment: @apartment },
-      district: @district,
-      rooms: @rooms,
-      is_step_free: @step_free,
-      rent: @rent.euros,
-    },
+    home: spreadsheet.home(@register, @apartment, @district, @rooms, @step_free, @rent),
     needs: Needs {
       min_rooms: @min_rooms,
       max_rooms: @max_rooms,

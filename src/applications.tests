@@ -1,3 +1,4 @@
+import ./housing { Address, Home }
 import ./samples { date, header, sheet }
 
 fn problem_in(text: Str) -> Text {

@@ -1,8 +1,8 @@
 // Reads the office's list of empty homes.
 import csv
 import time { Date }
-import ./applications { BadRow }
-import ./housing { Address, Amount, Count, District, Home, Id, Register }
+import ./housing { Amount, Count, District, Home, Id, Register }
+import ./spreadsheet
 
 pub data EmptyHome { home: Home, empty_from: Date }
 
@@ -19,32 +19,11 @@ data Row {
 Row is csv.Csv
 
 // Keeps the list's order, which is the order that its homes are offered in.
-pub fn parse(list: Str) -> List<EmptyHome> {
-  var rows = applications.reader_with_columns(list, csv.column_names<Row>())
-  var homes = List<EmptyHome>(), addresses = Set<Address>()
-  while rows.next() {
-    if rows.row.all(cell => cell.is_blank()) { continue }
-
-    listed = rows.decode<Row>().empty_home()
-    if not addresses.add(listed.home.address) {
-      fail BadRow { line: rows.line, problem: "{listed.home.address} is listed twice" }
-    }
-
-    homes.push(listed)
-  }
-
-  homes
+pub fn parse(text: Str) -> List<EmptyHome> {
+  spreadsheet.parse<Row, EmptyHome>(text, (row, _) => row.empty_home(), each => each.home.address)
 }
 
 fn Row.empty_home(self) -> EmptyHome {
-  EmptyHome {
-    home: Home {
-      address: Address { register: @register, apartment: @apartment },
-      district: @district,
-      rooms: @rooms,
-      is_step_free: @step_free,
-      rent: @rent.euros,
-    },
-    empty_from: @empty_from,
-  }
+  home = spreadsheet.home(@register, @apartment, @district, @rooms, @step_free, @rent)
+  EmptyHome { home, empty_from: @empty_from }
 }

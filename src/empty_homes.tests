@@ -1,3 +1,4 @@
+import ./housing { Address }
 import ./samples { date, list_header }
 
 const list = list_header
@@ -53,6 +54,10 @@ test "a bad row is rejected, with its line" {
     ("2027-05-01", "2027-02-30"),
   )
   expect problem_in(list.replace(from, to)).contains("line 3")
+}
+
+test "a row with several mistakes is reported by its leftmost" {
+  expect problem_in(list_header + "municipal,E1,10,0,no,800,soon\n").starts_with("rooms:")
 }
 
 test "a damaged list never panics" (position: u16, byte: u8) {
