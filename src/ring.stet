@@ -457,7 +457,7 @@ pub fn Ring.note_confirmed(edit self, at: Size) {
   @reservations[at].standing = :confirmed
   if @former_day is not none {
     // This covers `:reserving` only because the type allows it (see `has_outdated_consents`).
-    if @is_undecided() { @stage = :releasing(:confirmed_for_former_day) }
+    if @stage is :consenting | :reserving { @stage = :releasing(:confirmed_for_former_day) }
     return
   }
 
