@@ -103,7 +103,7 @@ pub fn run(number: Number?) -> Verdict {
     turn = take_up(edit records, due[at], both, edit outages)
     records.end_turn()
     match turn {
-      :finished(ring, holdup) => {
+      :taken_up(ring, holdup) => {
         if holdup is some(why) {
           io.print_error("rings: ring {ring.number} is held up: {why}")
         }
@@ -222,7 +222,7 @@ spec fn has_every_outage(outages: [Outage]) -> Bool {
 
 // How a ring's turn ended. It's reported only once the record has been let go.
 type Turn =
-  | finished(ring: Ring, holdup: Text?)
+  | taken_up(ring: Ring, holdup: Text?)
   | cut_short(problem: Text, in_hand: Ring?)  // by an error with the record
 
 // Lets anyone who is waiting go first, and then advances the ring as the record has it.
@@ -239,7 +239,7 @@ fn take_up(
     return :cut_short("{e}", ring)
   }
 
-  :finished(ring, holdup)
+  :taken_up(ring, holdup)
 }
 
 // Gives an undecided ring its last look, and takes the ring as far as it will go. If it's left
